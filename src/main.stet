@@ -3,8 +3,13 @@
 // Runs the stages of a build file, and says when the build will be ready.
 import cli
 import io
-import system
+import sockets
+import ./board { Board }
 import ./plan { Plan }
+import ./report
+import ./runner
+import ./spool { Spool }
+import ./verdict
 
 // Runs a build, counts the records that pass between its stages, and forecasts when it will finish.
 data Options { build: cli.File }
@@ -23,14 +28,27 @@ fn read_plan(path: Path) -> Plan {
 
 fn complain(message: Str) { io.print_error("whenready: {message}") }
 
-fn main() -> u8 {
-  options = cli.read<Options>("whenready") catch e { return cli.report(e) }
-  build = read_plan(options.build.path()) catch e {
-    complain(e.message)
-    return 2
+fn run(options: Options) -> u8 {
+  build = read_plan(options.build.path())
+  spools = List.filled_by(build.stages.size, _ => Spool()) catch e {
+    fail CannotStart { message: e.unquoted() }
   }
 
-  for stage in build.stages { Console.print(stage.name) }
+  (meters, signal) = with Board = board.Meters(build) {
+    (_, received) =
+      sockets.until_signal([:int, :term, :hup], runner.grace * 3, () => runner.run(build, spools))
+    (Board.snapshot(), received)
+  }
 
-  0
+  io.write_stdout(report.status(build.stages, meters)) catch _ {}
+  if signal is some(kind) { Signals.exit_with_signal(kind) }
+  if verdict.verdict(build.stages, meters) is :ready { 0 } else { 1 }
+}
+
+fn main() -> u8 {
+  options = cli.read<Options>("whenready") catch e { return cli.report(e) }
+  run(options) catch CannotStart(problem) {
+    complain(problem.message)
+    2
+  }
 }

@@ -1,17 +1,98 @@
 // These tests run the real main on a simulated machine. The scripts in test/ use real commands.
-import server/scenarios { CommandResult, run_command }
+import exec { Exec, Script }
+import server/scenarios { CommandResult, read_file, run_command, start_command, write_file }
+
+with scenarios
 
 fn with_build(build: Str, scene: fn()) {
   scenarios.run(main, autostart: false, files: [("build.json", build)], scene)
 }
 
-test "a build file that's missing or wrong exits with 2" with scenarios {
+test "a build file that's missing or wrong exits with 2" {
   with_build(`{"stages": [{"name": "a", "run": ""}]}`, () => {
     expect run_command("x")
       == CommandResult { exit_code: 2, stderr: "whenready: x: no such file or folder\n" }
     expect run_command("build.json") == CommandResult {
       exit_code: 2,
       stderr: "whenready: build.json: stage a: it has no command to run\n",
+    }
+  })
+}
+
+const diamond = `
+  {"stages": [
+    {"name": "scan", "run": "scan"},
+    {"name": "art", "run": "art", "from": ["scan"]},
+    {"name": "audio", "run": "audio", "from": ["scan"]},
+    {"name": "pack", "run": "pack", "from": ["art", "audio"], "output": "out/pack"}
+  ]}
+  `
+
+fn script(command: Str, steps: List<exec.ScriptStep>, code: Int = 0) {
+  Exec.register("/bin/sh", Script { steps, code }, [command])
+}
+
+// It takes 100 seconds: scan ends at 10, audio at 20, art at 70 and pack at 100.
+fn with_diamond(audio_code: Int = 0, scene: fn()) {
+  with_build(diamond, () => {
+    script("scan", [:stdout("a\nb"), :sleep(10s), :stdout("\nc\n")])
+    script("art", [:read_to_end, :sleep(60s), :stdout("1\n2\n3\n4\n5\n")])
+    script("audio", [:read_to_end, :sleep(10s), :stdout("x\n")], audio_code)
+    script("pack", [:read_to_end, :sleep(30s), :stdout("game")])
+    scene()
+  })
+}
+
+test "a branching build is counted and saved" {
+  with_diamond(scene: () => {
+    result = run_command("build.json")
+    expect result.exit_code == 0 and result.stderr == ""
+    expect result.stdout.ends_with("""
+      Stage  In  Out  State
+      scan    -    3  done
+      art     3    5  done
+      audio   3    1  done
+      pack    6    1  done
+      The build is READY.
+
+      """)
+    expect read_file("out/pack") == "game"
+  })
+}
+
+test "a failure stops the other stages, and leaves the last output alone" {
+  with_diamond(audio_code: 3, () => {
+    write_file("out/pack", "yesterday")
+    result = run_command("build.json")
+    expect result.exit_code == 1
+    expect result.stdout.ends_with("""
+      Stage  In  Out  State
+      scan    -    3  done
+      art     3    0  stopped
+      audio   3    1  failed with exit code 3
+      pack    1    0  stopped
+      The build FAILED.
+
+      """)
+    expect read_file("out/pack") == "yesterday"
+  })
+}
+
+test "a signal stops the build" {
+  with_diamond(scene: () => {
+    process = start_command("build.json")
+    scenarios.wait(30s)
+    process.signal(:term)
+    expect process.wait_for_exit(20s) == 143
+    expect not process.stdout().contains("READY") and read_file("out/pack") is none
+  })
+}
+
+test "whatever fails, the build is only called ready if its output was saved" {
+  with_diamond(scene: () => {
+    result = simulate(() => run_command("build.json"))
+    if result.exit_code == 0 or result.stdout.contains("READY") {
+      expect read_file("out/pack") == "game"
     }
   })
 }

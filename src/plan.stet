@@ -28,6 +28,11 @@ spec fn is_well_fed(stages: [Stage], id: Int) -> Bool {
   }
 }
 
+// Whether anything needs this stage's records, apart from their count.
+pub fn Plan.keeps_output(self, id: Size) -> Bool {
+  @stages[id].output is not none or @stages.any(stage => stage.inputs.has(id))
+}
+
 pub data Invalid { message: Text }
 
 data BuildFile is Json { stages: List<Entry>, separator: Separator = :newline }

@@ -1,0 +1,59 @@
+// Writes a stage's input to its pipe, from the spools of the stages that feed it.
+import error
+import exec { Exec }
+import net { Net }
+import tasks
+import ./board { Board }
+import ./merge { Merge }
+import ./plan { Plan }
+import ./spool { Spool }
+
+// This program keeps the reading end too, so that a write never fails when the stage has gone.
+pub type Pipe { pub readonly reading_end: net.Conn, writing_end: net.Conn }
+
+pub fn Pipe.new() -> Pipe {
+  match Exec.pipe() {
+    :ok(reading_end, writing_end) => Pipe { reading_end, writing_end }
+    :failed(cause) => fail error.other("no pipe could be made: {cause}")
+  }
+}
+
+// Returns when it has closed the stage's input, or when the task is canceled.
+pub fn feed(plan: Plan, id: Size, spools: [Spool], pipe: Pipe) {
+  inputs = plan.stages[id].inputs
+  separator = plan.separator.byte
+  var merge = Merge(inputs.size)
+  loop {
+    _ = board.output_changed.wait_until(() => merge.next(Board.supplies(id)) is not :wait)
+    if not tasks.yield_now() { return }
+    match merge.next(Board.supplies(id)) {
+      :wait => {}
+      :send(piece) => {
+        batch = spools[inputs[piece.stream]].read_chunk(piece.start, piece.end)
+        if not write(pipe, id, batch) { return }
+        merge.advance(piece, batch, separator)
+      }
+      :finish => {
+        Board.input_closed(id)
+        Net.close(pipe.writing_end)
+        return
+      }
+      :clash(first, second) => {
+        (a, b) = (plan.stages[inputs[first]].name, plan.stages[inputs[second]].name)
+        fail error.other("the outputs of {a} and {b} both end without a {plan.separator}")
+      }
+    }
+  }
+}
+
+// Meters each part as the pipe accepts it. Returns false if the task is canceled first.
+fn write(pipe: Pipe, id: Size, batch: [u8]) -> Bool {
+  var rest = batch
+  loop {
+    :sent(size) = Net.write_some(pipe.writing_end, rest) else fail error.other("its input broke")
+    if size > 0 { Board.fed(id, rest[..size]) }
+    rest = rest[size..]
+    if rest.is_empty() { return true }
+    if Net.wait_for_any([], [pipe.writing_end.id()]) is not :ready(_) { return false }
+  }
+}

@@ -1,0 +1,111 @@
+// Runs every stage of a build at once, each as a tree of processes.
+import error
+import exec { Exec }
+import net { Net }
+import tasks
+import ./board { Board }
+import ./feeder { Pipe }
+import ./meter { Ending }
+import ./plan { Plan, Stage }
+import ./spool { Spool }
+
+// How long a stage's processes have to exit, after its command has or after SIGTERM.
+pub const grace = 5s
+
+// `spools` has one for each stage. Every stage has an ending on the Board when this returns.
+pub fn run(plan: Plan, spools: [Spool]) {
+  tasks.each_index(plan.stages.size, id => {
+    ending: Ending = run_stage(plan, id, spools) catch e {
+      if tasks.is_canceled() { :stopped } else { :broke("{e}") }
+    }
+
+    Board.ended(id, ending)
+  })
+}
+
+fn run_stage(plan: Plan, id: Size, spools: [Spool]) -> Ending {
+  stage = plan.stages[id]
+
+  // The pipe has to outlast the child, or a stage that's being stopped would see its input end.
+  pipe = Pipe()
+  child = start(stage, pipe)
+  is_relayed = tasks.cancel_when(
+    () => relay(plan, id, spools, pipe, child),
+    () => { _ = board.stage_ended.wait_until(() => Board.must_stop(id)) },
+  ) catch e {
+    _ = exec.stop(child, :term, grace)
+    fail e
+  }
+
+  if not is_relayed {
+    _ = exec.stop(child, :term, grace)
+    return :stopped
+  }
+
+  was_cut_short = Exec.killed_leftovers(child)
+  match exec.wait_for_end(child) {
+    :exited(0) => {}
+    :exited(code) => return :exited(code)
+    :killed(signal) => return :killed(signal)
+    :gone | :timed_out => return :stopped
+  }
+
+  if was_cut_short {
+    return :broke("it left processes running, which were killed")
+  }
+
+  if stage.output is some(path) { spools[id].save_as(path) }
+  :exited(0)
+}
+
+fn start(stage: Stage, pipe: Pipe) -> exec.Child {
+  options = exec.Start {
+    input: :conn(pipe.reading_end.id()),
+    output: :pipe,
+    error: :inherit,
+    group: :tree(grace),
+    input_permit: exec.any_input(),
+  }
+
+  match exec.start(exec.any_shell("/bin/sh", stage.command), options) {
+    :started(child) => child
+    :not_runnable => fail error.other("it couldn't be started")
+    :failed(cause) => fail error.other("it couldn't be started: {cause}")
+  }
+}
+
+// Returns true once the child has exited and all of its output is read, or false if it's canceled.
+fn relay(plan: Plan, id: Size, spools: [Spool], pipe: Pipe, child: exec.Child) -> Bool {
+  (has_exited, is_read) = tasks.all(
+    () => {
+      // A stage may exit before it has read everything, as head does.
+      tasks.cancel_when(
+        () => feeder.feed(plan, id, spools, pipe),
+        () => { _ = Exec.wait_without_reaping(child) },
+      )
+      Exec.wait_without_reaping(child) is :exited
+    },
+    () => read_output(id, child, spools[id], plan.keeps_output(id)),
+  )
+
+  has_exited and is_read
+}
+
+// Returns true at the end of the child's output, or false if the task is canceled first.
+fn read_output(id: Size, child: exec.Child, into: Spool, is_kept: Bool) -> Bool {
+  output = Exec.stream(child, :output) else panic("the output is a pipe")
+  var bytes = List<u8>()
+  loop {
+    bytes.clear()
+    match Net.read(output, edit bytes, spool.chunk_bytes) {
+      :ok(_) => {}
+      :closed => return true
+      :canceled | :timed_out => return false
+      :malformed => fail error.other("its output broke")
+    }
+
+    // The bytes have to be in the spool before the Board tells its readers about them.
+    if is_kept { into.add(bytes) }
+    Board.printed(id, bytes)
+  }
+}

@@ -1,0 +1,30 @@
+// Keeps a stage's output in a temporary file with no name, where each of its readers has a position
+// of its own. So a slow branch never holds up another, and a backlog takes no memory.
+import file_changes
+import io
+
+pub const chunk_bytes = 256 << 10
+
+pub type Spool { file: io.File }
+
+pub fn Spool.new() -> Spool {
+  Spool { file: file_changes.create_unnamed(io.temp_folder()) }
+}
+
+pub fn Spool.add(self, bytes: [u8]) { @file.add(bytes) }
+
+// Returns the bytes from `start` to `end`, or just the first chunk of them.
+pub fn Spool.read_chunk(self, start: Size, end: Size) -> List<u8> {
+  @file.read_exact(start, min(end - start, chunk_bytes)) else fail @file.error(:changed)
+}
+
+// Replaces `path`, which is below the current folder, with all that the spool holds.
+pub fn Spool.save_as(self, path: Str) {
+  if path.cut_last('/') is (folder, some(_)) { io.make_folders(below_current_folder(folder)) }
+  io.save_with(below_current_folder(path), add => @file.read_with(chunk => add(chunk)))
+}
+
+fn below_current_folder(path: Str) -> Path {
+  current: Path = "."
+  current.inside(path) else panic("the plan has checked each output's path")
+}

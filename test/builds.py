@@ -1,0 +1,45 @@
+"""Helpers for the scripts here, which run the built program, $PROGRAM, in an empty folder."""
+import json
+import os
+import re
+import subprocess
+from pathlib import Path
+
+PROGRAM = os.environ["PROGRAM"]
+
+
+def stage(name, command, *inputs, **more):
+    return {"name": name, "run": command, "from": list(inputs), **more}
+
+
+def write_build(stages, **more):
+    Path("build.json").write_text(json.dumps({"stages": stages, **more}))
+
+
+def run(stages, *options, code=0, **more):
+    write_build(stages, **more)
+    result = subprocess.run(
+        [PROGRAM, "build.json", *options], capture_output=True, text=True, timeout=100
+    )
+    assert result.returncode == code, result
+    return result
+
+
+def last_row(result, name):
+    """The cells of a stage's row in the last table that was printed."""
+    rows = [re.split(r"  +", line) for line in result.stdout.splitlines()]
+    return [row[1:] for row in rows if row[0] == name][-1]
+
+
+def read(path):
+    return Path(path).read_bytes()
+
+
+def run_cases(cases):
+    """Runs each function whose name begins with test_, in a folder of its own."""
+    for name, case in list(cases.items()):
+        if name.startswith("test_"):
+            os.mkdir(name)
+            os.chdir(name)
+            case()
+            os.chdir("..")
