@@ -4,7 +4,9 @@
 import cli
 import io
 import sockets
+import tasks
 import ./board { Board }
+import ./display { Screen }
 import ./plan { Plan }
 import ./report
 import ./runner
@@ -12,9 +14,14 @@ import ./spool { Spool }
 import ./verdict
 
 // Runs a build, counts the records that pass between its stages, and forecasts when it will finish.
-data Options { build: cli.File }
+data Options {
+  build: cli.File,
+  interval: Interval = 30s,  // how often to print the status when the output isn't a terminal
+}
 
-Options is cli.Cli { build as "BUILD" }
+type Interval = Duration where it > 0s, "has to be more than 0"
+
+Options is cli.Cli { build as "BUILD", interval as "--every TIME" }
 
 // Nothing has been started, because of a mistake in what the user gave.
 data CannotStart { message: Text }
@@ -34,14 +41,26 @@ fn run(options: Options) -> u8 {
     fail CannotStart { message: e.unquoted() }
   }
 
-  (meters, signal) = with Board = board.Meters(build) {
-    (_, received) =
-      sockets.until_signal([:int, :term, :hup], runner.grace * 3, () => runner.run(build, spools))
+  (meters, signal) = with Board = board.Meters(build), Screen = display.Drawing {} {
+    (_, received) = sockets.until_signal([:int, :term, :hup], runner.grace * 3, () => {
+      tasks.cancel_when(
+        () => runner.run(build, spools),
+        () => {
+          display.keep_showing(
+            options.interval,
+            () => report.status(build.stages, Board.snapshot()),
+          )
+          _ = tasks.sleep(forever)  // The build goes on even if nobody is watching.
+        },
+      )
+    })
+
+    display.erase()
     (Board.snapshot(), received)
   }
 
-  io.write_stdout(report.status(build.stages, meters)) catch _ {}
   if signal is some(kind) { Signals.exit_with_signal(kind) }
+  display.show_last(report.status(build.stages, meters))
   if verdict.verdict(build.stages, meters) is :ready { 0 } else { 1 }
 }
 

@@ -1,5 +1,6 @@
 // These tests run the real main on a simulated machine. The scripts in test/ use real commands.
 import exec { Exec, Script }
+import extra/tui
 import server/scenarios { CommandResult, read_file, run_command, start_command, write_file }
 
 with scenarios
@@ -94,5 +95,44 @@ test "whatever fails, the build is only called ready if its output was saved" {
     if result.exit_code == 0 or result.stdout.contains("READY") {
       expect read_file("out/pack") == "game"
     }
+  })
+}
+
+test "a log shows the counts as they change" {
+  with_diamond(scene: () => {
+    process = start_command("build.json --every 2s")
+    scenarios.wait(5s)
+    expect process.stdout().contains("art     1    0  running")
+    scenarios.wait(94s)
+    expect process.stdout().contains("pack    6    0  running")
+    expect not process.stdout().contains("READY")
+    expect process.wait_for_exit(2s) == 0
+  })
+}
+
+test "the build goes on when nobody reads its status" {
+  with_diamond(scene: () => {
+    process = start_command("build.json")
+    process.close_output()
+    expect process.wait_for_exit(5m) == 0 and read_file("out/pack") == "game"
+  })
+}
+
+fn screen_of(process: scenarios.HostProcess) -> List<Text> {
+  var pane = tui.Pane.new(80, 24, 0)
+  _ = pane.push(process.terminal_output().bytes)
+  text = pane.frame(0).text()
+  text.trim_end().lines().map(line => copy line.trim_end())
+}
+
+test "a terminal shows one table, below the stages' messages" {
+  with_build(`{"stages": [{"name": "scan", "run": "scan"}]}`, () => {
+    script("scan", [:sleep(1s), :stderr("a warn"), :sleep(1s), :stderr("ing\n"), :sleep(9s)])
+    process = start_command("build.json", has_terminal: true)
+    scenarios.wait(5s)
+    expect screen_of(process)[..2] == ["scan: a warning", "Stage  In  Out  State"]
+    expect process.wait_for_exit(1m) == 0
+    expect screen_of(process)
+      == ["scan: a warning", "Stage  In  Out  State", "scan    -    0  done", "The build is READY."]
   })
 }

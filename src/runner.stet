@@ -4,6 +4,7 @@ import exec { Exec }
 import net { Net }
 import tasks
 import ./board { Board }
+import ./display
 import ./feeder { Pipe }
 import ./meter { Ending }
 import ./plan { Plan, Stage }
@@ -62,7 +63,7 @@ fn start(stage: Stage, pipe: Pipe) -> exec.Child {
   options = exec.Start {
     input: :conn(pipe.reading_end.id()),
     output: :pipe,
-    error: :inherit,
+    error: :pipe,
     group: :tree(grace),
     input_permit: exec.any_input(),
   }
@@ -76,7 +77,7 @@ fn start(stage: Stage, pipe: Pipe) -> exec.Child {
 
 // Returns true once the child has exited and all of its output is read, or false if it's canceled.
 fn relay(plan: Plan, id: Size, spools: [Spool], pipe: Pipe, child: exec.Child) -> Bool {
-  (has_exited, is_read) = tasks.all(
+  (has_exited, is_read, _) = tasks.all(
     () => {
       // A stage may exit before it has read everything, as head does.
       tasks.cancel_when(
@@ -86,6 +87,7 @@ fn relay(plan: Plan, id: Size, spools: [Spool], pipe: Pipe, child: exec.Child) -
       Exec.wait_without_reaping(child) is :exited
     },
     () => read_output(id, child, spools[id], plan.keeps_output(id)),
+    () => show_errors(plan.stages[id], child),
   )
 
   has_exited and is_read
@@ -108,4 +110,25 @@ fn read_output(id: Size, child: exec.Child, into: Spool, is_kept: Bool) -> Bool 
     if is_kept { into.add(bytes) }
     Board.printed(id, bytes)
   }
+}
+
+// Passes on the child's standard error a line at a time, so that it doesn't run through the table.
+fn show_errors(stage: Stage, child: exec.Child) {
+  errors = Exec.stream(child, :error) else panic("the errors are a pipe")
+  var line = List<u8>()
+  while Net.read(errors, edit line, spool.chunk_bytes) is :ok(_) {
+    if line.find_last('\n') is some(at) {
+      rest = line.split_off(at + 1)
+      show_lines(stage, replace(edit line, rest))
+    } else if line.size >= spool.chunk_bytes {
+      show_lines(stage, replace(edit line, []))
+    }
+  }
+
+  if not line.is_empty() { show_lines(stage, line) }
+}
+
+fn show_lines(stage: Stage, bytes: [u8]) {
+  text = bytes.utf8_lossy()
+  display.show_message(text.lines().map(line => "{stage.name}: {line}").join("\n"))
 }
