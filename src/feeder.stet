@@ -5,10 +5,12 @@ import net { Net }
 import tasks
 import ./board { Board }
 import ./merge { Merge }
+import ./pacing
 import ./plan { Plan }
+import ./records
 import ./spool { Spool }
 
-// This program keeps the reading end too, so that a write never fails when the stage has gone.
+// This program keeps the reading end too, to see when the stage has read what was written.
 pub type Pipe { pub readonly reading_end: net.Conn, writing_end: net.Conn }
 
 pub fn Pipe.new() -> Pipe {
@@ -22,16 +24,18 @@ pub fn Pipe.new() -> Pipe {
 pub fn feed(plan: Plan, id: Size, spools: [Spool], pipe: Pipe) {
   inputs = plan.stages[id].inputs
   separator = plan.separator.byte
-  var merge = Merge(inputs.size)
+  var merge = Merge(inputs.size), limit: Size = 1
   loop {
     _ = board.output_changed.wait_until(() => merge.next(Board.supplies(id)) is not :wait)
     if not tasks.yield_now() { return }
     match merge.next(Board.supplies(id)) {
       :wait => {}
       :send(piece) => {
-        batch = spools[inputs[piece.stream]].read_chunk(piece.start, piece.end)
-        if not write(pipe, id, batch) { return }
+        chunk = spools[inputs[piece.stream]].read_chunk(piece.start, piece.end)
+        batch = records.first_records(chunk, separator, limit)
+        wait = send(pipe, id, batch) else return
         merge.advance(piece, batch, separator)
+        limit = pacing.next_limit(limit, batch.count(byte => byte == separator), wait)
       }
       :finish => {
         Board.input_closed(id)
@@ -44,6 +48,19 @@ pub fn feed(plan: Plan, id: Size, spools: [Spool], pipe: Pipe) {
       }
     }
   }
+}
+
+// Returns how long the stage took to read the batch, or none if the task is canceled first.
+fn send(pipe: Pipe, id: Size, batch: [u8]) -> Duration? {
+  start = Clock.monotonic()
+  if not write(pipe, id, batch) { return none }
+
+  // A whole chunk is more than the pipe holds, so writing it has already waited for the stage.
+  while batch.size < spool.chunk_bytes and Net.peek(pipe.reading_end) is :has_input {
+    if tasks.sleep(pacing.pause_after(Clock.monotonic() - start)) is not :woke { return none }
+  }
+
+  Clock.monotonic() - start
 }
 
 // Meters each part as the pipe accepts it. Returns false if the task is canceled first.

@@ -69,6 +69,12 @@ def test_a_stage_that_stops_reading_holds_nobody_up():
     assert last_row(result, "scan") == ["-", "500,000", "done"]
 
 
+def test_the_count_follows_a_slow_stage_and_not_its_pipe():
+    # All 1,000 records would fit in the pipe.
+    slow = stage("slow", "read a; sleep 0.5; read b; sleep 0.5; exit 1", "scan")
+    assert 2 <= int(last_row(run([stage("scan", "seq 1000"), slow], code=1), "slow")[0]) <= 3
+
+
 def test_input_that_was_cut_short_never_ends():
     # The reader ignores SIGTERM, so it would have time to publish if its input were closed.
     result = run(

@@ -1,0 +1,31 @@
+// Chooses how many records to put in a stage's pipe at a time. A pipe holds thousands of them, so
+// filling it would say nothing about how far a slow stage has got. The feeder writes a batch, and
+// waits until the stage has read it.
+
+// How long a batch should take. A longer one would coarsen the counts, and a shorter one would
+// leave the stage waiting for the feeder more often.
+const target = 200ms
+
+// Returns the most records to send next, after a batch of `records` took `wait` to be read.
+pub fn next_limit(limit: Size, records: Size, wait: Duration) -> Size {
+  // The feeder never stops sending.
+  claim if limit >= 1 { result >= 1 }
+
+  if wait > target * 2 {
+    max(records / (wait / target), 1)
+  } else if wait < target / 2 and records >= limit {
+    limit * 2
+  } else {
+    limit
+  }
+}
+
+// Linux has no event for a pipe becoming empty, so the feeder looks, less often as the wait goes
+// on.
+pub fn pause_after(waited: Duration) -> Duration { (waited / 16).clamp(100us, 20ms) }
+
+test "batches grow while they're read quickly, and shrink at once when they aren't" {
+  expect next_limit(8, 8, 1ms) == 16
+  expect next_limit(8, 3, 1ms) == 8 and next_limit(8, 8, 200ms) == 8
+  expect next_limit(1000, 1000, 2s) == 100 and next_limit(4, 4, 1h) == 1
+}
