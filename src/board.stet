@@ -8,25 +8,39 @@ import ./verdict
 pub const output_changed = tasks.Notify.new()
 pub const stage_ended = tasks.Notify.new()
 
-pub shared port Board = Meters { fed, input_closed, printed, ended, supplies, must_stop, snapshot }
-
-pub type Meters { plan: Plan, meters: List<Meter> }
-
-pub fn Meters.new(plan: Plan) -> Meters {
-  Meters { plan, meters: List.filled(plan.stages.size, Meter(plan.separator.byte)) }
+pub shared port Board = Meters {
+  fed,
+  batch_read,
+  input_closed,
+  printed,
+  ended,
+  supplies,
+  must_stop,
+  snapshot,
+  elapsed,
 }
 
-fn Meters.fed(edit self, id: Size, bytes: [u8]) { @meters[id].fed(bytes) }
+pub type Meters { plan: Plan, meters: List<Meter>, start: MonotonicTime }
 
-fn Meters.input_closed(edit self, id: Size) { @meters[id].input_closed() }
+pub fn Meters.new(plan: Plan) -> Meters {
+  Meters { plan, meters: meter.at_start(plan), start: Clock.monotonic() }
+}
+
+fn Meters.elapsed(self) -> Duration { Clock.monotonic() - @start }
+
+fn Meters.fed(edit self, id: Size, bytes: [u8]) { @meters[id].fed(bytes, @elapsed()) }
+
+fn Meters.batch_read(edit self, id: Size) { @meters[id].batch_read(@elapsed()) }
+
+fn Meters.input_closed(edit self, id: Size) { @meters[id].input_closed(@elapsed()) }
 
 fn Meters.printed(edit self, id: Size, bytes: [u8]) {
-  @meters[id].printed(bytes)
+  @meters[id].printed(bytes, @elapsed())
   output_changed.wake_all()
 }
 
 fn Meters.ended(edit self, id: Size, ending: Ending) {
-  @meters[id].ended(ending)
+  @meters[id].ended(ending, @elapsed())
   output_changed.wake_all()
   stage_ended.wake_all()
 }

@@ -60,6 +60,7 @@ fn send(pipe: Pipe, id: Size, batch: [u8]) -> Duration? {
     if tasks.sleep(pacing.pause_after(Clock.monotonic() - start)) is not :woke { return none }
   }
 
+  Board.batch_read(id)
   Clock.monotonic() - start
 }
 

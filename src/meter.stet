@@ -1,5 +1,9 @@
-// What's known about one stage: what has entered it, what has left it and how it ended.
+// What's known about one stage: what has entered it, what has left it, when, and how it ended.
+// Every `now` is the time since the build began.
+import ./plan { Plan }
 import ./records { Tally }
+import ./stopwatch { Stopwatch }
+import ./timings { Timings }
 
 pub type Ending =
   | exited(Int)
@@ -10,7 +14,9 @@ pub type Ending =
 pub type Meter {
   pub readonly input: Tally,
   pub readonly output: Tally,
+  pub readonly watch: Stopwatch = Stopwatch(),
   pub readonly ending: Ending? = none,
+  ended_at: Duration = 0s,
 }
   // Output that a failure cut short never counts as complete.
   claim @output.is_complete == (@ending is some(:exited(0)))
@@ -19,29 +25,56 @@ pub fn Meter.new(separator: u8) -> Meter {
   Meter { input: Tally(separator), output: Tally(separator) }
 }
 
+// Returns a meter for each stage. A stage with no inputs has come to their end already.
+pub fn at_start(plan: Plan) -> List<Meter> {
+  plan.stages.map(stage => {
+    var meter = Meter(plan.separator.byte)
+    if stage.inputs.is_empty() { meter.input_closed(0s) }
+    meter
+  })
+}
+
 pub fn Meter.has_succeeded(self) -> Bool { @ending is some(:exited(0)) }
 
 pub fn Meter.has_failed(self) -> Bool { @ending is not none and not @has_succeeded() }
 
 // These bytes have been written to the stage's input pipe.
-pub fn Meter.fed(edit self, bytes: [u8]) {
+pub fn Meter.fed(edit self, bytes: [u8], now: Duration) {
   claim @input.stream == old @input.stream + bytes and @output.stream == old @output.stream
 
   @input.add(bytes)
+  @watch.fed(now)
 }
 
-pub fn Meter.input_closed(edit self) { @input.complete() }
+pub fn Meter.batch_read(edit self, now: Duration) {
+  @watch.batch_read(@input.records(), @output.records(), now)
+}
+
+pub fn Meter.input_closed(edit self, now: Duration) {
+  @input.complete()
+  @watch.input_closed(@input.records(), @output.records(), now)
+}
 
 // These bytes have been read from the stage's output pipe.
-pub fn Meter.printed(edit self, bytes: [u8]) {
+pub fn Meter.printed(edit self, bytes: [u8], now: Duration) {
   claim @output.stream == old @output.stream + bytes and @input.stream == old @input.stream
 
   @output.add(bytes)
+  @watch.printed(now)
 }
 
-pub fn Meter.ended(edit self, ending: Ending) {
+pub fn Meter.ended(edit self, ending: Ending, now: Duration) {
   require @ending is none
 
   @ending = ending
+  @ended_at = now
   if ending is :exited(0) { @output.complete() }
+}
+
+// Only a run that succeeded says anything about later ones.
+pub fn Meter.timings(self) -> Timings? {
+  claim (result is not none) == (@ending is some(:exited(0)))
+
+  if not @has_succeeded() { return none }
+  (copy @watch).timings(@input.records(), @output.records(), @ended_at)
 }

@@ -9,7 +9,7 @@ const stages: List<Stage> = [
 
 fn meters_with(endings: [(Size, Ending)]) -> List<Meter> {
   var meters = List.filled(stages.size, Meter('\n'))
-  for (id, ending) in endings { meters[id].ended(ending) }
+  for (id, ending) in endings { meters[id].ended(ending, 1s) }
   meters
 }
 

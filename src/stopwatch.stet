@@ -1,0 +1,76 @@
+// Times one stage. Every `now` is the time since the build began.
+import ./timings { Mark, Timings }
+
+const max_marks = 64
+
+pub type Stopwatch {
+  pub readonly mark: Mark = Mark {},           // As of the last batch that the stage has read.
+  pub readonly batch_since: Duration? = none,  // When the batch that's in its pipe was written.
+  pub readonly longest_pause: Duration = 0s,
+  pub readonly input_end: Duration? = none,
+  pub readonly tail_output_since: Duration? = none,
+  pub readonly last_output: Duration = 0s,
+  warmup: Duration = 0s,
+  marks: List<Mark> = [],
+  mark_spacing: Size = 1,
+}
+
+pub fn Stopwatch.new() -> Stopwatch { Stopwatch {} }
+
+pub fn Stopwatch.fed(edit self, now: Duration) {
+  if @batch_since is none { @batch_since = now }
+}
+
+// The stage has emptied its pipe. `read` and `printed` are its totals so far.
+pub fn Stopwatch.batch_read(edit self, read: Size, printed: Size, now: Duration) {
+  @longest_pause = max(@longest_pause, @pause(now))
+  wait = now - (@batch_since.take() else return)
+  var seconds = @mark.seconds
+  if @mark.read == 0 { @warmup += wait } else { seconds += wait.float_seconds() }
+  @mark = Mark { read, seconds, printed }
+
+  if @marks.last() is some(last) and read - last.read < @mark_spacing { return }
+  @marks.push(@mark)
+  if @marks.size > max_marks {
+    @marks = List.filled_by(max_marks / 2 + 1, at => @marks[at * 2])
+    @mark_spacing = max(read / @marks.size, 1)
+  }
+}
+
+// Only the first call counts.
+pub fn Stopwatch.input_closed(edit self, read: Size, printed: Size, now: Duration) {
+  if @input_end is not none { return }
+  @mark = Mark { ..@mark, read, printed }
+  @input_end = now
+}
+
+pub fn Stopwatch.printed(edit self, now: Duration) {
+  @longest_pause = max(@longest_pause, @pause(now))
+  @last_output = now
+  if @input_end is not none and @tail_output_since is none { @tail_output_since = now }
+}
+
+// How long the stage has been leaving input unread, and printing nothing.
+pub fn Stopwatch.pause(self, now: Duration) -> Duration {
+  if @batch_since is some(since) { now - max(since, @last_output) } else { 0s }
+}
+
+// Sums up a stage that has just exited, with these totals.
+pub fn Stopwatch.timings(take self, read: Size, printed: Size, now: Duration) -> Timings {
+  read_all = @input_end is not none
+  @batch_read(read, printed, now)
+  @input_closed(read, printed, now)
+  input_end = @input_end else panic("the input was just closed")
+  (first, last) = if @tail_output_since is some(since) { (since, @last_output) } else { (now, now) }
+  Timings {
+    warmup: @warmup.float_seconds(),
+    marks: @marks,
+    input: @mark,
+    read_all,
+    longest_pause: @longest_pause.float_seconds(),
+    silence: (first - input_end).float_seconds(),
+    printing: (last - first).float_seconds(),
+    linger: (now - last).float_seconds(),
+    records_out: printed,
+  }
+}
