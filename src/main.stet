@@ -5,8 +5,11 @@ import cli
 import io
 import sockets
 import tasks
+import unix
 import ./board { Board }
 import ./display { Screen }
+import ./history
+import ./meter { Meter }
 import ./plan { Plan }
 import ./report
 import ./runner
@@ -16,6 +19,7 @@ import ./verdict
 // Runs a build, counts the records that pass between its stages, and forecasts when it will finish.
 data Options {
   build: cli.File,
+  history: cli.File?,        // where to keep earlier runs (default: whenready-history.json)
   interval: Interval = 30s,  // how often to print the status when the output isn't a terminal
 }
 
@@ -35,29 +39,44 @@ fn read_plan(path: Path) -> Plan {
 
 fn complain(message: Str) { io.print_error("whenready: {message}") }
 
-fn run(options: Options) -> u8 {
-  build = read_plan(options.build.path())
+// History only helps the forecast, so trouble with it never stops a build.
+fn record_history(path: Path, build: Plan, meters: [Meter]) {
+  history.record(path, build.stages, meters) catch e {
+    complain("this run wasn't added to {path.display()}: {e}")
+  }
+}
+
+// Runs the build to its end, or until a signal comes, and shows `status` meanwhile.
+fn run_build(
+  build: Plan,
+  interval: Duration,
+  status: concurrent fn([Meter]) -> Text,
+) -> (List<Meter>, unix.SignalKind?) {
   spools = List.filled_by(build.stages.size, _ => Spool()) catch e {
     fail CannotStart { message: e.unquoted() }
   }
 
-  (meters, signal) = with Board = board.Meters(build), Screen = display.Drawing {} {
-    (_, received) = sockets.until_signal([:int, :term, :hup], runner.grace * 3, () => {
+  with Board = board.Meters(build), Screen = display.Drawing {} {
+    (_, signal) = sockets.until_signal([:int, :term, :hup], runner.grace * 3, () => {
       tasks.cancel_when(
         () => runner.run(build, spools),
         () => {
-          display.keep_showing(
-            options.interval,
-            () => report.status(build.stages, Board.snapshot()),
-          )
+          display.keep_showing(interval, () => status(Board.snapshot()))
           _ = tasks.sleep(forever)  // The build goes on even if nobody is watching.
         },
       )
     })
 
     display.erase()
-    (Board.snapshot(), received)
+    (Board.snapshot(), signal)
   }
+}
+
+fn run(options: Options) -> u8 {
+  build = read_plan(options.build.path())
+  history_path: Path = options.history?.path() else "whenready-history.json"
+  (meters, signal) = run_build(build, options.interval, now => report.status(build.stages, now))
+  record_history(history_path, build, meters)
 
   if signal is some(kind) { Signals.exit_with_signal(kind) }
   display.show_last(report.status(build.stages, meters))

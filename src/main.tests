@@ -1,5 +1,7 @@
 // These tests run the real main on a simulated machine. The scripts in test/ use real commands.
 import exec { Exec, Script }
+import json
+import tasks
 import extra/tui
 import server/scenarios { CommandResult, read_file, run_command, start_command, write_file }
 
@@ -134,5 +136,43 @@ test "a terminal shows one table, below the stages' messages" {
     expect process.wait_for_exit(1m) == 0
     expect screen_of(process)
       == ["scan: a warning", "Stage  In  Out  State", "scan    -    0  done", "The build is READY."]
+  })
+}
+
+// How many runs of each stage the history file holds.
+fn saved_runs(path: Str = "whenready-history.json") -> List<(Text, Int)> {
+  saved = read_file(path) else return []
+  json.decode<history.History>(saved).entries.map(entry => (entry.name, entry.runs.size))
+}
+
+test "only the stages that succeeded are remembered" {
+  with_diamond(audio_code: 3, () => {
+    expect run_command("build.json --history past").exit_code == 1
+    expect saved_runs("past") == [("scan", 1)] and saved_runs() == []
+  })
+}
+
+test "builds that finish together are all remembered" {
+  with_diamond(scene: () => {
+    results = simulate(only: [], () => tasks.map_index(3, _ => run_command("build.json")))
+    expect results.all(result => result.exit_code == 0 and result.stderr == "")
+    expect saved_runs() == [("scan", 3), ("art", 3), ("audio", 3), ("pack", 3)]
+  })
+}
+
+test "whatever fails, earlier runs aren't lost" {
+  with_diamond(scene: () => {
+    _ = run_command("build.json")
+    _ = simulate(() => run_command("build.json"))
+    expect saved_runs().size == 4 and saved_runs().all(((_, runs)) => runs is 1 | 2)
+  })
+}
+
+test "a damaged history doesn't stop the build, and isn't overwritten" {
+  with_diamond(scene: () => {
+    write_file("whenready-history.json", "oops")
+    result = run_command("build.json")
+    expect result.exit_code == 0 and result.stderr.contains("this run wasn't added")
+    expect read_file("whenready-history.json") == "oops"
   })
 }
