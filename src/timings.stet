@@ -17,4 +17,46 @@ pub data Timings {
   printing: Seconds = 0,       // From there to its last output.
   linger: Seconds = 0,         // From there to the exit.
   records_out: Size = 0,
-} where input.printed <= records_out
+} where input.printed <= records_out and is_rising(marks, input)
+
+fn is_rising(marks: [Mark], last: Mark) -> Bool {
+  for at, mark in marks {
+    next = marks.get(at + 1) else last
+    if mark.read > next.read or mark.seconds > next.seconds or mark.printed > next.printed {
+      return false
+    }
+  }
+
+  true
+}
+
+// Whether it printed most of its records only once its input had ended.
+pub fn Timings.hoards(self) -> Bool { @input.printed * 2 < @records_out }
+
+pub data Spent { seconds: F64, printed: F64 }
+
+// Where the run stood when it had read this share of its input.
+pub fn Timings.at(self, share: F64) -> Spent {
+  read = share * F64(@input.read)
+  passed = @marks.partition_point(mark => F64(mark.read) <= read)
+  from = if passed > 0 { @marks[passed - 1] } else { Mark {} }
+  to = if passed < @marks.size and share < 1 { @marks[passed] } else { @input }
+  part = if to.read > from.read { (read - F64(from.read)) / F64(to.read - from.read) } else { 1.0 }
+  Spent {
+    seconds: from.seconds + (to.seconds - from.seconds) * part,
+    printed: F64(from.printed) + F64(to.printed - from.printed) * part,
+  }
+}
+
+test "a run is read off between its marks" {
+  run = Timings {
+    marks: [Mark { read: 50, seconds: 10 }],
+    input: Mark { read: 100, seconds: 110, printed: 8 },
+    records_out: 8,
+  }
+
+  expect run.at(0) == Spent { seconds: 0, printed: 0 }
+  expect run.at(0.25) == Spent { seconds: 5, printed: 0 }
+  expect run.at(0.75) == Spent { seconds: 60, printed: 4 }
+  expect run.at(1) == Spent { seconds: 110, printed: 8 }
+}

@@ -1,0 +1,52 @@
+// A forecast is worked out twice: once reading the evidence hopefully, and once cautiously.
+
+// `margin` scales what history says, and `sample_margin` what's known only from today.
+pub table Lean | margin: F64 | sample_margin: F64 {
+  early        | 0.85        | 0.6
+  late         | 1.15        | 1.6
+}
+
+// Less than this share of some work says too little about the rest of it.
+pub const telling_share = 0.05
+
+// Chooses between two amounts that the evidence allows.
+pub fn Lean.pick(self, a: F64, b: F64) -> F64 {
+  match self {
+    :early => min(a, b)
+    :late => max(a, b)
+  }
+}
+
+// Estimates what's left of an amount that grows as a stage reads, such as its time or its output.
+// History says that it would be `by_now` at this point, and `total` in the end. Today it's
+// `so_far`, with the share `done` of the input read.
+pub fn Lean.rest(self, by_now: F64, total: F64, so_far: F64, done: F64) -> F64 {
+  left = total - by_now
+  at_todays_rate = if done > 0 { so_far * (1 - done) / done } else { left }
+  if total <= 0 { return at_todays_rate }
+
+  // One reading trusts today as far as the work has got, and the other trusts it entirely.
+  partly = left * (so_far + left) / total
+  entirely = if by_now >= total * telling_share {
+    left * so_far / by_now
+  } else if so_far >= total * telling_share {
+    at_todays_rate
+  } else {
+    partly
+  }
+
+  @pick(partly, entirely)
+}
+
+test "on a day like the last, history says what's left, however uneven the work is" {
+  expect each(Lean.all).rest(by_now: 10, total: 100, so_far: 10, done: 0.9) == 90
+}
+
+test "on a slow day, both estimates grow" {
+  expect Lean.early.rest(by_now: 50, total: 100, so_far: 150, done: 0.5) == 100
+  expect Lean.late.rest(by_now: 50, total: 100, so_far: 150, done: 0.5) == 150
+}
+
+test "what history never saw goes on at today's rate" {
+  expect each(Lean.all).rest(by_now: 0, total: 0, so_far: 5, done: 0.25) == 15
+}

@@ -1,0 +1,75 @@
+// Estimates what's left of a stage's tail, which is all that it does after its input has ended.
+import ./lean { Lean, telling_share }
+import ./meter { Meter }
+import ./timings { Timings }
+
+// Seconds by which a stage may overrun without its history being doubted.
+const slack = 1.0
+
+// The seconds left in each phase, and the records that it has yet to print.
+pub data Tail {
+  silence: F64 = 0,
+  printing: F64 = 0,
+  linger: F64 = 0,
+  records: F64 = 0,
+  is_overdue: Bool = false,  // Today has already gone beyond this estimate.
+}
+
+// A tail that's taken as a whole, for a stage that prints as it reads, or never prints.
+pub fn plain(seconds: F64, records: F64, meter: Meter, now: Duration) -> Tail {
+  left = seconds - time_in_tail(meter, now)
+  Tail { printing: max(left, 0), records, is_overdue: left < -slack }
+}
+
+// `scale` is today's input over that of the earlier run.
+pub fn like_run(run: Timings, scale: F64, meter: Meter, now: Duration, lean: Lean) -> Tail {
+  // One run can't show whether its tail is a fixed cost or grows with the input.
+  growth = lean.pick(1, scale)
+  stretch = growth * lean.margin
+  if not run.hoards() {
+    seconds = (run.silence + run.printing + run.linger) * stretch
+    return plain(seconds, F64(run.records_out - run.input.printed) * scale, meter, now)
+  }
+
+  // Nor whether a few records, such as a list of archives, would become more.
+  output_growth = (if run.records_out * 2 >= run.input.read { scale } else { growth }) * lean.margin
+  total = F64(run.records_out) * output_growth
+  printed = F64(meter.output.records())
+  records = max(total - printed, 0)
+  has_too_many = printed > total.ceil()
+  linger = run.linger * stretch
+  usual_printing = run.printing * output_growth * lean.margin
+
+  since = meter.watch.tail_output_since else {
+    silence = run.silence * stretch - time_in_tail(meter, now)
+    return Tail {
+      silence: max(silence, 0),
+      printing: usual_printing,
+      linger,
+      records,
+      is_overdue: has_too_many or silence < -slack,
+    }
+  }
+
+  spent = (meter.watch.last_output - since).float_seconds()
+  quiet = (now - meter.watch.last_output).float_seconds()
+  in_tail = printed - F64(meter.watch.mark.printed)
+  printing = printing_left(usual_printing, spent, in_tail, records, lean) - quiet
+  Tail {
+    printing: max(printing, 0),
+    linger: max(linger + min(printing, 0), 0),
+    records,
+    is_overdue: has_too_many or printing + linger < -slack,
+  }
+}
+
+// Output often comes in bursts, so today's rate replaces the usual time only once that has passed.
+fn printing_left(usual: F64, spent: F64, printed: F64, to_print: F64, lean: Lean) -> F64 {
+  if printed <= (printed + to_print) * telling_share { return max(usual - spent, 0) }
+  at_todays_rate = spent * to_print / printed * lean.margin
+  if spent > usual { at_todays_rate } else { lean.pick(at_todays_rate, usual - spent) }
+}
+
+fn time_in_tail(meter: Meter, now: Duration) -> F64 {
+  if meter.watch.input_end is some(end) { (now - end).float_seconds() } else { 0 }
+}
