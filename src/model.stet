@@ -1,0 +1,162 @@
+// Describes the work that one stage has left, without regard to when its input will come.
+import ./lean { Lean }
+import ./meter { Meter }
+import ./tail { Tail }
+import ./timings { Timings }
+
+// The input that's left is cut into this many equal slices.
+pub const slices = 64
+
+// With no history, a stage has to read and print this many records to show its pace and its yield.
+// One that has only read may be hoarding, and there's no telling how long its tail will be.
+const sample_records = 3
+
+pub type Doubt = no_evidence | stalled | overdue
+
+pub data Model {
+  to_read: F64,
+  warmup: F64,
+  seconds: List<F64>,  // What each slice takes.
+  printed: List<F64>,  // What each slice yields.
+  tail: Tail,
+  reads_all: Bool,
+}
+
+// One stage as it stands, supposing that `total_in` records reach it in all.
+pub data Situation { meter: read Meter, total_in: F64, now: Duration, lean: Lean }
+
+pub fn has_sample(meter: Meter) -> Bool {
+  meter.watch.mark.read >= sample_records and meter.watch.mark.printed >= sample_records
+}
+
+// Follows one of the earlier runs that today hasn't contradicted, and `choice` says which. If there
+// are none, it follows today's own progress.
+pub fn choose(runs: [Timings], choice: Size, today: Situation) -> Model {
+  claim if runs.is_empty() and not has_sample(today.meter) { fails }
+
+  // A run that had nothing to do doesn't show how long the work takes.
+  relevant = runs.filter(run => run.input.read > 0 or today.total_in == 0)
+  if relevant.is_empty() and not has_sample(today.meter) { fail Doubt.no_evidence }
+  if is_stalled(relevant, today) { fail Doubt.stalled }
+
+  cautious = Situation { ..today, lean: :late }
+  fitting = relevant.filter(run => not tail_like(run, cautious).is_overdue)
+  if not fitting.is_empty() { return like_run(fitting[choice % fitting.size], today) }
+  if not has_sample(today.meter) or like_today(cautious).tail.is_overdue { fail Doubt.overdue }
+  like_today(today)
+}
+
+fn is_stalled(runs: [Timings], today: Situation) -> Bool {
+  var longest = today.meter.watch.longest_pause.float_seconds()
+  for run in runs { longest = max(longest, run.longest_pause) }
+  today.meter.watch.pause(today.now).float_seconds() > longest * 2 + 5
+}
+
+// How many records the stage will read in all, if it stops where that run did.
+fn total_read(run: Timings, today: Situation) -> F64 {
+  if run.read_all { return today.total_in }
+  min(today.total_in, F64(max(run.input.read, today.meter.input.records())))
+}
+
+fn scale_from(run: Timings, today: Situation) -> F64 {
+  if run.input.read > 0 { total_read(run, today) / F64(run.input.read) } else { 1 }
+}
+
+fn tail_like(run: Timings, today: Situation) -> Tail {
+  tail.like_run(run, scale_from(run, today), today.meter, today.now, today.lean)
+}
+
+fn like_run(run: Timings, today: Situation) -> Model {
+  mark = today.meter.watch.mark
+  total = total_read(run, today)
+  scale = scale_from(run, today)
+  done = if total > 0 { F64(mark.read) / total } else { 1.0 }
+  ahead = List.filled_by(slices + 1, at => run.at(done + (1 - done) * F64(at) / F64(slices)))
+
+  seconds = spread(ahead.map(point => point.seconds * scale), mark.seconds, done, today.lean)
+  printed = if run.hoards() {
+    evenly(0)
+  } else {
+    spread(ahead.map(point => point.printed * scale), F64(mark.printed), done, today.lean)
+  }
+
+  to_read = total - F64(mark.read)
+  var model = Model {
+    to_read,
+    warmup: if mark.read == 0 and to_read > 0 { run.warmup * today.lean.margin } else { 0 },
+    seconds: seconds.map(each => each * today.lean.margin),
+    printed,
+    tail: tail_like(run, today),
+    reads_all: run.read_all,
+  }
+
+  model.credit_time(today)
+  if not run.hoards() { model.credit_output(today.meter) }
+  model
+}
+
+fn like_today(today: Situation) -> Model {
+  mark = today.meter.watch.mark
+  margin = today.lean.sample_margin
+  pace = mark.seconds / F64(mark.read - 1) * margin  // The first record was the warm-up.
+  yield_per_record = F64(mark.printed) / F64(mark.read) * margin
+  to_read = today.total_in - F64(mark.read)
+
+  // When its input ends, it may still have a record or two in hand.
+  in_hand = today.lean.pick(0, 2)
+  var model = Model {
+    to_read,
+    warmup: 0,
+    seconds: evenly(to_read * pace),
+    printed: evenly(to_read * yield_per_record),
+    tail: tail.plain(in_hand * pace, in_hand * yield_per_record, today.meter, today.now),
+    reads_all: true,
+  }
+
+  model.credit_time(today)
+  model.credit_output(today.meter)
+  model
+}
+
+// Estimates what's left of an amount, and shares it among the slices as history did. `usual` is
+// what history says the amount would be now, and after each slice.
+fn spread(usual: [F64], so_far: F64, done: F64, lean: Lean) -> List<F64> {
+  rest = lean.rest(usual[0], usual[slices], so_far, done)
+  usual_rest = usual[slices] - usual[0]
+  if usual_rest <= 0 { return evenly(rest) }
+  List.filled_by(slices, at => rest * (usual[at + 1] - usual[at]) / usual_rest)
+}
+
+fn evenly(amount: F64) -> List<F64> { List.filled(slices, amount / F64(slices)) }
+
+// Takes off the time that has gone into the batch in the pipe, up to that batch's share of the
+// work.
+fn Model.credit_time(edit self, today: Situation) {
+  since = today.meter.watch.batch_since else return
+  waited = (today.now - since).float_seconds()
+  read = today.meter.watch.mark.read
+  if read == 0 {
+    @warmup = max(@warmup - waited, 0)
+  } else if @to_read > 0 {
+    batch_seconds = @seconds.sum() * F64(today.meter.input.records() - read) / @to_read
+    _ = take_from_front(edit @seconds, min(waited, batch_seconds))
+  }
+}
+
+// Takes off the records that have been printed since the last mark.
+fn Model.credit_output(edit self, meter: Meter) {
+  beyond = take_from_front(edit @printed, F64(meter.output.records() - meter.watch.mark.printed))
+  @tail.records = max(@tail.records - beyond, 0)
+}
+
+// Returns the part of `amount` that there wasn't enough to take.
+fn take_from_front(edit amounts: [F64], amount: F64) -> F64 {
+  var left = amount
+  for edit each in amounts {
+    part = min(each, left)
+    each -= part
+    left -= part
+  }
+
+  left
+}

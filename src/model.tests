@@ -1,0 +1,73 @@
+import ./timings { Mark }
+
+// It took a second for each of 100 records, and printed three for each.
+const cook = Timings {
+  warmup: 20,
+  input: Mark { read: 100, seconds: 100, printed: 300 },
+  longest_pause: 20,
+  records_out: 300,
+}
+
+// A stage that has read `count` records, and has the next one in its pipe.
+fn after_reading(count: Int, pace: Duration, printed_each: Int) -> Meter {
+  var meter = Meter('\n')
+  for at in 0..count {
+    meter.fed("a\n", pace * at)
+    meter.printed("b\n".repeat(printed_each), pace * at)
+    meter.batch_read(pace * (at + 1))
+  }
+
+  meter.fed("a\n", pace * count)
+  meter
+}
+
+fn model_of(runs: [Timings], meter: Meter, total_in: F64, now: Duration, lean: Lean) -> Model {
+  choose(runs, 0, Situation { meter, total_in, now, lean })
+}
+
+test "history is scaled to today's input" {
+  model = model_of([cook], Meter('\n'), 200, 0s, :late)
+  expect model.warmup.round() == 23 and model.seconds.sum().round() == 230
+  expect model.printed.sum().round() == 600
+}
+
+test "today's pace and yield correct history" {
+  meter = after_reading(50, 3s, 1)
+  early = model_of([cook], meter, 100, 150s, :early)
+  late = model_of([cook], meter, 100, 150s, :late)
+  expect 75 < early.seconds.sum() < 150 < late.seconds.sum() < 180
+  expect early.printed.sum().round() == 50 and late.printed.sum().round() == 100
+}
+
+test "with no history, a stage has to be seen both reading and printing" {
+  expect model_of([], Meter('\n'), 100, 0s, :late) fails Doubt.no_evidence
+  expect model_of([], after_reading(2, 1s, 9), 100, 2s, :late) fails Doubt.no_evidence
+  expect model_of([], after_reading(50, 1s, 0), 100, 50s, :late) fails Doubt.no_evidence
+  expect model_of([], after_reading(50, 1s, 1), 100, 50s, :late).seconds.sum().round() == 80
+}
+
+test "a run with no input is no guide to one that has some" {
+  idle = Timings { silence: 1 }
+  expect model_of([idle], Meter('\n'), 100, 0s, :late) fails Doubt.no_evidence
+  expect model_of([idle], Meter('\n'), 0, 0s, :late).to_read == 0
+}
+
+test "a pause far longer than any before is a stall" {
+  meter = after_reading(50, 1s, 3)
+  _ = model_of([cook], meter, 100, 50s + 44s, :late)
+  expect model_of([cook], meter, 100, 50s + 46s, :late) fails Doubt.stalled
+}
+
+test "a run that today has outlasted gives way to a longer one, if there is one" {
+  var meter = Meter('\n')
+  meter.input_closed(0s)
+  runs = [Timings { silence: 10 }, Timings { silence: 100 }]
+  expect model_of(runs, meter, 0, 50s, :early).tail.printing.round() == 35
+  expect model_of(runs, meter, 0, 200s, each(Lean.all)) fails Doubt.overdue
+}
+
+test "a stage that stopped reading early is expected to again" {
+  head = Timings { input: Mark { read: 7, printed: 5 }, read_all: false, records_out: 5 }
+  model = model_of([head], Meter('\n'), 1000, 0s, :late)
+  expect model.to_read == 7 and model.printed.sum().round() == 5
+}
