@@ -1,0 +1,85 @@
+// Plays one stage's model forward against the arrival of its input, to find when its output will
+// appear and when it will exit. Times are seconds from now.
+import ./lean { Lean }
+import ./model { Model, slices }
+
+// Some records that a stage will have printed by a certain time.
+pub data Parcel { at: F64, records: F64 }
+
+pub data Flow {
+  printed: F64,                // So far.
+  parcels: List<Parcel> = [],  // Still to be printed.
+  ends: F64 = 0,
+  held_up_by: Size? = none,  // Which of its inputs decides when it ends.
+}
+
+pub fn Flow.total(self) -> F64 { @printed + @parcels.sum(parcel => parcel.records) }
+
+// By the time `at`, `count` of the unread records will have come, the last of them from `input`.
+data Arrival { count: F64, at: F64, input: Size? }
+
+// How far the stage has been played, and the last input that it had to wait for.
+data Cursor { time: F64, held_up_by: Size? }
+
+fn Cursor.wait_until(edit self, time: F64, input: Size?) {
+  if time > @time {
+    @time = time
+    @held_up_by = input
+  }
+}
+
+fn Cursor.wait_for_record(edit self, arrivals: [Arrival], count: F64) {
+  if arrivals.get(arrivals.partition_point(arrival => arrival.count < count)) is some(arrival) {
+    @wait_until(arrival.at, arrival.input)
+  }
+}
+
+// The stage has read `read` records of `inputs`, and has printed `printed`.
+pub fn play(model: Model, inputs: [read Flow], read: F64, printed: F64, lean: Lean) -> Flow {
+  arrivals = merge_arrivals(inputs, read)
+
+  // A stage that never has to wait is held up by its own backlog, so its largest input is named.
+  var cursor = Cursor { time: 0, held_up_by: inputs.find_max_by(input => input.total()) }
+  var parcels = List<Parcel>()
+  per_slice = model.to_read / F64(slices)
+  for slice in 0..slices {
+    // The hundredths keep a rounding error from reaching into the next parcel.
+    cursor.wait_for_record(arrivals, (F64(slice) + 0.01) * per_slice)
+    if slice == 0 { cursor.time += model.warmup }
+    start = cursor.time
+    cursor.time += model.seconds[slice]
+    cursor.wait_for_record(arrivals, (F64(slice) + 0.99) * per_slice)
+    parcels.push(Parcel { at: lean.pick(start, cursor.time), records: model.printed[slice] })
+  }
+
+  if model.reads_all {
+    for at, input in inputs { cursor.wait_until(input.ends, at) }
+  }
+
+  cursor.time += model.tail.silence
+  for _ in 0..slices {
+    start = cursor.time
+    cursor.time += model.tail.printing / F64(slices)
+    parcels.push(Parcel {
+      at: lean.pick(start, cursor.time),
+      records: model.tail.records / F64(slices),
+    })
+  }
+
+  Flow { printed, parcels, ends: cursor.time + model.tail.linger, held_up_by: cursor.held_up_by }
+}
+
+// Lists the unread input in order of arrival, starting with what's waiting already.
+fn merge_arrivals(inputs: [read Flow], read: F64) -> List<Arrival> {
+  backlog = inputs.sum(input => input.printed) - read
+  var arrivals: List<Arrival> = [Arrival { count: backlog, at: 0, input: none }]
+  for at, input in inputs {
+    for parcel in input.parcels {
+      arrivals.push(Arrival { count: parcel.records, at: parcel.at, input: at })
+    }
+  }
+
+  arrivals.sort_by(arrival => arrival.at)
+  for at in 1..arrivals.size { arrivals[at].count += arrivals[at - 1].count }
+  arrivals
+}
