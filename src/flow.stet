@@ -1,7 +1,7 @@
 // Plays one stage's model forward against the arrival of its input, to find when its output will
 // appear and when it will exit. Times are seconds from now.
 import ./lean { Lean }
-import ./model { Model, slices }
+import ./model { Model, max_slices }
 
 // Some records that a stage will have printed by a certain time.
 pub data Parcel { at: F64, records: F64 }
@@ -28,9 +28,12 @@ fn Cursor.wait_until(edit self, time: F64, input: Size?) {
   }
 }
 
-fn Cursor.wait_for_record(edit self, arrivals: [Arrival], count: F64) {
-  if arrivals.get(arrivals.partition_point(arrival => arrival.count < count)) is some(arrival) {
-    @wait_until(arrival.at, arrival.input)
+// Waits until `delay` after `count` records have come.
+fn Cursor.wait_for_record(edit self, arrivals: [Arrival], count: F64, delay: F64) {
+  // A rounding error mustn't reach into the next parcel.
+  enough = count * (1 - 1e-9)
+  if arrivals.get(arrivals.partition_point(arrival => arrival.count < enough)) is some(arrival) {
+    @wait_until(arrival.at + delay, arrival.input)
   }
 }
 
@@ -41,14 +44,14 @@ pub fn play(model: Model, inputs: [read Flow], read: F64, printed: F64, lean: Le
   // A stage that never has to wait is held up by its own backlog, so its largest input is named.
   var cursor = Cursor { time: 0, held_up_by: inputs.find_max_by(input => input.total()) }
   var parcels = List<Parcel>()
-  per_slice = model.to_read / F64(slices)
-  for slice in 0..slices {
-    // The hundredths keep a rounding error from reaching into the next parcel.
-    cursor.wait_for_record(arrivals, (F64(slice) + 0.01) * per_slice)
+  per_slice = model.to_read / F64(model.seconds.size)
+  for slice, seconds in model.seconds {
+    done = F64(slice) * per_slice
+    cursor.wait_for_record(arrivals, done + min(per_slice, 1), 0)
     if slice == 0 { cursor.time += model.warmup }
     start = cursor.time
-    cursor.time += model.seconds[slice]
-    cursor.wait_for_record(arrivals, (F64(slice) + 0.99) * per_slice)
+    cursor.time += seconds
+    cursor.wait_for_record(arrivals, done + per_slice, seconds / max(per_slice, 1))
     parcels.push(Parcel { at: lean.pick(start, cursor.time), records: model.printed[slice] })
   }
 
@@ -56,13 +59,16 @@ pub fn play(model: Model, inputs: [read Flow], read: F64, printed: F64, lean: Le
     for at, input in inputs { cursor.wait_until(input.ends, at) }
   }
 
+  // The tail's printing is timed from its first record, so that one may come at once.
   cursor.time += model.tail.silence
-  for _ in 0..slices {
+  first = if lean is :early { min(model.tail.records, 1) } else { 0.0 }
+  parcels.push(Parcel { at: cursor.time, records: first })
+  for _ in 0..max_slices {
     start = cursor.time
-    cursor.time += model.tail.printing / F64(slices)
+    cursor.time += model.tail.printing / F64(max_slices)
     parcels.push(Parcel {
       at: lean.pick(start, cursor.time),
-      records: model.tail.records / F64(slices),
+      records: (model.tail.records - first) / F64(max_slices),
     })
   }
 

@@ -5,8 +5,8 @@ fn relay(seconds: F64) -> Model {
   Model {
     to_read: 64,
     warmup: 0,
-    seconds: List.filled(slices, seconds / 64),
-    printed: List.filled(slices, 1.0),
+    seconds: List.filled(64, seconds / 64),
+    printed: List.filled(64, 1.0),
     tail: Tail {},
     reads_all: true,
   }
@@ -27,7 +27,7 @@ test "stages that stream overlap, so the slower one sets the time" {
 test "nothing overlaps with a stage that hoards" {
   hoarder = Model {
     ..relay(0),
-    printed: List.filled(slices, 0.0),
+    printed: List.filled(64, 0.0),
     tail: Tail { silence: 100, records: 64 },
   }
 

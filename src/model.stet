@@ -4,14 +4,16 @@ import ./meter { Meter }
 import ./tail { Tail }
 import ./timings { Timings }
 
-// The input that's left is cut into this many equal slices.
-pub const slices = 64
+// The input that's left is cut into equal slices, of a record each unless that would be too many.
+pub const max_slices = 64
+
+fn slices_for(records: F64) -> Size { records.ceil().to_int_clamped(1, max_slices) }
 
 // With no history, a stage has to read and print this many records to show its pace and its yield.
 // One that has only read may be hoarding, and there's no telling how long its tail will be.
 const sample_records = 3
 
-pub type Doubt = no_evidence | stalled | overdue
+pub type Doubt = no_evidence | stalled | overdue | too_far_off
 
 pub data Model {
   to_read: F64,
@@ -71,16 +73,17 @@ fn like_run(run: Timings, today: Situation) -> Model {
   total = total_read(run, today)
   scale = scale_from(run, today)
   done = if total > 0 { F64(mark.read) / total } else { 1.0 }
+  to_read = total - F64(mark.read)
+  slices = slices_for(to_read)
   ahead = List.filled_by(slices + 1, at => run.at(done + (1 - done) * F64(at) / F64(slices)))
 
   seconds = spread(ahead.map(point => point.seconds * scale), mark.seconds, done, today.lean)
   printed = if run.hoards() {
-    evenly(0)
+    evenly(0, slices)
   } else {
     spread(ahead.map(point => point.printed * scale), F64(mark.printed), done, today.lean)
   }
 
-  to_read = total - F64(mark.read)
   var model = Model {
     to_read,
     warmup: if mark.read == 0 and to_read > 0 { run.warmup * today.lean.margin } else { 0 },
@@ -107,8 +110,8 @@ fn like_today(today: Situation) -> Model {
   var model = Model {
     to_read,
     warmup: 0,
-    seconds: evenly(to_read * pace),
-    printed: evenly(to_read * yield_per_record),
+    seconds: evenly(to_read * pace, slices_for(to_read)),
+    printed: evenly(to_read * yield_per_record, slices_for(to_read)),
     tail: tail.plain(in_hand * pace, in_hand * yield_per_record, today.meter, today.now),
     reads_all: true,
   }
@@ -121,13 +124,14 @@ fn like_today(today: Situation) -> Model {
 // Estimates what's left of an amount, and shares it among the slices as history did. `usual` is
 // what history says the amount would be now, and after each slice.
 fn spread(usual: [F64], so_far: F64, done: F64, lean: Lean) -> List<F64> {
+  slices = usual.size - 1
   rest = lean.rest(usual[0], usual[slices], so_far, done)
   usual_rest = usual[slices] - usual[0]
-  if usual_rest <= 0 { return evenly(rest) }
+  if usual_rest <= 0 { return evenly(rest, slices) }
   List.filled_by(slices, at => rest * (usual[at + 1] - usual[at]) / usual_rest)
 }
 
-fn evenly(amount: F64) -> List<F64> { List.filled(slices, amount / F64(slices)) }
+fn evenly(amount: F64, slices: Size) -> List<F64> { List.filled(slices, amount / F64(slices)) }
 
 // Takes off the time that has gone into the batch in the pipe, up to that batch's share of the
 // work.

@@ -33,10 +33,10 @@ pub fn like_run(run: Timings, scale: F64, meter: Meter, now: Duration, lean: Lea
 
   // Nor whether a few records, such as a list of archives, would become more.
   output_growth = (if run.records_out * 2 >= run.input.read { scale } else { growth }) * lean.margin
-  total = F64(run.records_out) * output_growth
+  total = (F64(run.records_out) * output_growth).round()
   printed = F64(meter.output.records())
   records = max(total - printed, 0)
-  has_too_many = printed > total.ceil()
+  has_too_many = printed > total
   linger = run.linger * stretch
   usual_printing = run.printing * output_growth * lean.margin
 

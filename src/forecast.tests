@@ -1,0 +1,167 @@
+import ./rehearsal { Actor, Rehearsal, history_of }
+
+// scan feeds textures, which discards and multiplies, and audio. Both feed pack, which hoards, and
+// upload follows that.
+fn game(assets: Size = 200, texture_pace: Duration = 3s, audio_pace: Duration = 1s) -> List<Actor> {
+  [
+    Actor { count: assets, pace: 200ms },
+    Actor { inputs: [0], pace: texture_pace, yields: (3, 2) },
+    Actor { inputs: [0], pace: audio_pace, yields: (1, 10) },
+    Actor { inputs: [1, 2], pace: 100ms, hoards_for: 2m },
+    Actor { inputs: [3], pace: 500ms, yields: (0, 1) },
+  ]
+}
+
+fn forecast_at(today: Rehearsal, runs: [List<Timings>], now: Duration) -> Forecast {
+  forecast(Evidence { stages: today.stages, meters: today.meters_at(now), runs, now })
+}
+
+fn window_at(today: Rehearsal, runs: [List<Timings>], now: Duration) -> Window {
+  :expected(window) = forecast_at(today, runs, now).build else panic("no window at {now}")
+  window
+}
+
+// From `first_tenth` of the build on, the true end is in the window, and the window is no wider
+// than `percent` of the build.
+fn expect_good_forecasts(today: Rehearsal, earlier: [Rehearsal], first_tenth: Int, percent: Int) {
+  end = today.ends.max() else panic("no stages")
+  runs = history_of(earlier)
+  for tenth in first_tenth..10 {
+    now = end * tenth / 10
+    window = window_at(today, runs, now)
+    expect window.early.after <= end - now <= window.late.after
+    expect window.late.after - window.early.after <= end * percent / 100
+  }
+}
+
+test "a day like the last is forecast from the start" {
+  expect_good_forecasts(Rehearsal(game()), [Rehearsal(game())], first_tenth: 0, percent: 70)
+  expect_good_forecasts(Rehearsal(game()), [Rehearsal(game())], first_tenth: 1, percent: 35)
+}
+
+test "a day with more or fewer assets is forecast once they've been listed" {
+  today = Rehearsal(game(assets: each(60, 500)))
+
+  // The window is wide, since one run can't show whether pack's tail depends on its input.
+  expect_good_forecasts(today, [Rehearsal(game())], first_tenth: 1, percent: 60)
+}
+
+test "a slower or a faster day is forecast from its own pace" {
+  today = Rehearsal(game(texture_pace: each(1500ms, 9s)))
+  expect_good_forecasts(today, [Rehearsal(game())], first_tenth: 1, percent: 80)
+}
+
+test "heavy assets at the end of the list are expected" {
+  var actors = game()
+  actors[1].heavy_from = 180
+  expect_good_forecasts(Rehearsal(actors), [Rehearsal(actors)], first_tenth: 1, percent: 35)
+}
+
+test "the work still to come allows for stages that multiply, discard and hoard" {
+  today = Rehearsal(game())
+  stages = forecast_at(today, history_of([today]), 300s).stages
+  expect stages[1].to_come == (100, 100)
+  expect stages[3].to_come is some((fewest, most)) and 148 <= fewest <= 152 and 148 <= most <= 152
+  expect stages[4].to_come is some((low, high)) and 260 < low < 320 < high < 380
+}
+
+test "the branch is the one that's slow today" {
+  runs = history_of([Rehearsal(game())])
+  expect window_at(Rehearsal(game()), runs, 60s).late.branch == [0, 1, 3, 4]
+  expect window_at(Rehearsal(game(audio_pace: 6s)), runs, 60s).late.branch == [0, 2, 3, 4]
+}
+
+test "the early and the late time may have different branches" {
+  quick = Rehearsal(game(audio_pace: 1s))
+  window = window_at(quick, history_of([quick, Rehearsal(game(audio_pace: 6s))]), 0s)
+  expect window.early.branch == [0, 1, 3, 4] and window.late.branch == [0, 2, 3, 4]
+}
+
+test "a first run is unknown while its source runs or a stage hoards, and then it's forecast" {
+  today = Rehearsal(game())
+  runs = List.filled(5, List<Timings>())
+  expect forecast_at(today, runs, 10s).build == :unknown(Unknown { stage: 0, doubt: :no_evidence })
+  later = forecast_at(today, runs, 100s)
+  expect later.build == :unknown(Unknown { stage: 3, doubt: :no_evidence })
+  expect later.stages[1].outlook is :expected(window)
+    and window.early.after < 500s < window.late.after
+  expect later.stages[3].to_come is not none and later.stages[4].to_come is none
+}
+
+test "a source that has outgrown its history is unknown" {
+  expect forecast_at(Rehearsal(game(assets: 500)), history_of([Rehearsal(game())]), 60s).build
+    == :unknown(Unknown { stage: 0, doubt: :overdue })
+}
+
+test "an optional stage has no say in the build's forecast" {
+  var runs = history_of([Rehearsal(game())])
+  window = window_at(Rehearsal(game()), runs, 0s)
+  today = Rehearsal(game() + [Actor { inputs: [0], pace: 1h, is_required: false }])
+  runs.push([])
+  result = forecast_at(today, runs, 0s)
+  expect result.build == :expected(window) and result.stages[5].outlook is :unknown(_)
+}
+
+type Few = Int where 0 <= it <= 3
+type Count = Int where 0 <= it <= 40
+type Percent = Int where 0 <= it < 100
+data Role { inputs: (Few, Few), count: Count, pace: Count, printed: Few, read: Few, hoards: Count? }
+
+fn cast(roles: [Role]) -> Rehearsal {
+  Rehearsal(List.filled_by(roles.size, id => {
+    role = roles[id]
+    inputs = Set.of([role.inputs.0, role.inputs.1]).keys().filter(input => input < id)
+    Actor {
+      inputs: inputs.map(input => Size(input)),
+      count: if inputs.is_empty() { role.count } else { 0 },
+      pace: 1s * role.pace,
+      yields: (role.printed, role.read + 1),
+      hoards_for: role.hoards.map(seconds => 1s * seconds),
+    }
+  }))
+}
+
+test "a build that repeats exactly ends inside its window" (roles: [Role; 4], percent: Percent) {
+  today = cast(roles)
+  end = today.ends.max() else panic("no stages")
+  if end == 0s { return }
+  now = end * percent / 100
+  window = window_at(today, history_of([today]), now)
+  expect window.early.after <= end - now <= window.late.after
+}
+
+test "any history gives a sane forecast" (then: [Role; 4], roles: [Role; 4], percent: Percent) {
+  today = cast(roles)
+  now = (today.ends.max() else panic("no stages")) * percent / 100
+  for stage in forecast_at(today, history_of([cast(then)]), now).stages {
+    if stage.to_come is some((fewest, most)) { expect 0 <= fewest <= most }
+    if stage.outlook is :expected(window) { expect window.early.after >= 0s }
+    expect stage.outlook is not :unknown(Unknown { doubt: :too_far_off, .. })
+  }
+}
+
+test "a record has to arrive whole before work on it begins" {
+  today = Rehearsal([
+    Actor { count: 2 },
+    Actor { inputs: [0], pace: 1m, yields: (2, 3) },
+    Actor { inputs: [1], pace: 1m },
+  ])
+  window = window_at(today, history_of([today]), 0s)
+  expect window.early.after <= 3m <= window.late.after
+}
+
+test "the margins never turn one record into part of one" {
+  today = Rehearsal([
+    Actor { count: 1, hoards_for: 2m },
+    Actor { count: 1, hoards_for: 1m },
+    Actor { inputs: [0, 1], pace: 1m },
+  ])
+  window = window_at(today, history_of([today]), 0s)
+  expect window.early.after <= 3m <= window.late.after
+}
+
+test "a source's first record comes as soon as its silence ends" {
+  today = Rehearsal([Actor { count: 2, pace: 2m }, Actor { inputs: [0], pace: 2m }])
+  window = window_at(today, history_of([today]), 115s)
+  expect window.early.after <= 6m - 115s <= window.late.after
+}

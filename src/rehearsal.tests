@@ -1,0 +1,95 @@
+// Plays made-up builds a record at a time, with none of the forecast's code, to give its tests real
+// meters and the true finishing time.
+import ./meter { Ending, Meter }
+import ./plan { Stage }
+import ./timings { Timings }
+
+pub data Actor {
+  inputs: List<Size> = [],
+  count: Size = 0,                // How many records a stage with no inputs prints.
+  pace: Duration = 0s,            // For each record.
+  heavy_from: Size? = none,       // From this record on, the pace is ten times slower.
+  yields: (Size, Size) = (1, 1),  // It prints this many records for that many.
+  hoards_for: Duration? = none,   // It prints only this long after its input has ended.
+  is_required: Bool = true,
+}
+
+type Action = feed | read | close | print(Size) | exit
+data Event { at: Duration, stage: Size, action: Action }
+
+pub type Rehearsal { pub stages: List<Stage>, pub ends: List<Duration>, events: List<Event> }
+
+pub fn Rehearsal.new(actors: [Actor]) -> Rehearsal {
+  var rehearsal = Rehearsal { stages: [], ends: [], events: [] }
+  for actor in actors { rehearsal.add(actor) }
+  rehearsal.events.sort_by(event => event.at)
+  rehearsal
+}
+
+fn Rehearsal.add(edit self, actor: Actor) {
+  stage = @stages.size
+  @stages.push(Stage {
+    name: "s{stage}",
+    command: "x",
+    inputs: actor.inputs,
+    is_required: actor.is_required,
+  })
+
+  var arrivals = List.filled(actor.count, 0s)
+  for event in @events {
+    if actor.inputs.has(event.stage) and event.action is :print(count) {
+      arrivals.grow_by(count, event.at)
+    }
+  }
+
+  arrivals.sort()
+  var at = 0s, held = 0
+  if actor.inputs.is_empty() { @events.push(Event { at, stage, action: :close }) }
+  for index, arrival in arrivals {
+    at = max(at, arrival)
+    if not actor.inputs.is_empty() { @events.push(Event { at, stage, action: :feed }) }
+    at += if actor.heavy_from is some(first) and index >= first {
+      actor.pace * 10
+    } else {
+      actor.pace
+    }
+
+    (printed, read) = actor.yields
+    held += (index + 1) * printed / read - index * printed / read
+    if actor.hoards_for is none and held > 0 {
+      @events.push(Event { at, stage, action: :print(replace(edit held, 0)) })
+    }
+
+    if not actor.inputs.is_empty() { @events.push(Event { at, stage, action: :read }) }
+  }
+
+  for input in actor.inputs { at = max(at, @ends[input]) }
+  @events.push(Event { at, stage, action: :close })
+  at += actor.hoards_for else 0s
+  if held > 0 { @events.push(Event { at, stage, action: :print(held) }) }
+  @events.push(Event { at, stage, action: :exit })
+  @ends.push(at)
+}
+
+pub fn Rehearsal.meters_at(self, now: Duration) -> List<Meter> {
+  var meters = List.filled(@stages.size, Meter('\n'))
+  for event in @events {
+    if event.at > now { break }
+    edit meter = meters[event.stage]
+    match event.action {
+      :feed => meter.fed("\n", event.at)
+      :read => meter.batch_read(event.at)
+      :close => meter.input_closed(event.at)
+      :print(count) => meter.printed("\n".repeat(count), event.at)
+      :exit => meter.ended(:exited(0), event.at)
+    }
+  }
+
+  meters
+}
+
+// The history that these builds would leave, for each stage.
+pub fn history_of(builds: [Rehearsal]) -> List<List<Timings>> {
+  finished = builds.map(build => build.meters_at(forever))
+  List.filled_by(builds[0].stages.size, id => finished.filter_map(meters => meters[id].timings()))
+}
