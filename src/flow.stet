@@ -1,7 +1,7 @@
 // Plays one stage's model forward against the arrival of its input, to find when its output will
 // appear and when it will exit. Times are seconds from now.
 import ./lean { Lean }
-import ./model { Model, max_slices }
+import ./model { Model }
 
 // Some records that a stage will have printed by a certain time.
 pub data Parcel { at: F64, records: F64 }
@@ -45,13 +45,17 @@ pub fn play(model: Model, inputs: [read Flow], read: F64, printed: F64, lean: Le
   var cursor = Cursor { time: 0, held_up_by: inputs.find_max_by(input => input.total()) }
   var parcels = List<Parcel>()
   per_slice = model.to_read / F64(model.seconds.size)
+
+  // Work on a record begins once all of it has come. But estimated counts have fractions, and
+  // waiting for one of those to be made up could be too late for the early time.
+  lead = lean.pick(0.001, 1) * min(per_slice, 1)
   for slice, seconds in model.seconds {
     done = F64(slice) * per_slice
-    cursor.wait_for_record(arrivals, done + min(per_slice, 1), 0)
+    cursor.wait_for_record(arrivals, done + lead, 0)
     if slice == 0 { cursor.time += model.warmup }
     start = cursor.time
     cursor.time += seconds
-    cursor.wait_for_record(arrivals, done + per_slice, seconds / max(per_slice, 1))
+    cursor.wait_for_record(arrivals, done + per_slice, lean.pick(0, seconds / max(per_slice, 1)))
     parcels.push(Parcel { at: lean.pick(start, cursor.time), records: model.printed[slice] })
   }
 
@@ -59,20 +63,17 @@ pub fn play(model: Model, inputs: [read Flow], read: F64, printed: F64, lean: Le
     for at, input in inputs { cursor.wait_until(input.ends, at) }
   }
 
-  // The tail's printing is timed from its first record, so that one may come at once.
-  cursor.time += model.tail.silence
-  first = if lean is :early { min(model.tail.records, 1) } else { 0.0 }
-  parcels.push(Parcel { at: cursor.time, records: first })
-  for _ in 0..max_slices {
-    start = cursor.time
-    cursor.time += model.tail.printing / F64(max_slices)
+  tail = model.tail
+  cursor.time += tail.silence
+  for offset in tail.offsets {
     parcels.push(Parcel {
-      at: lean.pick(start, cursor.time),
-      records: (model.tail.records - first) / F64(max_slices),
+      at: cursor.time + offset,
+      records: tail.records / F64(tail.offsets.size),
     })
   }
 
-  Flow { printed, parcels, ends: cursor.time + model.tail.linger, held_up_by: cursor.held_up_by }
+  ends = cursor.time + tail.printing + tail.linger
+  Flow { printed, parcels, ends, held_up_by: cursor.held_up_by }
 }
 
 // Lists the unread input in order of arrival, starting with what's waiting already.

@@ -165,3 +165,30 @@ test "a source's first record comes as soon as its silence ends" {
   window = window_at(today, history_of([today]), 115s)
   expect window.early.after <= 6m - 115s <= window.late.after
 }
+
+test "a source that prints in bursts is expected to again" {
+  today =
+    Rehearsal([Actor { count: 2, pace: 10m, yields: (50, 1) }, Actor { inputs: [0], pace: 6s }])
+  expect_good_forecasts(today, [today], first_tenth: 0, percent: 70)
+}
+
+test "the early time doesn't wait for a fraction of a record to be made up" {
+  today = Rehearsal([
+    Actor { count: 2, pace: 1m, yields: (2, 1) },
+    Actor { count: 2, pace: 2m, yields: (2, 3) },
+    Actor { inputs: [0], yields: (1, 3) },
+    Actor { inputs: [2, 1], pace: 2m },
+  ])
+  window = window_at(today, history_of([today]), 0s)
+  expect window.early.after <= 6m <= window.late.after
+}
+
+test "a last record that may yet come is given all of its time" {
+  today = Rehearsal([
+    Actor { count: 80 },
+    Actor { inputs: [0], pace: 2m, yields: (1, 2) },
+    Actor { inputs: [0, 1], pace: 1m },
+  ])
+  window = window_at(today, history_of([today]), 159m + 30s)
+  expect window.early.after <= 90s <= window.late.after
+}

@@ -60,7 +60,7 @@ pub fn Meter.printed(edit self, bytes: [u8], now: Duration) {
   claim @output.stream == old @output.stream + bytes and @input.stream == old @input.stream
 
   @output.add(bytes)
-  @watch.printed(now)
+  @watch.printed(@output.records(), now)
 }
 
 pub fn Meter.ended(edit self, ending: Ending, now: Duration) {

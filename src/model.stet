@@ -5,7 +5,7 @@ import ./tail { Tail }
 import ./timings { Timings }
 
 // The input that's left is cut into equal slices, of a record each unless that would be too many.
-pub const max_slices = 64
+const max_slices = 64
 
 fn slices_for(records: F64) -> Size { records.ceil().to_int_clamped(1, max_slices) }
 
@@ -95,6 +95,7 @@ fn like_run(run: Timings, today: Situation) -> Model {
 
   model.credit_time(today)
   if not run.hoards() { model.credit_output(today.meter) }
+  model.round_output(today.lean)
   model
 }
 
@@ -112,7 +113,13 @@ fn like_today(today: Situation) -> Model {
     warmup: 0,
     seconds: evenly(to_read * pace, slices_for(to_read)),
     printed: evenly(to_read * yield_per_record, slices_for(to_read)),
-    tail: tail.plain(in_hand * pace, in_hand * yield_per_record, today.meter, today.now),
+    tail: tail.plain(
+      in_hand * pace,
+      in_hand * yield_per_record,
+      today.meter,
+      today.now,
+      today.lean,
+    ),
     reads_all: true,
   }
 
@@ -151,6 +158,15 @@ fn Model.credit_time(edit self, today: Situation) {
 fn Model.credit_output(edit self, meter: Meter) {
   beyond = take_from_front(edit @printed, F64(meter.output.records() - meter.watch.mark.printed))
   @tail.records = max(@tail.records - beyond, 0)
+}
+
+// Makes the output whole records, since half of one would be given half the time downstream.
+fn Model.round_output(edit self, lean: Lean) {
+  total = @printed.sum() + @tail.records
+  whole = lean.pick((total + 1e-6).floor(), (total - 1e-6).ceil())
+  if total <= 0 or (whole - total).abs() <= 1e-6 { return }
+  for edit each in @printed { each *= whole / total }
+  @tail.records *= whole / total
 }
 
 // Returns the part of `amount` that there wasn't enough to take.

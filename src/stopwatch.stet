@@ -1,7 +1,20 @@
 // Times one stage. Every `now` is the time since the build began.
-import ./timings { Mark, Timings }
+import ./timings { Burst, Mark, Timings }
 
-const max_marks = 64
+const max_points = 64
+
+// A few of the points along a rising count, spread over all of it. A large jump is always kept.
+type Trail<T> { points: List<(Size, T)> = [], spacing: Size = 1 }
+
+fn Trail.add(edit self, count: Size, take point: T) {
+  if count - (@points.last()?.0 else 0) < @spacing { return }
+  @points.push((count, point))
+  if @points.size <= max_points { return }
+
+  @spacing = count.ceil_div(max_points / 2)
+  all = replace(edit @points, [])
+  for (earlier_count, earlier) in take all { @add(earlier_count, earlier) }
+}
 
 pub type Stopwatch {
   pub readonly mark: Mark = Mark {},           // As of the last batch that the stage has read.
@@ -11,8 +24,8 @@ pub type Stopwatch {
   pub readonly tail_output_since: Duration? = none,
   pub readonly last_output: Duration = 0s,
   warmup: Duration = 0s,
-  marks: List<Mark> = [],
-  mark_spacing: Size = 1,
+  marks: Trail<Mark> = Trail<Mark> {},
+  bursts: Trail<Burst> = Trail<Burst> {},
 }
 
 pub fn Stopwatch.new() -> Stopwatch { Stopwatch {} }
@@ -28,13 +41,7 @@ pub fn Stopwatch.batch_read(edit self, read: Size, printed: Size, now: Duration)
   var seconds = @mark.seconds
   if @mark.read == 0 { @warmup += wait } else { seconds += wait.float_seconds() }
   @mark = Mark { read, seconds, printed }
-
-  if @marks.last() is some(last) and read - last.read < @mark_spacing { return }
-  @marks.push(@mark)
-  if @marks.size > max_marks {
-    @marks = List.filled_by(max_marks / 2 + 1, at => @marks[at * 2])
-    @mark_spacing = max(read / @marks.size, 1)
-  }
+  @marks.add(read, @mark)
 }
 
 // Only the first call counts.
@@ -44,10 +51,16 @@ pub fn Stopwatch.input_closed(edit self, read: Size, printed: Size, now: Duratio
   @input_end = now
 }
 
-pub fn Stopwatch.printed(edit self, now: Duration) {
+// `printed` is the stage's total so far.
+pub fn Stopwatch.printed(edit self, printed: Size, now: Duration) {
   @longest_pause = max(@longest_pause, @pause(now))
   @last_output = now
-  if @input_end is not none and @tail_output_since is none { @tail_output_since = now }
+  if @input_end is none { return }
+
+  since = @tail_output_since else now
+  @tail_output_since = since
+  in_tail = printed - @mark.printed
+  @bursts.add(in_tail, Burst { printed: in_tail, seconds: (now - since).float_seconds() })
 }
 
 // How long the stage has been leaving input unread, and printing nothing.
@@ -64,12 +77,13 @@ pub fn Stopwatch.timings(take self, read: Size, printed: Size, now: Duration) ->
   (first, last) = if @tail_output_since is some(since) { (since, @last_output) } else { (now, now) }
   Timings {
     warmup: @warmup.float_seconds(),
-    marks: @marks,
+    marks: @marks.points.map(point => point.1),
     input: @mark,
     read_all,
     longest_pause: @longest_pause.float_seconds(),
     silence: (first - input_end).float_seconds(),
     printing: (last - first).float_seconds(),
+    bursts: @bursts.points.map(point => point.1),
     linger: (now - last).float_seconds(),
     records_out: printed,
   }

@@ -3,13 +3,13 @@ test "time spent waiting for another stage isn't counted as work" {
   watch.fed(10s)
   watch.batch_read(1, 0, 13s)
   watch.fed(100s)
-  watch.printed(101s)
+  watch.printed(1, 101s)
   expect watch.pause(103s) == 2s
   watch.batch_read(3, 1, 105s)
   expect watch.pause(150s) == 0s
   watch.input_closed(3, 1, 200s)
-  watch.printed(207s)
-  watch.printed(209s)
+  watch.printed(2, 207s)
+  watch.printed(8, 209s)
 
   last = Mark { read: 3, seconds: 5, printed: 1 }
   expect watch.timings(3, 8, 210s) == Timings {
@@ -19,6 +19,7 @@ test "time spent waiting for another stage isn't counted as work" {
     longest_pause: 4,
     silence: 7,
     printing: 2,
+    bursts: [Burst { printed: 1, seconds: 0 }, Burst { printed: 7, seconds: 2 }],
     linger: 1,
     records_out: 8,
   }
@@ -39,6 +40,6 @@ test "a long run keeps few marks, spread over all of it" {
   }
 
   marks = watch.timings(10_000, 0, 3h).marks
-  expect marks.size <= max_marks
+  expect marks.size <= max_points
   expect every tenth in 0..10 { marks.any(mark => mark.read / 1000 == tenth) }
 }

@@ -6,19 +6,24 @@ import ./timings { Timings }
 // Seconds by which a stage may overrun without its history being doubted.
 const slack = 1.0
 
+// The records that are left are cut into this many equal parts.
+const parts = 64
+
 // The seconds left in each phase, and the records that it has yet to print.
 pub data Tail {
   silence: F64 = 0,
   printing: F64 = 0,
   linger: F64 = 0,
   records: F64 = 0,
+  offsets: List<F64> = [0],  // How long after the silence each equal part of them comes.
   is_overdue: Bool = false,  // Today has already gone beyond this estimate.
 }
 
 // A tail that's taken as a whole, for a stage that prints as it reads, or never prints.
-pub fn plain(seconds: F64, records: F64, meter: Meter, now: Duration) -> Tail {
+pub fn plain(seconds: F64, records: F64, meter: Meter, now: Duration, lean: Lean) -> Tail {
   left = seconds - time_in_tail(meter, now)
-  Tail { printing: max(left, 0), records, is_overdue: left < -slack }
+  printing = max(left, 0)
+  Tail { printing, records, offsets: [lean.pick(0, printing)], is_overdue: left < -slack }
 }
 
 // `scale` is today's input over that of the earlier run.
@@ -28,7 +33,7 @@ pub fn like_run(run: Timings, scale: F64, meter: Meter, now: Duration, lean: Lea
   stretch = growth * lean.margin
   if not run.hoards() {
     seconds = (run.silence + run.printing + run.linger) * stretch
-    return plain(seconds, F64(run.records_out - run.input.printed) * scale, meter, now)
+    return plain(seconds, F64(run.records_out - run.input.printed) * scale, meter, now, lean)
   }
 
   // Nor whether a few records, such as a list of archives, would become more.
@@ -47,6 +52,7 @@ pub fn like_run(run: Timings, scale: F64, meter: Meter, now: Duration, lean: Lea
       printing: usual_printing,
       linger,
       records,
+      offsets: spacing(run, 0, lean).map(share => share * usual_printing),
       is_overdue: has_too_many or silence < -slack,
     }
   }
@@ -54,11 +60,14 @@ pub fn like_run(run: Timings, scale: F64, meter: Meter, now: Duration, lean: Lea
   spent = (meter.watch.last_output - since).float_seconds()
   quiet = (now - meter.watch.last_output).float_seconds()
   in_tail = printed - F64(meter.watch.mark.printed)
-  printing = printing_left(usual_printing, spent, in_tail, records, lean) - quiet
+  span = printing_left(usual_printing, spent, in_tail, records, lean)
+  printing = span - quiet
+  done = if records > 0 { in_tail / (in_tail + records) } else { 1.0 }
   Tail {
     printing: max(printing, 0),
     linger: max(linger + min(printing, 0), 0),
     records,
+    offsets: spacing(run, done, lean).map(share => max(share * span - quiet, 0)),
     is_overdue: has_too_many or printing + linger < -slack,
   }
 }
@@ -68,6 +77,17 @@ fn printing_left(usual: F64, spent: F64, printed: F64, to_print: F64, lean: Lean
   if printed <= (printed + to_print) * telling_share { return max(usual - spent, 0) }
   at_todays_rate = spent * to_print / printed * lean.margin
   if spent > usual { at_todays_rate } else { lean.pick(at_todays_rate, usual - spent) }
+}
+
+// For each part of the records after the share `done`, returns the share of the printing time that
+// was left by which that run had printed it.
+fn spacing(run: Timings, done: F64, lean: Lean) -> List<F64> {
+  start = if done > 0 { run.time_to_print(done * (1 - 1e-9)) } else { 0.0 }
+  if start >= run.printing { return [lean.pick(0, 1)] }
+  List.filled_by(parts, part => {
+    share = done + (1 - done) * (F64(part) + lean.pick(0, 1)) / F64(parts)
+    (run.time_to_print(share) - start) / (run.printing - start)
+  })
 }
 
 fn time_in_tail(meter: Meter, now: Duration) -> F64 {

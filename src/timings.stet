@@ -7,6 +7,9 @@ pub type Seconds = F64 where 0 <= it <= 1e12
 // records had been printed. The time leaves out the warm-up, and any waiting for other stages.
 pub data Mark { read: Size = 0, seconds: Seconds = 0, printed: Size = 0 }
 
+// A point in the tail: this many of its records had come, this long after its first output.
+pub data Burst { printed: Size, seconds: Seconds }
+
 pub data Timings {
   warmup: Seconds = 0,         // How long the first record waited to be read.
   marks: List<Mark> = [],      // In order. Real work is uneven, so one average wouldn't do.
@@ -15,9 +18,13 @@ pub data Timings {
   longest_pause: Seconds = 0,  // The longest that it left input unread and printed nothing.
   silence: Seconds = 0,        // The tail, up to its first output.
   printing: Seconds = 0,       // From there to its last output.
+  bursts: List<Burst> = [],    // How the output was spread over that time.
   linger: Seconds = 0,         // From there to the exit.
   records_out: Size = 0,
-} where input.printed <= records_out and is_rising(marks, input)
+}
+  where input.printed <= records_out
+    and is_rising(marks, input)
+    and bursts.all(burst => burst.seconds <= printing)
 
 fn is_rising(marks: [Mark], last: Mark) -> Bool {
   for at, mark in marks {
@@ -45,6 +52,16 @@ pub fn Timings.at(self, share: F64) -> Spent {
   Spent {
     seconds: from.seconds + (to.seconds - from.seconds) * part,
     printed: F64(from.printed) + F64(to.printed - from.printed) * part,
+  }
+}
+
+// How far into the tail's printing more than this share of its records had come.
+pub fn Timings.time_to_print(self, share: F64) -> F64 {
+  records = share * F64(@records_out - @input.printed)
+  if @bursts.first_where(burst => F64(burst.printed) > records) is some(burst) {
+    burst.seconds
+  } else {
+    @printing
   }
 }
 
