@@ -4,16 +4,19 @@
 import cli
 import io
 import sockets
+import system
 import tasks
-import unix
+import zone { Zone }
 import ./board { Board }
 import ./display { Screen }
-import ./history
+import ./forecast { Evidence }
+import ./history { History }
 import ./meter { Meter }
 import ./plan { Plan }
-import ./report
+import ./report { Report }
 import ./runner
 import ./spool { Spool }
+import ./timings { Timings }
 import ./verdict
 
 // Runs a build, counts the records that pass between its stages, and forecasts when it will finish.
@@ -40,18 +43,30 @@ fn read_plan(path: Path) -> Plan {
 fn complain(message: Str) { io.print_error("whenready: {message}") }
 
 // History only helps the forecast, so trouble with it never stops a build.
+fn load_history(path: Path) -> History {
+  history.load(path) catch e {
+    complain("{path.display()} can't be used, so there's no history: {e}")
+    History {}
+  }
+}
+
 fn record_history(path: Path, build: Plan, meters: [Meter]) {
   history.record(path, build.stages, meters) catch e {
     complain("this run wasn't added to {path.display()}: {e}")
   }
 }
 
-// Runs the build to its end, or until a signal comes, and shows `status` meanwhile.
-fn run_build(
-  build: Plan,
-  interval: Duration,
-  status: concurrent fn([Meter]) -> Text,
-) -> (List<Meter>, unix.SignalKind?) {
+// What stays the same throughout a run. `runs` has each stage's history.
+data Job { build: Plan, runs: List<List<Timings>>, zone: Zone }
+
+fn Job.status(self, meters: [Meter], now: Duration) -> Text {
+  evidence = Evidence { stages: @build.stages, meters, runs: @runs, now }
+  Report { evidence, clock: Clock.now(), zone: @zone }.text()
+}
+
+// Runs the build to its end, or until a signal comes, and shows its status meanwhile.
+fn run_build(job: Job, history_path: Path, interval: Duration) -> u8 {
+  build = job.build
   spools = List.filled_by(build.stages.size, _ => Spool()) catch e {
     fail CannotStart { message: e.unquoted() }
   }
@@ -61,26 +76,29 @@ fn run_build(
       tasks.cancel_when(
         () => runner.run(build, spools),
         () => {
-          display.keep_showing(interval, () => status(Board.snapshot()))
+          display.keep_showing(interval, () => job.status(Board.snapshot(), Board.elapsed()))
           _ = tasks.sleep(forever)  // The build goes on even if nobody is watching.
         },
       )
     })
 
     display.erase()
-    (Board.snapshot(), signal)
+
+    meters = Board.snapshot()
+    record_history(history_path, build, meters)
+    if signal is some(kind) { Signals.exit_with_signal(kind) }
+    display.show_last(job.status(meters, Board.elapsed()))
+    if verdict.verdict(build.stages, meters) is :ready { 0 } else { 1 }
   }
 }
 
 fn run(options: Options) -> u8 {
   build = read_plan(options.build.path())
+  local_zone = zone.local(system.time_zone()) catch e { fail CannotStart { message: "{e}" } }
   history_path: Path = options.history?.path() else "whenready-history.json"
-  (meters, signal) = run_build(build, options.interval, now => report.status(build.stages, now))
-  record_history(history_path, build, meters)
-
-  if signal is some(kind) { Signals.exit_with_signal(kind) }
-  display.show_last(report.status(build.stages, meters))
-  if verdict.verdict(build.stages, meters) is :ready { 0 } else { 1 }
+  earlier = load_history(history_path)
+  job = Job { runs: build.stages.map(stage => earlier.runs_of(stage)), build, zone: local_zone }
+  run_build(job, history_path, options.interval)
 }
 
 fn main() -> u8 {

@@ -51,12 +51,12 @@ test "a branching build is counted and saved" {
     result = run_command("build.json")
     expect result.exit_code == 0 and result.stderr == ""
     expect result.stdout.ends_with("""
-      Stage  In  Out  State
-      scan    -    3  done
-      art     3    5  done
-      audio   3    1  done
-      pack    6    1  done
-      The build is READY.
+      Stage  In  Out  To come  State
+      scan    -    3        -  done
+      art     3    5        -  done
+      audio   3    1        -  done
+      pack    6    1        -  done
+      The build is READY. It finished at 09:01:40, after 1m40s.
 
       """)
     expect read_file("out/pack") == "game"
@@ -69,11 +69,11 @@ test "a failure stops the other stages, and leaves the last output alone" {
     result = run_command("build.json")
     expect result.exit_code == 1
     expect result.stdout.ends_with("""
-      Stage  In  Out  State
-      scan    -    3  done
-      art     3    0  stopped
-      audio   3    1  failed with exit code 3
-      pack    1    0  stopped
+      Stage  In  Out  To come  State
+      scan    -    3        -  done
+      art     3    0        -  stopped
+      audio   3    1        -  failed with exit code 3
+      pack    1    0        -  stopped
       The build FAILED.
 
       """)
@@ -104,9 +104,9 @@ test "a log shows the counts as they change" {
   with_diamond(scene: () => {
     process = start_command("build.json --every 2s")
     scenarios.wait(5s)
-    expect process.stdout().contains("art     1    0  running")
+    expect process.stdout().contains("art     1    0  unknown  running")
     scenarios.wait(94s)
-    expect process.stdout().contains("pack    6    0  running")
+    expect process.stdout().contains("pack    6    0        0  running")
     expect not process.stdout().contains("READY")
     expect process.wait_for_exit(2s) == 0
   })
@@ -132,10 +132,14 @@ test "a terminal shows one table, below the stages' messages" {
     script("scan", [:sleep(1s), :stderr("a warn"), :sleep(1s), :stderr("ing\n"), :sleep(9s)])
     process = start_command("build.json", has_terminal: true)
     scenarios.wait(5s)
-    expect screen_of(process)[..2] == ["scan: a warning", "Stage  In  Out  State"]
+    expect screen_of(process)[..2] == ["scan: a warning", "Stage  In  Out  To come  State"]
     expect process.wait_for_exit(1m) == 0
-    expect screen_of(process)
-      == ["scan: a warning", "Stage  In  Out  State", "scan    -    0  done", "The build is READY."]
+    expect screen_of(process) == [
+      "scan: a warning",
+      "Stage  In  Out  To come  State",
+      "scan    -    0        -  done",
+      "The build is READY. It finished at 09:00:11, after 11s.",
+    ]
   })
 }
 
@@ -173,6 +177,17 @@ test "a damaged history doesn't stop the build, and isn't overwritten" {
     write_file("whenready-history.json", "oops")
     result = run_command("build.json")
     expect result.exit_code == 0 and result.stderr.contains("this run wasn't added")
+    expect result.stderr.contains("so there's no history")
     expect read_file("whenready-history.json") == "oops"
+  })
+}
+
+test "the first run's forecast is unknown, and the second run's isn't" {
+  with_diamond(scene: () => {
+    first = run_command("build.json").stdout
+    expect first.contains("Forecast: unknown, since scan has") and not first.contains("between")
+    second = run_command("build.json").stdout
+    expect not second.contains("unknown")
+    expect second.contains(", in 1m19s to 2m03s.\nDecided by: scan > art > pack\n")
   })
 }

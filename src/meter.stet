@@ -16,7 +16,7 @@ pub type Meter {
   pub readonly output: Tally,
   pub readonly watch: Stopwatch = Stopwatch(),
   pub readonly ending: Ending? = none,
-  ended_at: Duration = 0s,
+  pub readonly ended_at: Duration = 0s,
 }
   // Output that a failure cut short never counts as complete.
   claim @output.is_complete == (@ending is some(:exited(0)))

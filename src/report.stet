@@ -1,22 +1,40 @@
 // Words the state of a build for the person who's waiting for it.
 import unicode
+import zone { Zone }
+import ./forecast { Evidence, Forecast, Outlook, Unknown, Window }
 import ./meter { Meter }
-import ./plan { Stage }
-import ./verdict
+import ./verdict { Verdict }
 
-pub fn status(stages: [Stage], meters: [Meter]) -> Text {
-  var rows: List<List<Text>> = [["Stage", "In", "Out", "State"]]
-  for id, stage in stages {
-    meter = meters[id]
+// `clock` is the wall clock's time at `evidence.now`.
+pub data Report { evidence: Evidence, clock: Moment, zone: read Zone }
+
+pub fn Report.text(self) -> Text {
+  standing = verdict.verdict(@evidence.stages, @evidence.meters)
+  expected = forecast.forecast(@evidence)
+  @stage_table(expected, standing) + @summary(expected.build, standing)
+}
+
+fn Report.stage_table(self, expected: Forecast, standing: Verdict) -> Text {
+  var rows: List<List<Text>> = [["Stage", "In", "Out", "To come", "State"]]
+  for id, stage in @evidence.stages {
+    meter = @evidence.meters[id]
+    is_source = stage.inputs.is_empty()
+    is_forecast = meter.ending is none and standing is not :failed
     rows.push([
       if stage.is_required { stage.name } else { "{stage.name} (optional)" },
-      if stage.inputs.is_empty() { "-" } else { meter.input.records().with_commas() },
+      if is_source { "-" } else { meter.input.records().with_commas() },
       meter.output.records().with_commas(),
-      state(meter),
+      if is_forecast and not is_source { count_range(expected.stages[id].to_come) } else { "-" },
+      state(meter) + if is_forecast { time_left(expected.stages[id].outlook) } else { "" },
     ])
   }
 
-  unicode.format_table(rows, [:left, :right, :right]) + headline(stages, meters) + "\n"
+  unicode.format_table(rows, [:left, :right, :right, :right])
+}
+
+fn count_range(range: (Int, Int)?) -> Text {
+  (fewest, most) = range else return "unknown"
+  if fewest == most { most.with_commas() } else { "{fewest.with_commas()}-{most.with_commas()}" }
 }
 
 fn state(meter: Meter) -> Text {
@@ -30,10 +48,82 @@ fn state(meter: Meter) -> Text {
   }
 }
 
-fn headline(stages: [Stage], meters: [Meter]) -> Text {
-  match verdict.verdict(stages, meters) {
-    :running => "The build is running."
-    :ready => "The build is READY."
-    :failed => "The build FAILED."
+fn time_left(outlook: Outlook) -> Text {
+  match outlook {
+    :ended => ""
+    :unknown(_) => ", time left unknown"
+    :expected(window) => ", {span(window)} left"
   }
+}
+
+fn Report.summary(self, outlook: Outlook, standing: Verdict) -> Text {
+  match standing {
+    :ready => {
+      took = @time_taken()
+      finished = @time_of_day(@clock - (@evidence.now - took))
+      "The build is READY. It finished at {finished}, after {length(took)}.\n"
+    }
+    :failed => "The build FAILED.\n"
+    :running => match outlook {
+      :unknown(cause) => "Forecast: unknown, since {@explain(cause)}.\n"
+      :expected(window) => @times(window) + @branches(window)
+      :ended => panic("a running build has a required stage that hasn't ended")
+    }
+  }
+}
+
+// Optional stages may have gone on for longer.
+fn Report.time_taken(self) -> Duration {
+  var took = 0s
+  for id, stage in @evidence.stages {
+    if stage.is_required { took = max(took, @evidence.meters[id].ended_at) }
+  }
+
+  took
+}
+
+fn Report.explain(self, cause: Unknown) -> Text {
+  name = @evidence.stages[cause.stage].name
+  match cause.doubt {
+    :no_evidence => "{name} has no history and no measurable progress"
+    :stalled => "{name} has stopped making progress"
+    :overdue => "{name} has gone beyond what was expected of it"
+    :too_far_off => "{name} would take thousands of years"
+  }
+}
+
+fn Report.times(self, window: Window) -> Text {
+  early = @time_of_day(@clock + window.early.after)
+  late = @time_of_day(@clock + whole_seconds_up(window.late.after))
+  "Forecast: between {early} and {late}, in {span(window)}.\n"
+}
+
+fn Report.branches(self, window: Window) -> Text {
+  (early, late) = (@branch(window.early.branch), @branch(window.late.branch))
+  if early == late { return "Decided by: {late}\n" }
+  "Early time decided by: {early}\nLate time decided by: {late}\n"
+}
+
+fn Report.branch(self, ids: [Size]) -> Text { ids.map(id => @evidence.stages[id].name).join(" > ") }
+
+// Includes the date if it isn't today's.
+fn Report.time_of_day(self, moment: Moment) -> Text {
+  is_today = @zone.to_local(moment).date == @zone.to_local(@clock).date
+  @zone.format(if is_today { "%H:%M:%S" } else { "%Y-%m-%d %H:%M:%S" }, moment)
+}
+
+fn span(window: Window) -> Text {
+  "{length(window.early.after)} to {length(whole_seconds_up(window.late.after))}"
+}
+
+// A stage that's still running never has 0s left.
+fn whole_seconds_up(time: Duration) -> Duration { max(time.round_up(1s), 1s) }
+
+fn length(time: Duration) -> Text {
+  (hours, minutes, seconds) = (time.seconds() / 3600, time.seconds() / 60 % 60, time.seconds() % 60)
+  if hours > 0 {
+    return "{hours}h{minutes.zero_pad(2)}m{seconds.zero_pad(2)}s"
+  }
+
+  if minutes > 0 { "{minutes}m{seconds.zero_pad(2)}s" } else { "{seconds}s" }
 }

@@ -26,9 +26,9 @@ def run(stages, *options, code=0, **more):
 
 
 def last_row(result, name):
-    """The cells of a stage's row in the last table that was printed."""
+    """A stage's counts in and out, and its state, in the last table that was printed."""
     rows = [re.split(r"  +", line) for line in result.stdout.splitlines()]
-    return [row[1:] for row in rows if row[0] == name][-1]
+    return [[row[1], row[2], row[4]] for row in rows if row[0] == name][-1]
 
 
 def read(path):

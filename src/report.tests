@@ -1,0 +1,53 @@
+import time
+import ./rehearsal { Actor, Rehearsal, history_of }
+import ./timings { Timings }
+
+fn build(right_pace: Duration = 1s) -> Rehearsal {
+  Rehearsal([
+    Actor { count: 1000, pace: 10ms },
+    Actor { inputs: [0], pace: 2s, yields: (2, 1) },
+    Actor { inputs: [0], pace: right_pace, yields: (1, 10) },
+    Actor { inputs: [1, 2], hoards_for: 10m },
+  ])
+}
+
+fn report_at(now: Duration, earlier: [Rehearsal], start: Str = "2027-01-07T12:00:00Z") -> Text {
+  today = build()
+  runs = if earlier.is_empty() { List.filled(4, List<Timings>()) } else { history_of(earlier) }
+  evidence = Evidence { stages: today.stages, meters: today.meters_at(now), runs, now }
+  clock = (time.parse(start) else panic("not a time")) + now
+  Report { evidence, clock, zone: Zone.new_utc() }.text()
+}
+
+test "a running build shows its counts, its window and its branch" {
+  expect report_at(10m, [build()]) == """
+    Stage   In    Out      To come  State
+    s0       -  1,000            -  done
+    s1     300    598          700  running, 19m50s to 26m51s left
+    s2     600     59          400  running, 5m40s to 7m41s left
+    s3     657      0  1,441-1,443  running, 28m19s to 38m21s left
+    Forecast: between 12:38:19 and 12:48:21, in 28m19s to 38m21s.
+    Decided by: s0 > s1 > s3
+
+    """
+}
+
+test "a first run says which stage is unknown" {
+  expect report_at(10m, [])
+    .ends_with("Forecast: unknown, since s3 has no history and no measurable progress.\n")
+}
+
+test "both branches are shown if they differ" {
+  expect report_at(0s, [build(), build(right_pace: 9s)])
+    .ends_with("Early time decided by: s0 > s1 > s3\nLate time decided by: s0 > s2 > s3\n")
+}
+
+test "a time after midnight has its date" {
+  expect report_at(10m, [build()], "2027-01-07T23:16:00Z").contains(" and 2027-01-08 00:04:")
+}
+
+test "a finished build says when it finished" {
+  expect report_at(1h, []).ends_with("The build is READY. It finished at 12:43:20, after 43m20s.\n")
+}
+
+expect length(59.9s) == "59s" and length(61s) == "1m01s" and length(26h + 5s) == "26h00m05s"
