@@ -8,6 +8,7 @@ import system
 import tasks
 import zone { Zone }
 import ./board { Board }
+import ./deadline
 import ./display { Screen }
 import ./forecast { Evidence }
 import ./history { History }
@@ -22,13 +23,16 @@ import ./verdict
 // Runs a build, counts the records that pass between its stages, and forecasts when it will finish.
 data Options {
   build: cli.File,
+  deadline: Text?,           // when the build is needed, as 14:00 or 2027-01-08T09:00
   history: cli.File?,        // where to keep earlier runs (default: whenready-history.json)
   interval: Interval = 30s,  // how often to print the status when the output isn't a terminal
 }
 
 type Interval = Duration where it > 0s, "has to be more than 0"
 
-Options is cli.Cli { build as "BUILD", interval as "--every TIME" }
+Options is cli.Cli {
+  build as "BUILD", deadline as "--by TIME", interval as "--every TIME"
+}
 
 // Nothing has been started, because of a mistake in what the user gave.
 data CannotStart { message: Text }
@@ -57,11 +61,11 @@ fn record_history(path: Path, build: Plan, meters: [Meter]) {
 }
 
 // What stays the same throughout a run. `runs` has each stage's history.
-data Job { build: Plan, runs: List<List<Timings>>, zone: Zone }
+data Job { build: Plan, runs: List<List<Timings>>, zone: Zone, deadline: Moment? }
 
 fn Job.status(self, meters: [Meter], now: Duration) -> Text {
   evidence = Evidence { stages: @build.stages, meters, runs: @runs, now }
-  Report { evidence, clock: Clock.now(), zone: @zone }.text()
+  Report { evidence, clock: Clock.now(), zone: @zone, deadline: @deadline }.text()
 }
 
 // Runs the build to its end, or until a signal comes, and shows its status meanwhile.
@@ -95,9 +99,20 @@ fn run_build(job: Job, history_path: Path, interval: Duration) -> u8 {
 fn run(options: Options) -> u8 {
   build = read_plan(options.build.path())
   local_zone = zone.local(system.time_zone()) catch e { fail CannotStart { message: "{e}" } }
+  needed_by = options.deadline.map(text => {
+    deadline.parse(text, local_zone, Clock.now())
+      else fail CannotStart { message: "--by needs a time such as 14:00 or 2027-01-08T09:00" }
+  })
+
   history_path: Path = options.history?.path() else "whenready-history.json"
   earlier = load_history(history_path)
-  job = Job { runs: build.stages.map(stage => earlier.runs_of(stage)), build, zone: local_zone }
+  job = Job {
+    runs: build.stages.map(stage => earlier.runs_of(stage)),
+    build,
+    zone: local_zone,
+    deadline: needed_by,
+  }
+
   run_build(job, history_path, options.interval)
 }
 

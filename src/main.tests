@@ -191,3 +191,15 @@ test "the first run's forecast is unknown, and the second run's isn't" {
     expect second.contains(", in 1m19s to 2m03s.\nDecided by: scan > art > pack\n")
   })
 }
+
+test "a deadline is judged before the build ends, and after" {
+  with_diamond(scene: () => {
+    expect run_command("build.json --by noon").exit_code == 2
+    first = run_command("build.json --by 09:02").stdout
+    expect first.contains("Needed by 09:02:00: unknown.\n")
+    expect first.ends_with("Needed by 09:02:00: in time.\n")
+    second = run_command("build.json --by 09:03:10").stdout
+    expect second.contains("Needed by 09:03:10: at risk.\n")
+    expect second.ends_with("Needed by 09:03:10: too late.\n")
+  })
+}

@@ -1,12 +1,13 @@
 // Words the state of a build for the person who's waiting for it.
 import unicode
 import zone { Zone }
+import ./deadline
 import ./forecast { Evidence, Forecast, Outlook, Unknown, Window }
 import ./meter { Meter }
 import ./verdict { Verdict }
 
 // `clock` is the wall clock's time at `evidence.now`.
-pub data Report { evidence: Evidence, clock: Moment, zone: read Zone }
+pub data Report { evidence: Evidence, clock: Moment, zone: read Zone, deadline: Moment? = none }
 
 pub fn Report.text(self) -> Text {
   standing = verdict.verdict(@evidence.stages, @evidence.meters)
@@ -60,13 +61,20 @@ fn Report.summary(self, outlook: Outlook, standing: Verdict) -> Text {
   match standing {
     :ready => {
       took = @time_taken()
-      finished = @time_of_day(@clock - (@evidence.now - took))
-      "The build is READY. It finished at {finished}, after {length(took)}.\n"
+      finished = @clock - (@evidence.now - took)
+      "The build is READY. It finished at {@time_of_day(finished)}, after {length(took)}.\n"
+        + @chance((finished, finished))
     }
     :failed => "The build FAILED.\n"
     :running => match outlook {
-      :unknown(cause) => "Forecast: unknown, since {@explain(cause)}.\n"
-      :expected(window) => @times(window) + @branches(window)
+      :unknown(cause) => "Forecast: unknown, since {@explain(cause)}.\n" + @chance(none)
+      :expected(window) => {
+        early = @clock + window.early.after
+        late = @clock + whole_seconds_up(window.late.after)
+        "Forecast: between {@time_of_day(early)} and {@time_of_day(late)}, in {span(window)}.\n"
+          + @branches(window)
+          + @chance((early, late))
+      }
       :ended => panic("a running build has a required stage that hasn't ended")
     }
   }
@@ -92,10 +100,9 @@ fn Report.explain(self, cause: Unknown) -> Text {
   }
 }
 
-fn Report.times(self, window: Window) -> Text {
-  early = @time_of_day(@clock + window.early.after)
-  late = @time_of_day(@clock + whole_seconds_up(window.late.after))
-  "Forecast: between {early} and {late}, in {span(window)}.\n"
+fn Report.chance(self, finish: (Moment, Moment)?) -> Text {
+  needed = @deadline else return ""
+  "Needed by {@time_of_day(needed)}: {deadline.chance(needed, finish, @clock).words}.\n"
 }
 
 fn Report.branches(self, window: Window) -> Text {

@@ -1,0 +1,33 @@
+// Answers the producer's question: will the build be ready by the playtest?
+import time
+import zone { Zone }
+
+pub table Chance | words: Str {
+  in_time        | "in time"
+  at_risk        | "at risk"
+  too_late       | "too late"
+  unknown        | "unknown"
+}
+
+// Reads a time of day, or a date and a time. A time of day is always today's, even if it has
+// passed, since taking it for tomorrow's would call a late build in time.
+pub fn parse(text: Str, local: Zone, now: Moment) -> Moment? {
+  found = if time.TimeOfDay.parse(text) is some(time_of_day) {
+    local.to_moment(zone.LocalTime { date: local.to_local(now).date, time: time_of_day })
+  } else {
+    (try zone.parse_iso8601(text)).moment_in(local)
+  }
+
+  match found {
+    :unique(moment) => moment
+    :ambiguous(a, b) | :skipped(a, b) => min(a, b)  // The clocks change then.
+  }
+}
+
+// `finish` is the early and the late time, if they're known.
+pub fn chance(deadline: Moment, finish: (Moment, Moment)?, now: Moment) -> Chance {
+  claim (result is :in_time) == (finish is some((_, late)) and late <= deadline)
+
+  (early, late) = finish else return if now > deadline { :too_late } else { :unknown }
+  if late <= deadline { :in_time } else if early <= deadline { :at_risk } else { :too_late }
+}
