@@ -24,7 +24,7 @@ pub fn Pipe.new() -> Pipe {
 pub fn feed(plan: Plan, id: Size, spools: [Spool], pipe: Pipe) {
   inputs = plan.stages[id].inputs
   separator = plan.separator.byte
-  var merge = Merge(inputs.size), limit: Size = 1
+  var merge = Merge(inputs.size), limit: Size = 1, sent = 0
   loop {
     _ = board.output_changed.wait_until(() => merge.next(Board.supplies(id)) is not :wait)
     if not tasks.yield_now() { return }
@@ -35,7 +35,9 @@ pub fn feed(plan: Plan, id: Size, spools: [Spool], pipe: Pipe) {
         batch = records.first_records(chunk, separator, limit)
         wait = send(pipe, id, batch) else return
         merge.advance(piece, batch, separator)
-        limit = pacing.next_limit(limit, batch.count(byte => byte == separator), wait)
+        count = batch.count(byte => byte == separator)
+        sent += count
+        limit = pacing.next_limit(limit, count, wait, sent)
       }
       :finish => {
         Board.input_closed(id)

@@ -22,6 +22,7 @@ pub data Model {
   printed: List<F64>,  // What each slice yields.
   tail: Tail,
   reads_all: Bool,
+  is_behind: Bool = false,  // The batch in its pipe has taken far longer than this model allows.
 }
 
 // One stage as it stands, supposing that `total_in` records reach it in all.
@@ -43,20 +44,30 @@ pub fn choose(runs: [Timings], choice: Size, today: Situation) -> Model {
 
   cautious = Situation { ..today, lean: :late }
   fitting = relevant.filter(run => not tail_like(run, cautious).is_overdue)
-  if not fitting.is_empty() { return like_run(fitting[choice % fitting.size], today) }
-  if not has_sample(today.meter) or like_today(cautious).tail.is_overdue { fail Doubt.overdue }
+  if not fitting.is_empty() {
+    run = fitting[choice % fitting.size]
+    if like_run(run, cautious).is_behind { fail Doubt.overdue }
+    return like_run(run, today)
+  }
+
+  if not has_sample(today.meter) { fail Doubt.overdue }
+  slowest = like_today(cautious)
+  if slowest.is_behind or slowest.tail.is_overdue { fail Doubt.overdue }
   like_today(today)
 }
+
+// Whether a wait is too long to be put down to chance.
+fn is_far_beyond(seconds: F64, expected: F64) -> Bool { seconds > expected * 2 + 5 }
 
 fn is_stalled(runs: [Timings], today: Situation) -> Bool {
   var longest = today.meter.watch.longest_pause.float_seconds()
   for run in runs { longest = max(longest, run.longest_pause) }
-  today.meter.watch.pause(today.now).float_seconds() > longest * 2 + 5
+  is_far_beyond(today.meter.watch.pause(today.now).float_seconds(), longest)
 }
 
 // How many records the stage will read in all, if it stops where that run did.
 fn total_read(run: Timings, today: Situation) -> F64 {
-  if run.read_all { return today.total_in }
+  if run.read_all or today.meter.watch.mark.read > run.input.read { return today.total_in }
   min(today.total_in, F64(max(run.input.read, today.meter.input.records())))
 }
 
@@ -93,7 +104,7 @@ fn like_run(run: Timings, today: Situation) -> Model {
     reads_all: run.read_all,
   }
 
-  model.credit_time(today)
+  model.credit_time(today, run.longest_pause)
   if not run.hoards() { model.credit_output(today.meter) }
   model.round_output(today.lean)
   model
@@ -123,7 +134,7 @@ fn like_today(today: Situation) -> Model {
     reads_all: true,
   }
 
-  model.credit_time(today)
+  model.credit_time(today, 0)
   model.credit_output(today.meter)
   model
 }
@@ -142,16 +153,29 @@ fn evenly(amount: F64, slices: Size) -> List<F64> { List.filled(slices, amount /
 
 // Takes off the time that has gone into the batch in the pipe, up to that batch's share of the
 // work.
-fn Model.credit_time(edit self, today: Situation) {
-  since = today.meter.watch.batch_since else return
-  waited = (today.now - since).float_seconds()
-  read = today.meter.watch.mark.read
-  if read == 0 {
+fn Model.credit_time(edit self, today: Situation, usual_pause: F64) {
+  watch = today.meter.watch
+  waited = (today.now - (watch.batch_since else return)).float_seconds()
+  var expected = @warmup
+  if watch.mark.read == 0 {
     @warmup = max(@warmup - waited, 0)
-  } else if @to_read > 0 {
-    batch_seconds = @seconds.sum() * F64(today.meter.input.records() - read) / @to_read
-    _ = take_from_front(edit @seconds, min(waited, batch_seconds))
+  } else {
+    expected = @seconds_for(F64(today.meter.input.records() - watch.mark.read))
+    _ = take_from_front(edit @seconds, min(waited, expected))
   }
+
+  // A batch may also have had to wait for the one before it.
+  longest = max(usual_pause, watch.longest_wait.float_seconds())
+  @is_behind = is_far_beyond(waited, max(expected, longest))
+}
+
+// How long the next `records` will take.
+fn Model.seconds_for(self, records: F64) -> F64 {
+  if @to_read <= 0 { return 0 }
+  slices = records / @to_read * F64(@seconds.size)
+  var total = 0.0
+  for at, seconds in @seconds { total += seconds * (slices - F64(at)).clamp(0, 1) }
+  total
 }
 
 // Takes off the records that have been printed since the last mark.

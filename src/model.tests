@@ -71,3 +71,14 @@ test "a stage that stopped reading early is expected to again" {
   model = model_of([head], Meter('\n'), 1000, 0s, :late)
   expect model.to_read == 7 and model.printed.sum().round() == 5
 }
+
+test "a stage that reads on past where it once stopped is expected to read everything" {
+  head = Timings { input: Mark { read: 7, printed: 5 }, read_all: false, records_out: 5 }
+  expect model_of([head], after_reading(50, 1s, 1), 1000, 50s, :late).to_read == 950
+}
+
+test "a stage that has suddenly slowed down isn't forecast at its old pace" {
+  var meter = after_reading(90, 1ms, 1)
+  for second in 1..=60 { meter.printed("b\n", 1s * second) }
+  expect model_of(each([], [cook]), meter, 100, 60s, :late) fails Doubt.overdue
+}

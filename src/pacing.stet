@@ -6,15 +6,17 @@
 // leave the stage waiting for the feeder more often.
 const target = 200ms
 
-// Returns the most records to send next, after a batch of `records` took `wait` to be read.
-pub fn next_limit(limit: Size, records: Size, wait: Duration) -> Size {
+// Returns the most records to send next, after a batch of `records` took `wait` to be read. `sent`
+// counts all that the stage has had.
+pub fn next_limit(limit: Size, records: Size, wait: Duration, sent: Size) -> Size {
   // The feeder never stops sending.
   claim if limit >= 1 { result >= 1 }
 
   if wait > target * 2 {
     max(records / (wait / target), 1)
   } else if wait < target / 2 and records >= limit {
-    limit * 2
+    // A stage that has skipped through its input so far may be about to reach the slow part.
+    min(limit * 2, sent / 16 + 1)
   } else {
     limit
   }
@@ -25,7 +27,9 @@ pub fn next_limit(limit: Size, records: Size, wait: Duration) -> Size {
 pub fn pause_after(waited: Duration) -> Duration { (waited / 16).clamp(100us, 20ms) }
 
 test "batches grow while they're read quickly, and shrink at once when they aren't" {
-  expect next_limit(8, 8, 1ms) == 16
-  expect next_limit(8, 3, 1ms) == 8 and next_limit(8, 8, 200ms) == 8
-  expect next_limit(1000, 1000, 2s) == 100 and next_limit(4, 4, 1h) == 1
+  expect next_limit(8, 8, 1ms, sent: 9000) == 16
+  expect next_limit(8, 3, 1ms, sent: 9000) == 8 and next_limit(8, 8, 200ms, sent: 9000) == 8
+  expect next_limit(1000, 1000, 2s, sent: 9000) == 100 and next_limit(4, 4, 1h, sent: 9000) == 1
 }
+
+expect next_limit(8, 8, 1ms, sent: 160) == 11

@@ -7,19 +7,23 @@ const max_points = 64
 type Trail<T> { points: List<(Size, T)> = [], spacing: Size = 1 }
 
 fn Trail.add(edit self, count: Size, take point: T) {
-  if count - (@points.last()?.0 else 0) < @spacing { return }
-  @points.push((count, point))
+  @keep_if_spaced(count, point)
   if @points.size <= max_points { return }
 
   @spacing = count.ceil_div(max_points / 2)
   all = replace(edit @points, [])
-  for (earlier_count, earlier) in take all { @add(earlier_count, earlier) }
+  for (earlier_count, earlier) in take all { @keep_if_spaced(earlier_count, earlier) }
+}
+
+fn Trail.keep_if_spaced(edit self, count: Size, take point: T) {
+  if count - (@points.last()?.0 else 0) >= @spacing { @points.push((count, point)) }
 }
 
 pub type Stopwatch {
   pub readonly mark: Mark = Mark {},           // As of the last batch that the stage has read.
   pub readonly batch_since: Duration? = none,  // When the batch that's in its pipe was written.
   pub readonly longest_pause: Duration = 0s,
+  pub readonly longest_wait: Duration = 0s,  // The longest that a batch has taken.
   pub readonly input_end: Duration? = none,
   pub readonly tail_output_since: Duration? = none,
   pub readonly last_output: Duration = 0s,
@@ -38,6 +42,7 @@ pub fn Stopwatch.fed(edit self, now: Duration) {
 pub fn Stopwatch.batch_read(edit self, read: Size, printed: Size, now: Duration) {
   @longest_pause = max(@longest_pause, @pause(now))
   wait = now - (@batch_since.take() else return)
+  @longest_wait = max(@longest_wait, wait)
   var seconds = @mark.seconds
   if @mark.read == 0 { @warmup += wait } else { seconds += wait.float_seconds() }
   @mark = Mark { read, seconds, printed }
@@ -75,6 +80,8 @@ pub fn Stopwatch.timings(take self, read: Size, printed: Size, now: Duration) ->
   @input_closed(read, printed, now)
   input_end = @input_end else panic("the input was just closed")
   (first, last) = if @tail_output_since is some(since) { (since, @last_output) } else { (now, now) }
+
+  // allow(slow-guard): the lists are short, and this runs once for each stage.
   Timings {
     warmup: @warmup.float_seconds(),
     marks: @marks.points.map(point => point.1),
