@@ -22,6 +22,8 @@ pub fn Pipe.new() -> Pipe {
 
 // Returns when it has closed the stage's input, or when the task is canceled.
 pub fn feed(plan: Plan, id: Size, spools: [Spool], pipe: Pipe) {
+  claim before Net.close(_) { last Merge.next returned :finish }
+
   inputs = plan.stages[id].inputs
   separator = plan.separator.byte
   var merge = Merge(inputs.size), limit: Size = 1, sent = 0
@@ -68,6 +70,10 @@ fn send(pipe: Pipe, id: Size, batch: [u8]) -> Duration? {
 
 // Meters each part as the pipe accepts it. Returns false if the task is canceled first.
 fn write(pipe: Pipe, id: Size, batch: [u8]) -> Bool {
+  claim before Board.fed(_, metered) {
+    last Net.write_some(_, offered) returned :sent(accepted) and metered == offered[..accepted]
+  }
+
   var rest = batch
   loop {
     :sent(size) = Net.write_some(pipe.writing_end, rest) else fail error.other("its input broke")

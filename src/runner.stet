@@ -16,6 +16,10 @@ pub const grace = 5s
 // `spools` has one for each stage. Every stage has an ending on the Board when this returns.
 pub fn run(plan: Plan, spools: [Spool]) {
   tasks.each_index(plan.stages.size, id => {
+    claim before Board.ended(which, recorded) {
+      which == id and (recorded is not :exited(0) or run_stage(id: id) returned :exited(0))
+    }
+
     ending: Ending = run_stage(plan, id, spools) catch e {
       if tasks.is_canceled() { :stopped } else { :broke("{e}") }
     }
@@ -25,6 +29,12 @@ pub fn run(plan: Plan, spools: [Spool]) {
 }
 
 fn run_stage(plan: Plan, id: Size, spools: [Spool]) -> Ending {
+  // A stage succeeds only if its child was seen to exit with 0, and its output has been saved.
+  claim if succeeds and result is :exited(0) {
+    exec.wait_for_end returned :exited(0)
+      and (plan.stages[id].output is none or Spool.save_as returned _)
+  }
+
   stage = plan.stages[id]
 
   // The pipe has to outlast the child, or a stage that's being stopped would see its input end.
