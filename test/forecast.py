@@ -1,0 +1,57 @@
+#!/usr/bin/env python3
+"""Forecasts builds of real commands. A stage is held until the status has been seen."""
+import os
+import re
+import subprocess
+import time
+from pathlib import Path
+
+from builds import PROGRAM, run, run_cases, stage, write_build
+
+# cook stops after its 40th record for as long as the file hold exists.
+BUILD = [
+    stage("scan", "seq 60"),
+    stage(
+        "cook",
+        "while read n; do sleep 0.05; echo $n; echo $n;"
+        " while test $n = 40 -a -e hold; do sleep 0.05; done; done",
+        "scan",
+    ),
+    stage("audio", "grep 0$", "scan"),
+    stage("pack", "sort", "cook", "audio"),
+]
+
+
+def status_while_held(*patterns):
+    """Runs BUILD, and holds cook until one status has matched each pattern, in that order."""
+    Path("hold").touch()
+    write_build(BUILD)
+    with open("log", "w") as log:
+        process = subprocess.Popen([PROGRAM, "build.json", "--every", "100ms"], stdout=log)
+    try:
+        deadline = time.monotonic() + 60
+        while not re.search("(?s:.*)".join(patterns), Path("log").read_text()):
+            assert time.monotonic() < deadline, Path("log").read_text()[-2000:]
+            time.sleep(0.2)
+        assert "READY" not in Path("log").read_text()
+    finally:
+        os.remove("hold")
+        assert process.wait(timeout=30) == 0
+
+
+def test_a_first_run_is_unknown_because_of_its_hoarder():
+    status_while_held(
+        r"cook +4\d +80 +[12]\d  running, \w+ to \w+ left",
+        r"Forecast: unknown, since pack has no history and no measurable progress",
+    )
+
+
+def test_a_second_run_is_forecast_until_it_stalls():
+    run(BUILD)
+    status_while_held(
+        r"Forecast: between .*\nDecided by: scan > cook > pack",
+        r"Forecast: unknown, since cook has stopped making progress",
+    )
+
+
+run_cases(globals())
