@@ -16,3 +16,26 @@
 4. A stage is never told that its input is complete when a stage before it failed.
 5. If there's nothing to go on for a stage that I'm waiting for, the forecast says unknown.
 6. The early time is never after the late time.
+
+## Other rules
+- In counts records once their last byte is in the stage's pipe, so it can be a batch ahead of what
+  the stage has read. To come counts those that have yet to be put there.
+- A last record with no separator counts once its stage has succeeded, and goes last in a merge. If
+  two inputs of a stage end that way, it fails, since joining or ending them would change the data.
+- A stage may exit with 0 before it has read everything. The stages that feed it still run to their
+  end.
+- When a required stage fails, every stage is stopped. When an optional one fails, only those after
+  it are. Stopping is SIGTERM to all of a stage's processes, and SIGKILL 5 s later.
+- A stage fails if it leaves processes running 5 s after its command exits, since their work may be
+  unfinished. So a compiler's cache server has to be started before the build.
+- A stage can't read the terminal. Its standard error is passed on by lines, after its name.
+- The build is shown as ready while optional stages still run, and the program waits for them.
+- An output's folders are made as needed, and a link can't lead it out of the current folder.
+- History keeps a stage's last 10 successful runs, even from builds that failed. Changing a stage's
+  name or command starts it afresh. A damaged history file is reported, ignored and left alone.
+- A stage with no history has measurable progress once it has read and printed three records. So on
+  its first run, a source, a hoarder or a stage that never prints is unknown until it ends.
+- The forecast also becomes unknown when a batch takes over twice as long as expected plus 5 s, or a
+  stage's output or its time after its input ended goes about 15% beyond all of its history.
+- `--by 14:00` means today, even if 14:00 has passed.
+- If the runner itself gets SIGKILL, the stages are killed too, but one may see its input end first.
