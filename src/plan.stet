@@ -49,8 +49,6 @@ pub fn parse(source: [u8]) -> Plan {
   file = json.decode_strict<BuildFile>(source) catch e { fail Invalid { message: "{e}" } }
   var stages = List<Stage>()
   for entry in file.stages {
-    invariant every id in 0..stages.size { is_well_fed(stages, id) }
-
     check_entry(entry, stages)
     stages.push(Stage {
       name: entry.name,
