@@ -48,6 +48,13 @@ pub fn Tally.records(self) -> Size {
 
 // Returns the first `limit` records of `bytes`, or all of `bytes` if it has fewer.
 pub fn first_records(bytes: [u8], separator: u8, limit: Size) -> [u8] {
+  claim result.is_prefix_of(bytes)
+  claim result.count(byte => byte == separator)
+    == min(limit, bytes.count(byte => byte == separator))
+
+  // It's cut only at the end of a record, so it isn't empty if there's anything to send.
+  claim if limit > 0 { result == bytes or result.last() == separator }
+
   if limit >= bytes.size { return bytes }
   var size = 0
   for _ in 0..limit {
