@@ -26,7 +26,7 @@ pub fn feed(plan: Plan, id: Size, spools: [Spool], pipe: Pipe) {
 
   inputs = plan.stages[id].inputs
   separator = plan.separator.byte
-  var merge = Merge(inputs.size), limit: Size = 1, sent = 0
+  var merge = Merge(inputs.size, separator), limit: Size = 1, sent = 0
   loop {
     _ = board.output_changed.wait_until(() => merge.next(Board.supplies(id)) is not :wait)
     if not tasks.yield_now() { return }
@@ -36,7 +36,7 @@ pub fn feed(plan: Plan, id: Size, spools: [Spool], pipe: Pipe) {
         chunk = spools[inputs[piece.stream]].read_chunk(piece.start, piece.end)
         batch = records.first_records(chunk, separator, limit)
         wait = send(pipe, id, batch) else return
-        merge.advance(piece, batch, separator)
+        merge.advance(piece, batch)
         count = batch.count(byte => byte == separator)
         sent += count
         limit = pacing.next_limit(limit, count, wait, sent)

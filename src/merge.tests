@@ -5,7 +5,7 @@ type Few = Int where 1 <= it <= 4
 type Event = letter(Stream) | separator(Stream) | send(Few)
 
 type Bench {
-  merge: Merge = Merge(3),
+  merge: Merge = Merge(3, '\n'),
   tallies: List<Tally> = List.filled(3, Tally('\n')),
   printed: List<Text> = ["", "", ""],
   sent: List<List<u8>> = [[], [], []],
@@ -23,7 +23,7 @@ fn Bench.send(edit self, max_bytes: Int) -> Step {
     bytes = @printed[piece.stream].bytes[piece.start..piece.end].first_items(max_bytes)
     @merged.extend(bytes)
     @sent[piece.stream].extend(bytes)
-    @merge.advance(piece, bytes, '\n')
+    @merge.advance(piece, bytes)
   }
 
   step
@@ -64,6 +64,15 @@ test "a record with no separator goes last" {
   bench.print(0, "a\na")
   bench.print(2, "c\nc\n")
   expect bench.send_the_rest() is :finish and bench.merged == "a\nc\nc\na".bytes
+}
+
+test "a record that has been begun is finished first, even if it takes several sends" {
+  var bench = Bench {}
+  bench.print(1, "bbb\n")
+  _ = bench.send(1)
+  bench.print(0, "a\n")
+  bench.print(2, "c\n")
+  expect bench.send_the_rest() is :finish and bench.merged == "bbb\nc\na\n".bytes
 }
 
 test "a busy stream doesn't keep the others waiting" {
