@@ -16,6 +16,12 @@ pub fn Spool.add(self, bytes: [u8]) { @file.add(bytes) }
 // Returns the bytes from `start` to `end`, or just the first chunk of them.
 pub fn Spool.read_chunk(self, start: Size, end: Size) -> List<u8> {
   claim if succeeds { result.size == min(end - start, chunk_bytes) }
+  claim if succeeds {
+    last io.File.read_exact(file, at, _) returned some(bytes)
+      and identical(file, @file)
+      and at == start
+      and result == bytes
+  }
 
   @file.read_exact(start, min(end - start, chunk_bytes)) else fail @file.error(:changed)
 }
