@@ -21,25 +21,74 @@ pub shared port Board = Meters {
 }
 
 pub type Meters { plan: Plan, meters: List<Meter>, start: MonotonicTime }
+  claim @meters.size == @plan.stages.size
+  claim every meter in @meters { meter.splits_at(@plan.separator.byte) }
+  claim every method { @plan == old @plan }
+
+// All that a stage's counts and its state depend on.
+spec data Reading { fed: List<u8>, is_closed: Bool, printed: List<u8>, ending: Ending? }
+
+spec fn Meters.reading(self, id: Int) -> Reading {
+  require 0 <= id < @meters.size
+
+  meter = @meters[id]
+  Reading {
+    fed: meter.input.stream,
+    is_closed: meter.input.is_complete,
+    printed: meter.output.stream,
+    ending: meter.ending,
+  }
+}
+
+// The meter of stage `id` now has this reading, and no other meter has changed.
+spec fn Meters.is_update_of(self, earlier: Meters, id: Int, reading: Reading) -> Bool {
+  0 <= id < @meters.size == earlier.meters.size
+    and @reading(id) == reading
+    and every other in 0..@meters.size {
+      other == id or identical(@meters[other], earlier.meters[other])
+    }
+}
 
 pub fn Meters.new(plan: Plan) -> Meters {
+  claim result.plan == plan and identical(result.meters, meter.at_start(plan))
+
   Meters { plan, meters: meter.at_start(plan), start: Clock.monotonic() }
 }
 
 fn Meters.elapsed(self) -> Duration { Clock.monotonic() - @start }
 
-fn Meters.fed(edit self, id: Size, bytes: [u8]) { @meters[id].fed(bytes, @elapsed()) }
+fn Meters.fed(edit self, id: Size, bytes: [u8]) {
+  spec was = (old self).reading(id)
+  claim @is_update_of(old self, id, Reading { ..was, fed: was.fed + bytes })
 
-fn Meters.batch_read(edit self, id: Size) { @meters[id].batch_read(@elapsed()) }
+  @meters[id].fed(bytes, @elapsed())
+}
 
-fn Meters.input_closed(edit self, id: Size) { @meters[id].input_closed(@elapsed()) }
+fn Meters.batch_read(edit self, id: Size) {
+  claim @is_update_of(old self, id, (old self).reading(id))
+
+  @meters[id].batch_read(@elapsed())
+}
+
+fn Meters.input_closed(edit self, id: Size) {
+  spec was = (old self).reading(id)
+  claim @is_update_of(old self, id, Reading { ..was, is_closed: true })
+
+  @meters[id].input_closed(@elapsed())
+}
 
 fn Meters.printed(edit self, id: Size, bytes: [u8]) {
+  spec was = (old self).reading(id)
+  claim @is_update_of(old self, id, Reading { ..was, printed: was.printed + bytes })
+
   @meters[id].printed(bytes, @elapsed())
   output_changed.wake_all()
 }
 
 fn Meters.ended(edit self, id: Size, ending: Ending) {
+  spec was = (old self).reading(id)
+  claim @is_update_of(old self, id, Reading { ..was, ending })
+
   @meters[id].ended(ending, @elapsed())
   output_changed.wake_all()
   stage_ended.wake_all()
@@ -47,9 +96,17 @@ fn Meters.ended(edit self, id: Size, ending: Ending) {
 
 // The outputs of the stages that feed this one.
 fn Meters.supplies(self, id: Size) -> List<Tally> {
+  spec inputs = @plan.stages[id].inputs
+  claim result.size == inputs.size
+  claim every at, input in inputs { identical(result[at], @meters[input].output) }
+
   @plan.stages[id].inputs.map(input => @meters[input].output)
 }
 
 fn Meters.must_stop(self, id: Size) -> Bool { verdict.must_stop(@plan.stages, @meters, id) }
 
-fn Meters.snapshot(self) -> List<Meter> { @meters }
+fn Meters.snapshot(self) -> List<Meter> {
+  claim identical(result, @meters)
+
+  @meters
+}

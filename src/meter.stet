@@ -27,11 +27,23 @@ pub fn Meter.new(separator: u8) -> Meter {
 
 // Returns a meter for each stage. A stage with no inputs has come to their end already.
 pub fn at_start(plan: Plan) -> List<Meter> {
+  claim result.size == plan.stages.size
+  claim every meter in result {
+    meter.ending is none
+      and meter.input.stream.is_empty()
+      and meter.output.stream.is_empty()
+      and meter.splits_at(plan.separator.byte)
+  }
+
   plan.stages.map(stage => {
     var meter = Meter(plan.separator.byte)
     if stage.inputs.is_empty() { meter.input_closed(0s) }
     meter
   })
+}
+
+pub spec fn Meter.splits_at(self, separator: u8) -> Bool {
+  @input.separator == separator and @output.separator == separator
 }
 
 pub fn Meter.has_succeeded(self) -> Bool { @ending is some(:exited(0)) }
