@@ -19,6 +19,15 @@ import ./runner
 import ./spool { Spool }
 import ./timings { Timings }
 import ./verdict
+import ./feeder
+
+// The relay's claims are on the functions that are listed here, so nothing may go around them.
+claim never uses Board.fed except [feeder.write]
+claim never uses Board.input_closed except [feeder.feed]
+claim never uses Board.printed except [runner.read_output]
+claim never uses Board.ended except [runner.run]
+claim never uses Spool.add except [runner.read_output]
+claim never uses Spool.save_as except [runner.run_stage]
 
 // Runs a build, counts the records that pass between its stages, and forecasts when it will finish.
 data Options {

@@ -30,6 +30,12 @@ spec fn is_well_fed(stages: [Stage], id: Int) -> Bool {
 
 // Whether anything needs this stage's records, apart from their count.
 pub fn Plan.keeps_output(self, id: Size) -> Bool {
+  claim every reader in @stages {
+    if reader.inputs.has(id) { result }
+  }
+
+  claim if @stages[id].output is not none { result }
+
   @stages[id].output is not none or @stages.any(stage => stage.inputs.has(id))
 }
 

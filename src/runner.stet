@@ -35,6 +35,20 @@ fn run_stage(plan: Plan, id: Size, spools: [Spool]) -> Ending {
       and (plan.stages[id].output is none or Spool.save_as returned _)
   }
 
+  // Nor may any of its output be unread, or any of its processes have been killed.
+  claim if succeeds and result is :exited(0) {
+    relay(id: id) returned true and Exec.killed_leftovers returned false
+  }
+
+  // An output file is only ever replaced by the whole output of its own stage, which succeeded.
+  claim before Spool.save_as(from, path) {
+    identical(from, spools[id])
+      and plan.stages[id].output == path
+      and relay(id: id) returned true
+      and exec.wait_for_end returned :exited(0)
+      and Exec.killed_leftovers returned false
+  }
+
   stage = plan.stages[id]
 
   // The pipe has to outlast the child, or a stage that's being stopped would see its input end.
@@ -87,6 +101,16 @@ fn start(stage: Stage, pipe: Pipe) -> exec.Child {
 
 // Returns true once the child has exited and all of its output is read, or false if it's canceled.
 fn relay(plan: Plan, id: Size, spools: [Spool], pipe: Pipe, child: exec.Child) -> Bool {
+  claim before read_output(which, _, into, is_kept) {
+    which == id and identical(into, spools[id]) and is_kept == plan.keeps_output(id)
+  }
+
+  claim before feeder.feed(_, which, from, to) {
+    which == id and identical(from, spools) and identical(to, pipe)
+  }
+
+  claim if succeeds and result { read_output returned true }
+
   (has_exited, is_read, _) = tasks.all(
     () => {
       // A stage may exit before it has read everything, as head does.
@@ -105,6 +129,27 @@ fn relay(plan: Plan, id: Size, spools: [Spool], pipe: Pipe, child: exec.Child) -
 
 // Returns true at the end of the child's output, or false if the task is canceled first.
 fn read_output(id: Size, child: exec.Child, into: Spool, is_kept: Bool) -> Bool {
+  claim before Net.read(from, _, _) {
+    last Exec.stream(child, :output) returned some(output) and from == output
+  }
+
+  claim if succeeds and result { last Net.read returned :closed }
+
+  // What's spooled and metered is just what the last read brought.
+  claim before Spool.add(to, bytes) { identical(to, into) and was_just_read(bytes) }
+  claim before Board.printed(which, bytes) { which == id and was_just_read(bytes) }
+
+  // Each read is spooled once, and then metered once. Readers hear of it from the Board, so it has
+  // to be in the spool first.
+  claim before Board.printed(_, _) {
+    Spool.add.calls.size == if is_kept { good_reads() } else { 0 }
+  }
+
+  claim before Net.read(_, _, _) { Board.printed.calls.size == good_reads() }
+  claim if succeeds {
+    Board.printed.calls.size == good_reads() and Spool.add never failed
+  }
+
   output = Exec.stream(child, :output) else panic("the output is a pipe")
   var bytes = List<u8>()
   loop {
@@ -116,11 +161,16 @@ fn read_output(id: Size, child: exec.Child, into: Spool, is_kept: Bool) -> Bool 
       :malformed => fail error.other("its output broke")
     }
 
-    // The bytes have to be in the spool before the Board tells its readers about them.
     if is_kept { into.add(bytes) }
     Board.printed(id, bytes)
   }
 }
+
+spec fn was_just_read(bytes: [u8]) -> Bool {
+  last Net.read(_, buffer, _) returned :ok(size) and bytes == buffer and bytes.size == size
+}
+
+spec fn good_reads() -> Int { Net.read.calls.count(call => call.result is some(:ok(_))) }
 
 // Passes on the child's standard error a line at a time, so that it doesn't run through the table.
 fn show_errors(stage: Stage, child: exec.Child) {

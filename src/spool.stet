@@ -11,7 +11,13 @@ pub fn Spool.new() -> Spool {
   Spool { file: file_changes.create_unnamed(io.temp_folder()) }
 }
 
-pub fn Spool.add(self, bytes: [u8]) { @file.add(bytes) }
+pub fn Spool.add(self, bytes: [u8]) {
+  claim io.File.add.calls.size == 1
+  claim before io.File.add(file, added) { identical(file, @file) and added == bytes }
+  claim if succeeds { io.File.add returned _ }
+
+  @file.add(bytes)
+}
 
 // Returns the bytes from `start` to `end`, or just the first chunk of them.
 pub fn Spool.read_chunk(self, start: Size, end: Size) -> List<u8> {
