@@ -103,7 +103,11 @@ fn Meters.supplies(self, id: Size) -> List<Tally> {
   @plan.stages[id].inputs.map(input => @meters[input].output)
 }
 
-fn Meters.must_stop(self, id: Size) -> Bool { verdict.must_stop(@plan.stages, @meters, id) }
+fn Meters.must_stop(self, id: Size) -> Bool {
+  claim result == verdict.must_stop(@plan.stages, @meters, id)
+
+  verdict.must_stop(@plan.stages, @meters, id)
+}
 
 fn Meters.snapshot(self) -> List<Meter> {
   claim identical(result, @meters)

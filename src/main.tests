@@ -100,6 +100,109 @@ test "whatever fails, the build is only called ready if its output was saved" {
   })
 }
 
+// A stage of a generated build. It reads all of its input, works, prints its records and exits.
+data Role { reads: [Bool; 3], is_optional: Bool, minutes: Few, records: Few, is_faulty: Bool }
+type Few = Int where 0 <= it <= 3
+
+// The first stage is required, and a stage after an optional one is optional too.
+fn stages_for(roles: [Role]) -> List<plan.Stage> {
+  var stages = List<plan.Stage>()
+  for id, role in roles {
+    inputs = List.filled_by(id, input => Size(input)).filter(input => role.reads[input])
+    is_required = id == 0 or (not role.is_optional and inputs.all(at => stages[at].is_required))
+    stages.push(plan.Stage { name: "s{id}", command: "s{id}", inputs, is_required })
+  }
+
+  stages
+}
+
+fn build_file(stages: [plan.Stage]) -> Text {
+  entries = stages.map(stage => {
+    from = json.encode(stage.inputs.map(input => stages[input].name))
+    name = json.encode(stage.name)
+    "\{\"name\": {name}, \"run\": {name}, \"from\": {from}, \"optional\": {not stage.is_required}}"
+  })
+
+  `{"stages": [` + entries.join(", ") + "]}"
+}
+
+// The seconds keep any two stages from ending together.
+fn work_time(roles: [Role], id: Size) -> Duration { 1m * roles[id].minutes + 1s * (1 << id) }
+
+fn output_of(roles: [Role], id: Size) -> List<Text> {
+  List.filled_by(roles[id].records, at => "s{id}.{at}\n")
+}
+
+// Whether each stage gets to its own end, by the rules in NOTES.md.
+fn survivors(roles: [Role], stages: [plan.Stage]) -> List<Bool> {
+  var ends = List<Duration>(), build_fails = forever
+  for id, stage in stages {
+    starts = stage.inputs.map(input => if roles[input].is_faulty { forever } else { ends[input] })
+    start = starts.max() else 0s
+    ends.push(if start == forever { forever } else { start + work_time(roles, id) })
+    if stage.is_required and roles[id].is_faulty { build_fails = min(build_fails, ends[id]) }
+  }
+
+  ends.map(end => end != forever and end <= build_fails)
+}
+
+fn input_of(command: Str) -> Text {
+  Exec.stdin_of(Exec.calls.find_where(call => call.last() == command) else panic("never started"))
+}
+
+test "any build is relayed, counted and stopped as a plain model says" (roles: [Role; 4]) {
+  stages = stages_for(roles)
+  with_build(build_file(stages), () => {
+    for id, role in roles {
+      output = output_of(roles, id).join("")
+      code = if role.is_faulty { 7 } else { 0 }
+      script("s{id}", [:read_to_end, :sleep(work_time(roles, id)), :stdout(output)], code)
+    }
+
+    result = run_command("build.json")
+    is_ready = every id in 0..4 { not (stages[id].is_required and roles[id].is_faulty) }
+    expect result.exit_code == if is_ready { 0 } else { 1 }
+    expect result.stdout.contains("READY") == is_ready
+
+    rows = result.stdout.lines().last_items(5).map(line => line.replace(" (optional)", ""))
+    for id, survives in survivors(roles, stages) {
+      cells = rows[id].words().list()
+      if not survives {
+        expect cells[2..].join(" ") == "0 - stopped"
+        continue
+      }
+
+      supply = stages[id].inputs.flat_map(input => output_of(roles, input))
+      count_in = if stages[id].inputs.is_empty() { "-" } else { "{supply.size}" }
+      state = if roles[id].is_faulty { "failed with exit code 7" } else { "done" }
+      expect cells.join(" ") == "s{id} {count_in} {roles[id].records} - {state}"
+
+      // The sort is stable, so this also compares the order of each stage's records.
+      received = input_of("s{id}").lines().map(line => "{line}\n")
+      expect received.sorted_by(record => record[1]) == supply
+    }
+  })
+}
+
+test "a stage that has succeeded shields those after it from a later failure" {
+  stages = [
+    plan.Stage { name: "game", command: "game" },
+    plan.Stage { name: "scan", command: "scan", is_required: false },
+    plan.Stage { name: "head", command: "head", inputs: [1], is_required: false },
+    plan.Stage { name: "show", command: "show", inputs: [2], is_required: false },
+  ]
+
+  with_build(build_file(stages), () => {
+    script("game", [])
+    script("scan", [:stdout("a\n"), :sleep(10s)], code: 1)
+    script("head", [:read_until("\n"), :stdout("a\n")])
+    script("show", [:sleep(1m), :read_to_end])
+    result = run_command("build.json")
+    expect result.exit_code == 0
+      and result.stdout.contains("show (optional)   1    0        -  done")
+  })
+}
+
 test "a log shows the counts as they change" {
   with_diamond(scene: () => {
     process = start_command("build.json --every 2s")

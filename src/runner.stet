@@ -49,6 +49,8 @@ fn run_stage(plan: Plan, id: Size, spools: [Spool]) -> Ending {
       and Exec.killed_leftovers returned false
   }
 
+  claim before Board.must_stop(which) { which == id }
+
   stage = plan.stages[id]
 
   // The pipe has to outlast the child, or a stage that's being stopped would see its input end.

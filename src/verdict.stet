@@ -1,6 +1,6 @@
 // Decides how the whole build stands, and which stages have to be stopped.
 import ./meter { Meter }
-import ./plan { Stage }
+import ./plan { Plan, Stage }
 
 pub type Verdict = running | ready | failed
 
@@ -27,5 +27,35 @@ pub fn verdict(stages: [Stage], meters: [Meter]) -> Verdict {
 
 // A stage is stopped if the build can't succeed, or if its own input will never be complete.
 pub fn must_stop(stages: [Stage], meters: [Meter], id: Size) -> Bool {
+  require meters.size == stages.size and id < stages.size
+
+  claim result == any other in 0..stages.size {
+    has_ended_badly(meters[other]) and (stages[other].is_required or stages[id].inputs.has(other))
+  }
+
   verdict(stages, meters) is :failed or stages[id].inputs.any(input => meters[input].has_failed())
+}
+
+spec fn has_ended_badly(meter: Meter) -> Bool {
+  meter.ending is some(ending) and ending is not :exited(0)
+}
+
+// Stopping a stage never costs the build: a required stage is stopped only if it's lost already.
+pub proof fn a_build_that_may_succeed_goes_on(plan: Plan, meters: [Meter], id: Size) {
+  require meters.size == plan.stages.size and id < plan.stages.size
+
+  claim if plan.stages[id].is_required and must_stop(plan.stages, meters, id) {
+    verdict(plan.stages, meters) is :failed
+  }
+}
+
+// No stage is left waiting for input that will never be complete.
+pub proof fn no_stage_waits_forever(plan: Plan, meters: [Meter], id: Size) {
+  require meters.size == plan.stages.size and id < plan.stages.size
+
+  claim if must_stop(plan.stages, meters, id) returns false {
+    every input in plan.stages[id].inputs {
+      meters[input].ending is none or meters[input].output.is_complete
+    }
+  }
 }
