@@ -1,5 +1,7 @@
 // Forecasts a whole build. It plays the build to its end in several scenarios, one for each earlier
 // run and each Lean, and reports the first and the last of them to finish.
+part proofs/forecast
+
 import ./flow { Flow }
 import ./lean { Lean }
 import ./meter { Meter }
@@ -40,13 +42,41 @@ pub fn forecast(evidence: Evidence) -> Forecast {
     result.build is :unknown(_)
   }
 
+  // There's a forecast, or a reason for none, exactly while a required stage runs.
+  claim (result.build is :ended)
+    == every id in 0..evidence.stages.size { not is_awaited(evidence, id) }
+
+  // Both branches lead to a required stage that's still running.
+  claim if result.build is :expected(window) {
+    every finish in [window.early, window.late] {
+      is_branch(evidence.stages, finish.branch) and is_awaited(evidence, finish.last_stage())
+    }
+  }
+
+  // The window agrees with the row of each stage that the build is waiting for.
+  claim result.stages.size == evidence.stages.size
+  claim if result.build is :expected(window) {
+    every id, stage in result.stages {
+      if is_awaited(evidence, id) { agrees_with_row(window, id, stage.outlook) }
+    }
+  }
+
+  // It's unknown only if one of those stages is.
+  claim if result.build is :unknown(_) {
+    any id, stage in result.stages { is_awaited(evidence, id) and stage.outlook is :unknown(_) }
+  }
+
   scenarios = play_scenarios(evidence)
   var stages = List<StageForecast>(), awaited = List<Size>()
   for id, stage in evidence.stages {
     invariant every seen in 0..id {
-      if evidence.stages[seen].is_required and has_nothing_to_go_on(evidence, seen) {
-        awaited.has(seen)
-      }
+      if is_awaited(evidence, seen) { awaited.has(seen) }
+    }
+
+    invariant every seen in awaited { seen < id and is_awaited(evidence, seen) }
+    invariant stages.size == id
+    invariant every seen in awaited {
+      sums_up(stages[seen].outlook, evidence.stages, scenarios, [seen])
     }
 
     if evidence.meters[id].ending is not none {
@@ -61,7 +91,40 @@ pub fn forecast(evidence: Evidence) -> Forecast {
     })
   }
 
-  Forecast { stages, build: outlook_for(evidence.stages, scenarios, awaited) }
+  build = outlook_for(evidence.stages, scenarios, awaited)
+  prove every id in awaited {
+    if build is :expected(window) { agrees_with_row(window, id, stages[id].outlook) }
+  } by {
+    row_agrees(build, stages[id].outlook, evidence.stages, scenarios, awaited, id)
+  }
+
+  Forecast { stages, build }
+}
+
+pub spec fn is_awaited(evidence: Evidence, id: Int) -> Bool {
+  0 <= id < evidence.stages.size
+    and id < evidence.meters.size
+    and evidence.stages[id].is_required
+    and evidence.meters[id].ending is none
+}
+
+// Each of these stages feeds the next.
+pub spec fn is_branch(stages: [Stage], ids: [Size]) -> Bool {
+  ids.size > 0 and every at in 1..ids.size {
+    ids[at] < stages.size and stages[ids[at]].inputs.has(ids[at - 1])
+  }
+}
+
+spec fn Finish.last_stage(self) -> Int { @branch.last() else -1 }
+
+// The build is never promised sooner than the stage. If the stage ends the late branch, the late
+// time is its own, and if it ends the early one, the early time is within its window.
+spec fn agrees_with_row(window: Window, id: Int, row: Outlook) -> Bool {
+  row is :expected(own)
+    and own.early.after <= window.early.after
+    and own.late.after <= window.late.after
+    and (id != window.late.last_stage() or window.late.after == own.late.after)
+    and (id != window.early.last_stage() or window.early.after <= own.late.after)
 }
 
 spec fn has_nothing_to_go_on(evidence: Evidence, id: Int) -> Bool {
@@ -144,17 +207,30 @@ fn to_come(scenarios: [List<Played>], id: Size, meter: Meter) -> (Int, Int)? {
 
 // Says when all of these stages will have ended.
 fn outlook_for(stages: [Stage], scenarios: [List<Played>], awaited: [Size]) -> Outlook {
-  claim if scenarios.size > 0
-      and (any id in awaited {
-        id < scenarios[0].size and scenarios[0][id].course is :unknown(_)
-      }) {
-    result is :unknown(_)
-  }
+  proved require scenarios.size > 0
+
+  claim sums_up(result, stages, scenarios, awaited)
 
   var window: Window? = none
-  for played in scenarios {
+  for done, played in scenarios {
+    invariant (window is none) == (done == 0) and (done == 0 or not awaited.is_empty())
+    invariant if window is some(so_far) {
+      scenarios.any(each => decides(so_far.early, stages, each, awaited))
+        and scenarios.any(each => decides(so_far.late, stages, each, awaited))
+        and every at in 0..done { ends_within(so_far, scenarios[at], awaited) }
+    }
+
     var last: (Duration, Size)? = none
-    for id in awaited {
+    for seen, id in awaited {
+      invariant (last is none) == (seen == 0)
+      invariant if last is some((after, latest)) {
+        awaited.has(latest)
+          and latest < played.size
+          and played[latest].course is :known(_, ends)
+          and ends == after
+          and every at in 0..seen { ends_by(played, awaited[at], after) }
+      }
+
       match played[id].course {
         :unknown(cause) => return :unknown(cause)
         :known(_, ends) => if last is none or last is some((after, _)) and after <= ends {
@@ -184,8 +260,15 @@ fn Window.including(self, finish: Finish) -> Window {
 
 // Follows what held each stage up, back to one that has ended or has no inputs.
 fn branch_to(stages: [Stage], played: [Played], last: Size) -> List<Size> {
+  claim is_branch(stages, result) and result.last() == last
+
   var branch: List<Size> = [last], id = last
   while played[id].course is :known(flow, _) and flow.held_up_by is some(input) {
+    invariant branch.first() == last and branch.last() == id
+    invariant every at in 1..branch.size {
+      branch[at - 1] < stages.size and stages[branch[at - 1]].inputs.has(branch[at])
+    }
+
     id = stages[id].inputs[input]
     branch.push(id)
   }

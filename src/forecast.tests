@@ -140,6 +140,21 @@ test "any history gives a sane forecast" (then: [Role; 4], roles: [Role; 4], per
   }
 }
 
+test "a branch goes back to a source, or to a stage that has ended" (
+  roles: [Role; 4],
+  percent: Percent,
+) {
+  today = cast(roles)
+  end = today.ends.max() else panic("no stages")
+  if end == 0s { return }
+  now = end * percent / 100
+  window = window_at(today, history_of([today]), now)
+  for finish in [window.early, window.late] {
+    first = finish.branch[0]
+    expect today.stages[first].inputs.is_empty() or today.ends[first] <= now
+  }
+}
+
 test "a record has to arrive whole before work on it begins" {
   today = Rehearsal([
     Actor { count: 2 },
