@@ -27,6 +27,22 @@ pub fn parse(text: Str, local: Zone, now: Moment) -> Moment? {
 // `finish` is the early and the late time, if they're known.
 pub fn chance(deadline: Moment, finish: (Moment, Moment)?, now: Moment) -> Chance {
   claim (result is :in_time) == (finish is some((_, late)) and late <= deadline)
+  claim (result is :at_risk) == (finish is some((early, late)) and early <= deadline < late)
+  claim (result is :unknown) == (finish is none and now <= deadline)
+
+  // Nobody is told to give up on a build that may still make it,
+  claim if result is :too_late {
+    if finish is some((early, late)) {
+      deadline < early and deadline < late
+    } else {
+      deadline < now
+    }
+  }
+
+  // or left hoping for an unfinished one when the time has passed.
+  claim if now > deadline and not (finish is some((early, late)) and min(early, late) < now) {
+    result is :too_late
+  }
 
   (early, late) = finish else return if now > deadline { :too_late } else { :unknown }
   if late <= deadline { :in_time } else if early <= deadline { :at_risk } else { :too_late }

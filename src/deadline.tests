@@ -26,3 +26,9 @@ test "with no forecast, a deadline is unknown until it passes" {
   expect chance(at("01-07T14:00"), none, at("01-07T14:00")) == :unknown
   expect chance(at("01-07T14:00"), none, at("01-07T14:01")) == :too_late
 }
+
+test "a window of one moment is either in time or too late" {
+  finish = at("01-07T14:00")
+  expect chance(finish, (finish, finish), at("01-07T15:00")) == :in_time
+  expect chance(finish - 1ms, (finish, finish), at("01-07T15:00")) == :too_late
+}
