@@ -10,14 +10,54 @@ import ./verdict { Verdict }
 pub data Report { evidence: Evidence, clock: Moment, zone: read Zone, deadline: Moment? = none }
 
 pub fn Report.text(self) -> Text {
+  // The table is followed by a summary, which opens with the truth about this evidence.
+  claim any Report.stage_table returned stage_lines {
+    any forecast.forecast(evidence) returned expected {
+      identical(evidence, @evidence)
+        and result.starts_with(stage_lines + opening(@evidence, expected.build))
+    }
+  }
+
   standing = verdict.verdict(@evidence.stages, @evidence.meters)
   expected = forecast.forecast(@evidence)
   @stage_table(expected, standing) + @summary(expected.build, standing)
 }
 
+// The words that a producer acts on.
+spec fn opening(evidence: Evidence, outlook: Outlook) -> [u8] {
+  if verdict.has_succeeded(evidence.stages, evidence.meters) { return "The build is READY." }
+  if verdict.has_failed(evidence.stages, evidence.meters) { return "The build FAILED." }
+  if outlook is :expected(_) { "Forecast: between " } else { "Forecast: unknown, " }
+}
+
+// The row has the stage's own counts, and says done only if it succeeded.
+spec fn Report.is_row_of(self, id: Int, row: [Text]) -> Bool {
+  require 0 <= id < @evidence.stages.size and id < @evidence.meters.size
+
+  (stage, meter) = (@evidence.stages[id], @evidence.meters[id])
+  row.size == 5
+    and row[0].starts_with(stage.name)
+    and (stage.inputs.is_empty() or row[1] == decimal_with_commas(meter.input.records()))
+    and row[2] == decimal_with_commas(meter.output.records())
+    and (row[4] == "done") == (meter.ending is some(:exited(0)))
+    and (meter.ending is not none or row[4].starts_with("running"))
+}
+
 fn Report.stage_table(self, expected: Forecast, standing: Verdict) -> Text {
+  claim last unicode.format_table(rows, _) returned lines
+    and result == lines
+    and rows.size == @evidence.stages.size + 1
+    and every id in 0..@evidence.stages.size {
+      id < @evidence.meters.size and @is_row_of(id, rows[id + 1])
+    }
+
   var rows: List<List<Text>> = [["Stage", "In", "Out", "To come", "State"]]
   for id, stage in @evidence.stages {
+    invariant rows.size == id + 1
+    invariant every seen in 0..id {
+      seen < @evidence.meters.size and @is_row_of(seen, rows[seen + 1])
+    }
+
     meter = @evidence.meters[id]
     is_source = stage.inputs.is_empty()
     is_forecast = meter.ending is none and standing is not :failed
@@ -58,6 +98,23 @@ fn time_left(outlook: Outlook) -> Text {
 }
 
 fn Report.summary(self, outlook: Outlook, standing: Verdict) -> Text {
+  proved require (standing is :ready) == verdict.has_succeeded(@evidence.stages, @evidence.meters)
+  proved require (standing is :failed) == verdict.has_failed(@evidence.stages, @evidence.meters)
+
+  claim result.starts_with(opening(@evidence, outlook))
+
+  // While the build runs, the deadline is judged by its window, and rounding never shortens that.
+  claim before deadline.chance(needed, finish, now) {
+    @deadline == needed
+      and now == @clock
+      and (standing is :ready or match outlook {
+        :expected(window) => finish is some((early, late))
+          and early == @clock + window.early.after
+          and late >= @clock + window.late.after
+        else => finish is none
+      })
+  }
+
   match standing {
     :ready => {
       took = @time_taken()

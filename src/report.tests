@@ -50,4 +50,18 @@ test "a finished build says when it finished" {
   expect report_at(1h, []).ends_with("The build is READY. It finished at 12:43:20, after 43m20s.\n")
 }
 
+test "an optional stage that has no forecast doesn't keep the build from being ready" {
+  today =
+    Rehearsal([Actor { count: 2, pace: 1s }, Actor { inputs: [0], pace: 1h, is_required: false }])
+  runs = List.filled(2, List<Timings>())
+  evidence = Evidence { stages: today.stages, meters: today.meters_at(3s), runs, now: 3s }
+  expect Report { evidence, clock: Moment.epoch() + 3s, zone: Zone.new_utc() }.text() == """
+    Stage          In  Out  To come  State
+    s0              -    2        -  done
+    s1 (optional)   1    0        1  running, time left unknown
+    The build is READY. It finished at 00:00:02, after 2s.
+
+    """
+}
+
 expect length(59.9s) == "59s" and length(61s) == "1m01s" and length(26h + 5s) == "26h00m05s"

@@ -4,16 +4,25 @@ import ./plan { Plan, Stage }
 
 pub type Verdict = running | ready | failed
 
+// Every required stage has exited successfully.
+pub spec fn has_succeeded(stages: [Stage], meters: [Meter]) -> Bool {
+  every id in 0..stages.size {
+    if stages[id].is_required { id < meters.size and meters[id].ending is some(:exited(0)) }
+  }
+}
+
+// A required stage has ended in some other way.
+pub spec fn has_failed(stages: [Stage], meters: [Meter]) -> Bool {
+  any id in 0..stages.size {
+    stages[id].is_required and id < meters.size and has_ended_badly(meters[id])
+  }
+}
+
 pub fn verdict(stages: [Stage], meters: [Meter]) -> Verdict {
   require meters.size == stages.size
 
-  claim (result is :ready) == every id in 0..stages.size {
-    if stages[id].is_required { meters[id].ending is some(:exited(0)) }
-  }
-
-  claim (result is :failed) == any id in 0..stages.size {
-    stages[id].is_required and meters[id].ending is some(ending) and ending is not :exited(0)
-  }
+  claim (result is :ready) == has_succeeded(stages, meters)
+  claim (result is :failed) == has_failed(stages, meters)
 
   var is_running = false
   for id, stage in stages {
