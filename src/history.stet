@@ -16,6 +16,11 @@ pub data Entry { name: Text, command: Text, runs: List<Timings> = [] }
 fn Entry.is_for(self, stage: Stage) -> Bool { @name == stage.name and @command == stage.command }
 
 pub fn History.runs_of(self, stage: Stage) -> List<Timings> {
+  // A stage never borrows the runs of another name, or of another command.
+  claim result.is_empty() or any entry in @entries {
+    entry.name == stage.name and entry.command == stage.command and identical(result, entry.runs)
+  }
+
   if @entries.first_where(entry => entry.is_for(stage)) is some(found) { found.runs } else { [] }
 }
 

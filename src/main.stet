@@ -73,12 +73,32 @@ fn record_history(path: Path, build: Plan, meters: [Meter]) {
 data Job { build: Plan, runs: List<List<Timings>>, zone: Zone, deadline: Moment? }
 
 fn Job.status(self, meters: [Meter], now: Duration) -> Text {
+  claim last Report.text(shown) returned text
+    and result == text
+    and identical(shown.evidence, Evidence { stages: @build.stages, meters, runs: @runs, now })
+    and shown.deadline == @deadline
+
   evidence = Evidence { stages: @build.stages, meters, runs: @runs, now }
   Report { evidence, clock: Clock.now(), zone: @zone, deadline: @deadline }.text()
 }
 
 // Runs the build to its end, or until a signal comes, and shows its status meanwhile.
 fn run_build(job: Job, history_path: Path, interval: Duration) -> u8 {
+  // The exit code and the last status are both for the last meters that were seen.
+  claim if succeeds {
+    runner.run returned _
+      and last board.Meters.snapshot returned meters
+      and result == (if verdict.has_succeeded(job.build.stages, meters) { 0 } else { 1 })
+      and last Job.status(_, shown) returned status
+      and identical(shown, meters)
+      and display.show_last(status) called
+  }
+
+  // Every status is for the meters as they stand.
+  claim before Job.status(_, shown) {
+    last board.Meters.snapshot returned meters and identical(shown, meters)
+  }
+
   build = job.build
   spools = List.filled_by(build.stages.size, _ => Spool()) catch e {
     fail CannotStart { message: e.unquoted() }
@@ -106,6 +126,13 @@ fn run_build(job: Job, history_path: Path, interval: Duration) -> u8 {
 }
 
 fn run(options: Options) -> u8 {
+  // Each stage is forecast from its own history.
+  claim before run_build(job, _, _) {
+    last load_history returned earlier
+      and job.runs.size == job.build.stages.size
+      and every id, stage in job.build.stages { identical(job.runs[id], earlier.runs_of(stage)) }
+  }
+
   build = read_plan(options.build.path())
   local_zone = zone.local(system.time_zone()) catch e { fail CannotStart { message: "{e}" } }
   needed_by = options.deadline.map(text => {
@@ -126,6 +153,10 @@ fn run(options: Options) -> u8 {
 }
 
 fn main() -> u8 {
+  // Nothing else makes it exit with 0, apart from a request such as --help.
+  claim if succeeds and result == 0 { run_build returned 0 or cli.report returned 0 }
+  claim if run_build returned 0 { succeeds and result == 0 }
+
   options = cli.read<Options>("whenready") catch e { return cli.report(e) }
   run(options) catch CannotStart(problem) {
     complain(problem.message)

@@ -1,6 +1,6 @@
 import time
 import ./rehearsal { Actor, Rehearsal, history_of }
-import ./timings { Timings }
+import ./timings { Mark, Seconds, Timings }
 
 fn build(right_pace: Duration = 1s) -> Rehearsal {
   Rehearsal([
@@ -65,3 +65,34 @@ test "an optional stage that has no forecast doesn't keep the build from being r
 }
 
 expect length(59.9s) == "59s" and length(61s) == "1m01s" and length(26h + 5s) == "26h00m05s"
+
+// A panic while the status is shown would end the build, and a history file can hold anything.
+test "no history keeps the status from being shown" (runs: [List<Timings>; 4], seconds: u16) {
+  expect status_with(runs, 1s * Int(seconds)).starts_with("Stage")
+}
+
+fn status_with(runs: [List<Timings>], now: Duration) -> Text {
+  today = Rehearsal([
+    Actor { count: 9, pace: 1s },
+    Actor { inputs: [0], pace: 4s, yields: (2, 1) },
+    Actor { inputs: [0], hoards_for: 20s },
+    Actor { inputs: [1, 2], pace: 1s },
+  ])
+
+  evidence = Evidence { stages: today.stages, meters: today.meters_at(now), runs, now }
+  clock = Moment.from_seconds(1_800_000_000)
+  Report { evidence, clock, zone: Zone.new_utc(), deadline: clock + 1h }.text()
+}
+
+const quick = Timings { input: Mark { read: 1, printed: 1 }, records_out: 1 }
+
+test "a build that would take ages is too late" {
+  source = Timings { silence: each(1e5, 1e9, 1e12), records_out: 9 }
+  expect status_with([[source], [quick], [quick], [quick]], 0s).ends_with(": too late.\n")
+}
+
+test "a time that's too long to hold is unknown" {
+  slow = Timings { ..quick, input: Mark { ..quick.input, seconds: 1e12 } }
+  expect status_with([[Timings { records_out: 900 }], [slow], [quick], [quick]], 0s)
+    .contains("Forecast: unknown, since s1 would take thousands of years.\n")
+}
