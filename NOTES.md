@@ -1,6 +1,10 @@
 # Notes
 
 ## Open questions
+- **Is a "required child" the stage's shell, or every command that it runs?** Here it's the shell,
+  so `nosuchtool | sort` succeeds, as README.md warns. Running stages by `bash -o pipefail` would
+  catch that one, but would need bash, and could fail `yes | head`. A background command's exit code
+  would still be hidden.
 - **"No history or measurable progress."** This is read as "neither one". A stage on its first run
   is forecast from today's pace once it's seen both reading and printing, and a stage with history
   is forecast before it has begun. If the owner meant that either lack is enough, every first run

@@ -99,6 +99,26 @@ def test_work_left_in_the_background_is_not_success():
     assert last_row(result, "early")[2] == "failed: it left processes running, which were killed"
 
 
+def test_only_the_shells_own_exit_code_is_seen():
+    # README.md warns of these. The shell exits with 0, and says nothing of its own children.
+    for command in ["nosuchtool | sort", "(sleep 1; exit 3) &", "false; echo a"]:
+        result = run([stage("cook", command)])
+        assert last_row(result, "cook")[2] == "done" and "READY" in result.stdout
+
+
+def test_a_failure_that_the_shell_passes_on_fails_the_build():
+    # These are the remedies that README.md gives.
+    for stages, code in [
+        ([stage("cook", "nosuchtool"), stage("sort", "sort", "cook")], 127),
+        ([stage("cook", "bash -o pipefail -c 'nosuchtool | sort'")], 127),
+        ([stage("cook", "(sleep 1; exit 3) & wait $!")], 3),
+        ([stage("cook", "false && echo a")], 1),
+    ]:
+        result = run(stages, code=1)
+        assert last_row(result, "cook")[2] == f"failed with exit code {code}"
+        assert "READY" not in result.stdout
+
+
 def test_an_output_that_cannot_be_saved_fails_the_build():
     assert "READY" not in run([stage("scan", "mkdir out; seq 3", output="out")], code=1).stdout
 
