@@ -100,6 +100,28 @@ test "whatever fails, the build is only called ready if its output was saved" {
   })
 }
 
+test "whatever fails, a stage gets only what was printed, and is done only if it got it all" {
+  with_diamond(scene: () => {
+    result = simulate(() => run_command("build.json"))
+    expect_relayed(result.stdout, "art", [["a", "b", "c"]])
+    expect_relayed(result.stdout, "pack", [["1", "2", "3", "4", "5"], ["x"]])
+  })
+}
+
+// `supplies` has the records of each of the stage's inputs. Either input's may come first.
+fn expect_relayed(log: Str, name: Str, supplies: [List<Text>]) {
+  if not Exec.calls.any(call => call.last() == name) { return }
+  received = input_of(name).lines().map(line => copy line)
+  parts = supplies.map(supply => received.filter(record => supply.has(record)))
+  expect parts.sum(part => part.size) == received.size
+  for at, part in parts { expect part == supplies[at].first_items(part.size) }
+  for line in log.lines() {
+    if line.starts_with(name) and line.ends_with(" done") {
+      expect parts == supplies and line.words().get(1) == "{received.size}"
+    }
+  }
+}
+
 // A stage of a generated build. It reads all of its input, works, prints its records and exits.
 data Role { reads: [Bool; 3], is_optional: Bool, minutes: Few, records: Few, is_faulty: Bool }
 type Few = Int where 0 <= it <= 3
@@ -264,6 +286,32 @@ test "builds that finish together are all remembered" {
     results = simulate(only: [], () => tasks.map_index(3, _ => run_command("build.json")))
     expect results.all(result => result.exit_code == 0 and result.stderr == "")
     expect saved_runs() == [("scan", 3), ("art", 3), ("audio", 3), ("pack", 3)]
+  })
+}
+
+// These builds are as short as can be, so that many more orders are tried.
+test "two quick builds that finish together are both remembered" {
+  with_build(`{"stages": [{"name": "scan", "run": "scan"}]}`, () => {
+    script("scan", [])
+    results = simulate(only: [], () => tasks.map_index(2, _ => run_command("build.json")))
+    expect results.all(result => result.exit_code == 0) and saved_runs() == [("scan", 2)]
+  })
+}
+
+test "stages that print at the same time are merged and counted exactly" {
+  stages = [
+    plan.Stage { name: "a", command: "a" },
+    plan.Stage { name: "b", command: "b" },
+    plan.Stage { name: "all", command: "all", inputs: [0, 1] },
+  ]
+
+  with_build(build_file(stages), () => {
+    script("a", [:stdout("a"), :sleep(1ms), :stdout("1\na"), :sleep(1ms), :stdout("2")])
+    script("b", [:stdout("b"), :sleep(1ms), :stdout("1\nb"), :sleep(1ms), :stdout("2\n")])
+    script("all", [:read_to_end])
+    result = simulate(only: [], () => run_command("build.json"))
+    expect result.exit_code == 0 and result.stdout.contains("all     4    0        -  done")
+    expect input_of("all") is "a1\nb1\nb2\na2" | "b1\na1\nb2\na2" | "b1\nb2\na1\na2"
   })
 }
 

@@ -88,6 +88,28 @@ def test_input_that_was_cut_short_never_ends():
     assert last_row(result, "publish")[2] == "stopped" and not os.path.exists("published")
 
 
+# It outlives SIGTERM, keeps what it gets, and publishes if its input ends.
+PUBLISH = "trap '' TERM; touch armed; cat > got; touch published"
+ONCE_ARMED = "until test -e armed; do sleep 0.05; done"
+
+
+def test_input_that_cannot_be_merged_never_ends():
+    halves = [stage(name, f"{ONCE_ARMED}; printf {name}") for name in "ab"]
+    run([*halves, stage("publish", PUBLISH, "a", "b")], code=1)
+    assert read("got") == b"" and not os.path.exists("published")
+
+
+def test_input_that_a_signal_cut_short_never_ends_and_has_no_half_record():
+    write_build([stage("scan", r"printf 'whole\nhalf'; sleep 60"), stage("publish", PUBLISH, "scan")])
+    process = subprocess.Popen([PROGRAM, "build.json"], stdout=subprocess.PIPE, text=True)
+    while not (os.path.exists("got") and read("got")):
+        assert process.poll() is None
+        time.sleep(0.05)
+    process.terminate()
+    assert "READY" not in process.communicate(timeout=30)[0]
+    assert read("got") == b"whole\n" and not os.path.exists("published")
+
+
 def test_closing_its_output_is_not_success():
     result = run([stage("late", "echo a; exec >&-; sleep 0.5; kill -9 $$", output="out")], code=1)
     assert last_row(result, "late") == ["-", "1", "killed by signal 9"]
