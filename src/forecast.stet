@@ -42,6 +42,16 @@ pub fn forecast(evidence: Evidence) -> Forecast {
     result.build is :unknown(_)
   }
 
+  // So does one with no history whose count in or out is still below three.
+  claim every id in 0..evidence.stages.size {
+    if is_awaited(evidence, id)
+        and id < evidence.runs.size
+        and evidence.runs[id].is_empty()
+        and min(evidence.meters[id].input.records(), evidence.meters[id].output.records()) < 3 {
+      result.build is :unknown(_)
+    }
+  }
+
   // There's a forecast, or a reason for none, exactly while a required stage runs.
   claim (result.build is :ended)
     == every id in 0..evidence.stages.size { not is_awaited(evidence, id) }

@@ -21,6 +21,9 @@ pub type Meter {
   // Output that a failure cut short never counts as complete.
   claim @output.is_complete == (@ending is some(:exited(0)))
 
+  // A stage is never credited with more progress than its counts show.
+  claim @watch.mark.read <= @input.records() and @watch.mark.printed <= @output.records()
+
 pub fn Meter.new(separator: u8) -> Meter {
   Meter { input: Tally(separator), output: Tally(separator) }
 }
