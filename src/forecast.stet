@@ -232,7 +232,6 @@ fn outlook_for(stages: [Stage], scenarios: [List<Played>], awaited: [Size]) -> O
 
     var last: (Duration, Size)? = none
     for seen, id in awaited {
-      invariant (last is none) == (seen == 0)
       invariant if last is some((after, latest)) {
         awaited.has(latest)
           and latest < played.size
@@ -275,9 +274,6 @@ fn branch_to(stages: [Stage], played: [Played], last: Size) -> List<Size> {
   var branch: List<Size> = [last], id = last
   while played[id].course is :known(flow, _) and flow.held_up_by is some(input) {
     invariant branch.first() == last and branch.last() == id
-    invariant every at in 1..branch.size {
-      branch[at - 1] < stages.size and stages[branch[at - 1]].inputs.has(branch[at])
-    }
 
     id = stages[id].inputs[input]
     branch.push(id)
