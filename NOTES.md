@@ -30,6 +30,8 @@
   end.
 - When a required stage fails, every stage is stopped. When an optional one fails, only those after
   it are. Stopping is SIGTERM to all of a stage's processes, and SIGKILL 5 s later.
+- A stage that has succeeded stays done, as `head` does if its own supplier fails later. Its output
+  is complete, so that failure stops its readers only if it fails the build.
 - A stage fails if it leaves processes running 5 s after its command exits, since their work may be
   unfinished. So a compiler's cache server has to be started before the build.
 - A stage can't read the terminal. Its standard error is passed on by lines, after its name.

@@ -155,7 +155,7 @@ fn run(options: Options) -> u8 {
 fn main() -> u8 {
   // Nothing else makes it exit with 0, apart from a request such as --help.
   claim if succeeds and result == 0 { run_build returned 0 or cli.report returned 0 }
-  claim if run_build returned 0 { succeeds and result == 0 }
+  claim every run_build returned code { succeeds and result == code }
 
   options = cli.read<Options>("whenready") catch e { return cli.report(e) }
   run(options) catch CannotStart(problem) {

@@ -110,6 +110,7 @@ fn Report.summary(self, outlook: Outlook, standing: Verdict) -> Text {
       and (standing is :ready or match outlook {
         :expected(window) => finish is some((early, late))
           and early == @clock + window.early.after
+          and late == @clock + whole_seconds_up(window.late.after)
           and late >= @clock + window.late.after
         else => finish is none
       })

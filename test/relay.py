@@ -100,7 +100,8 @@ def test_input_that_cannot_be_merged_never_ends():
 
 
 def test_input_that_a_signal_cut_short_never_ends_and_has_no_half_record():
-    write_build([stage("scan", r"printf 'whole\nhalf'; sleep 60"), stage("publish", PUBLISH, "scan")])
+    scan = stage("scan", r"printf 'whole\nhalf'; sleep 60")
+    write_build([scan, stage("publish", PUBLISH, "scan")])
     process = subprocess.Popen([PROGRAM, "build.json"], stdout=subprocess.PIPE, text=True)
     while not (os.path.exists("got") and read("got")):
         assert process.poll() is None
