@@ -57,6 +57,13 @@ test "heavy assets at the end of the list are expected" {
   expect_good_forecasts(Rehearsal(actors), [Rehearsal(actors)], first_tenth: 1, percent: 35)
 }
 
+test "a full rebuild isn't forecast to end as quickly as the cached one before it did" {
+  cached = Actor { inputs: [0], pace: 1s, heavy_from: 0, heavy_until: 60 }
+  runs = history_of([Rehearsal([Actor { count: 200 }, cached])])
+  today = Rehearsal([Actor { count: 200 }, Actor { inputs: [0], pace: 10s }])
+  expect window_at(today, runs, 1000s).late.after >= 1000s
+}
+
 test "the work still to come allows for stages that multiply, discard and hoard" {
   today = Rehearsal(game())
   stages = forecast_at(today, history_of([today]), 300s).stages

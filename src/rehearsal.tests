@@ -9,6 +9,7 @@ pub data Actor {
   count: Size = 0,                // How many records a stage with no inputs prints.
   pace: Duration = 0s,            // For each record.
   heavy_from: Size? = none,       // From this record on, the pace is ten times slower.
+  heavy_until: Size? = none,      // From this one on, it's back to normal.
   yields: (Size, Size) = (1, 1),  // It prints this many records for that many.
   hoards_for: Duration? = none,   // It prints only this long after its input has ended.
   is_required: Bool = true,
@@ -48,11 +49,9 @@ fn Rehearsal.add(edit self, actor: Actor) {
   for index, arrival in arrivals {
     at = max(at, arrival)
     if not actor.inputs.is_empty() { @events.push(Event { at, stage, action: :feed }) }
-    at += if actor.heavy_from is some(first) and index >= first {
-      actor.pace * 10
-    } else {
-      actor.pace
-    }
+    is_heavy = actor.heavy_from is some(first)
+      and first <= index < (actor.heavy_until else arrivals.size)
+    at += if is_heavy { actor.pace * 10 } else { actor.pace }
 
     (printed, read) = actor.yields
     held += (index + 1) * printed / read - index * printed / read
