@@ -147,6 +147,42 @@ test "any history gives a sane forecast" (then: [Role; 4], roles: [Role; 4], per
   }
 }
 
+// Of the 400 assets, these first ones were the only ones that had changed before the earlier run.
+type Changed = Int where 0 <= it <= 200
+
+test "a stage that's steadily doing more than it used to is expected to go on" (
+  changed: Changed,
+  slowdown: Count,
+  percent: Percent,
+) {
+  cached = Actor { inputs: [0], pace: 1s, heavy_from: 0, heavy_until: changed }
+  runs = history_of([build_around(Actor { ..cached, discards_from: changed })])
+  pace = 3s + 1s * slowdown
+  today = build_around(Actor { inputs: [0], pace })
+
+  // It's well past the assets that had changed then.
+  first = max(changed * 3 / 2, 40)
+  read = first + (400 - first) * percent / 100
+  stages = forecast_at(today, runs, pace * read).stages
+  expect stages[1].outlook is :expected(window) and window.late.after >= pace * (400 - read)
+  expect stages[2].to_come is some((_, most)) and most >= 400 - read
+}
+
+test "on a first run, a stage that slowed down a while ago is expected to stay slow" (
+  quick: Changed,
+  percent: Percent,
+) {
+  today = Rehearsal([Actor { count: 400 }, Actor { inputs: [0], pace: 100ms, heavy_from: quick }])
+  first = max(quick * 3 / 2, 40)
+  read = first + (400 - first) * percent / 100
+  window = window_at(today, [[], []], 100ms * quick + 1s * (read - quick))
+  expect window.late.after >= 1s * (400 - read)
+}
+
+fn build_around(cook: Actor) -> Rehearsal {
+  Rehearsal([Actor { count: 400 }, cook, Actor { inputs: [1] }])
+}
+
 test "a branch goes back to a source, or to a stage that has ended" (
   roles: [Role; 4],
   percent: Percent,

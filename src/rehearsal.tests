@@ -11,6 +11,7 @@ pub data Actor {
   heavy_from: Size? = none,       // From this record on, the pace is ten times slower.
   heavy_until: Size? = none,      // From this one on, it's back to normal.
   yields: (Size, Size) = (1, 1),  // It prints this many records for that many.
+  discards_from: Size? = none,    // From this record on, it prints nothing.
   hoards_for: Duration? = none,   // It prints only this long after its input has ended.
   is_required: Bool = true,
 }
@@ -54,7 +55,10 @@ fn Rehearsal.add(edit self, actor: Actor) {
     at += if is_heavy { actor.pace * 10 } else { actor.pace }
 
     (printed, read) = actor.yields
-    held += (index + 1) * printed / read - index * printed / read
+    if index < (actor.discards_from else arrivals.size) {
+      held += (index + 1) * printed / read - index * printed / read
+    }
+
     if actor.hoards_for is none and held > 0 {
       @events.push(Event { at, stage, action: :print(replace(edit held, 0)) })
     }
