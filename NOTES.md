@@ -41,6 +41,8 @@
   name or command starts it afresh. A damaged history file is reported, ignored and left alone.
 - A stage with no history has measurable progress once it has read and printed three records. So on
   its first run, a source, a hoarder or a stage that never prints is unknown until it ends.
+- If the latest quarter of a stage's records took over twice the time that history gave them, or
+  yielded over twice as much, the late time supposes that the rest will be like them.
 - The forecast also becomes unknown when a batch takes over twice as long as expected plus 5 s, or a
   stage's output or its time after its input ended goes about 15% beyond all of its history.
 - `--by 14:00` means today, even if 14:00 has passed.

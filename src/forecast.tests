@@ -160,8 +160,8 @@ test "a stage that's steadily doing more than it used to is expected to go on" (
   pace = 3s + 1s * slowdown
   today = build_around(Actor { inputs: [0], pace })
 
-  // It's well past the assets that had changed then.
-  first = max(changed * 3 / 2, 40)
+  // It's well past the assets that had changed then, which history's marks place to within 25.
+  first = max((changed + 25) * 4 / 3, 40)
   read = first + (400 - first) * percent / 100
   stages = forecast_at(today, runs, pace * read).stages
   expect stages[1].outlook is :expected(window) and window.late.after >= pace * (400 - read)

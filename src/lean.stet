@@ -38,6 +38,21 @@ pub fn Lean.rest(self, by_now: F64, total: F64, so_far: F64, done: F64) -> F64 {
   @pick(partly, entirely)
 }
 
+// What a stage's latest records added to an amount, and what history says that they would have.
+// The input that's left would make `to_go` more stretches of that many records.
+pub data Stretch { today: F64, usual: F64 = 0, to_go: F64 }
+
+// A stretch is a quarter of what's been read, so with more to go than this, little has been.
+const max_stretches = 4 / telling_share
+
+// Scaling history keeps its shape, which misleads if that run skipped work that today does. So when
+// the latest records took far more than theirs did, the cautious reading is that the rest will too.
+pub fn Lean.allow_for(self, latest: Stretch, rest: F64) -> F64 {
+  is_telling = latest.to_go <= max_stretches or latest.today >= rest * telling_share
+  if not is_telling or latest.today <= latest.usual * 2 { return rest }
+  @pick(rest, max(rest, latest.today * latest.to_go))
+}
+
 test "on a day like the last, history says what's left, however uneven the work is" {
   expect each(Lean.all).rest(by_now: 10, total: 100, so_far: 10, done: 0.9) == 90
 }
@@ -49,4 +64,11 @@ test "on a slow day, both estimates grow" {
 
 test "what history never saw goes on at today's rate" {
   expect each(Lean.all).rest(by_now: 0, total: 0, so_far: 5, done: 0.25) == 15
+}
+
+test "only a stretch that's far beyond history, and isn't tiny, moves the late estimate" {
+  latest = Stretch { today: 30, usual: 10, to_go: 4 }
+  expect Lean.late.allow_for(latest, 50) == 120 and Lean.early.allow_for(latest, 50) == 50
+  expect Lean.late.allow_for(Stretch { ..latest, usual: 15 }, 50) == 50
+  expect Lean.late.allow_for(Stretch { today: 1, to_go: 400 }, 50) == 50
 }

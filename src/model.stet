@@ -1,8 +1,8 @@
 // Describes the work that one stage has left, without regard to when its input will come.
-import ./lean { Lean }
+import ./lean { Lean, Stretch }
 import ./meter { Meter }
 import ./tail { Tail }
-import ./timings { Timings }
+import ./timings { Spent, Timings }
 
 // The input that's left is cut into equal slices, of a record each unless that would be too many.
 const max_slices = 64
@@ -87,12 +87,19 @@ fn like_run(run: Timings, today: Situation) -> Model {
   to_read = total - F64(mark.read)
   slices = slices_for(to_read)
   ahead = List.filled_by(slices + 1, at => run.at(done + (1 - done) * F64(at) / F64(slices)))
+  behind = run.at(if total > 0 { F64(today.meter.watch.recent_mark().read) / total } else { 1.0 })
+  (latest_time, latest_output) = latest_stretch(today.meter, to_read, Spent {
+    seconds: (ahead[0].seconds - behind.seconds) * scale,
+    printed: (ahead[0].printed - behind.printed) * scale,
+  })
 
-  seconds = spread(ahead.map(point => point.seconds * scale), mark.seconds, done, today.lean)
+  usual_time = ahead.map(point => point.seconds * scale)
+  seconds = spread(usual_time, mark.seconds, done, latest_time, today.lean)
   printed = if run.hoards() {
     evenly(0, slices)
   } else {
-    spread(ahead.map(point => point.printed * scale), F64(mark.printed), done, today.lean)
+    usual_output = ahead.map(point => point.printed * scale)
+    spread(usual_output, F64(mark.printed), done, latest_output, today.lean)
   }
 
   var model = Model {
@@ -116,14 +123,17 @@ fn like_today(today: Situation) -> Model {
   pace = mark.seconds / F64(mark.read - 1) * margin  // The first record was the warm-up.
   yield_per_record = F64(mark.printed) / F64(mark.read) * margin
   to_read = today.total_in - F64(mark.read)
+  slices = slices_for(to_read)
+  (latest_time, latest_output) =
+    latest_stretch(today.meter, to_read, Spent { seconds: 0, printed: 0 })
 
   // When its input ends, it may still have a record or two in hand.
   in_hand = today.lean.pick(0, 2)
   var model = Model {
     to_read,
     warmup: 0,
-    seconds: evenly(to_read * pace, slices_for(to_read)),
-    printed: evenly(to_read * yield_per_record, slices_for(to_read)),
+    seconds: evenly(today.lean.allow_for(latest_time, to_read * pace), slices),
+    printed: evenly(today.lean.allow_for(latest_output, to_read * yield_per_record), slices),
     tail: tail.plain(
       in_hand * pace,
       in_hand * yield_per_record,
@@ -139,11 +149,21 @@ fn like_today(today: Situation) -> Model {
   model
 }
 
+// The time and the output of the records since the stage's recent mark. `usual` is history's.
+fn latest_stretch(meter: Meter, to_read: F64, usual: Spent) -> (Stretch, Stretch) {
+  (from, to) = (meter.watch.recent_mark(), meter.watch.mark)
+  to_go = if to.read > from.read { to_read / F64(to.read - from.read) } else { 0.0 }
+  (
+    Stretch { today: to.seconds - from.seconds, usual: usual.seconds, to_go },
+    Stretch { today: F64(to.printed - from.printed), usual: usual.printed, to_go },
+  )
+}
+
 // Estimates what's left of an amount, and shares it among the slices as history did. `usual` is
 // what history says the amount would be now, and after each slice.
-fn spread(usual: [F64], so_far: F64, done: F64, lean: Lean) -> List<F64> {
+fn spread(usual: [F64], so_far: F64, done: F64, latest: Stretch, lean: Lean) -> List<F64> {
   slices = usual.size - 1
-  rest = lean.rest(usual[0], usual[slices], so_far, done)
+  rest = lean.allow_for(latest, lean.rest(usual[0], usual[slices], so_far, done))
   usual_rest = usual[slices] - usual[0]
   if usual_rest <= 0 { return evenly(rest, slices) }
   List.filled_by(slices, at => rest * (usual[at + 1] - usual[at]) / usual_rest)

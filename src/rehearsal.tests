@@ -50,8 +50,8 @@ fn Rehearsal.add(edit self, actor: Actor) {
   for index, arrival in arrivals {
     at = max(at, arrival)
     if not actor.inputs.is_empty() { @events.push(Event { at, stage, action: :feed }) }
-    is_heavy = actor.heavy_from is some(first)
-      and first <= index < (actor.heavy_until else arrivals.size)
+    is_heavy =
+      actor.heavy_from is some(first) and first <= index < (actor.heavy_until else arrivals.size)
     at += if is_heavy { actor.pace * 10 } else { actor.pace }
 
     (printed, read) = actor.yields

@@ -73,6 +73,11 @@ pub fn Stopwatch.pause(self, now: Duration) -> Duration {
   if @batch_since is some(since) { now - max(since, @last_output) } else { 0s }
 }
 
+// Where it stood before the latest quarter or so of the records that it has read.
+pub fn Stopwatch.recent_mark(self) -> Mark {
+  @marks.points.last_where(point => point.0 <= @mark.read * 3 / 4)?.1 else Mark {}
+}
+
 // Sums up a stage that has just exited, with these totals.
 pub fn Stopwatch.timings(take self, read: Size, printed: Size, now: Duration) -> Timings {
   read_all = @input_end is not none
