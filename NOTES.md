@@ -37,6 +37,9 @@
 - A stage can't read the terminal. Its standard error is passed on by lines, after its name.
 - The build is shown as ready while optional stages still run, and the program waits for them.
 - An output's folders are made as needed, and a link can't lead it out of the current folder.
+  Its own name can't be a link. Either mistake fails the stage when it comes to be saved.
+- A build doesn't start if an output is the same file as another, the build file or the history.
+  That's judged by the links that lead somewhere when it starts.
 - History keeps a stage's last 10 successful runs, even from builds that failed. Changing a stage's
   name or command starts it afresh. A damaged history file is reported, ignored and left alone.
 - A stage with no history has measurable progress once it has read and printed three records. So on

@@ -13,6 +13,7 @@ import ./display { Screen }
 import ./forecast { Evidence }
 import ./history { History }
 import ./meter { Meter }
+import ./outputs
 import ./plan { Plan }
 import ./report { Report }
 import ./runner
@@ -141,6 +142,10 @@ fn run(options: Options) -> u8 {
   })
 
   history_path: Path = options.history?.path() else "whenready-history.json"
+  outputs.check(build.stages, options.build.path(), history_path) catch e {
+    fail CannotStart { message: e.message }
+  }
+
   earlier = load_history(history_path)
   job = Job {
     runs: build.stages.map(stage => earlier.runs_of(stage)),

@@ -2,6 +2,7 @@
 // of its own. So a slow branch never holds up another, and a backlog takes no memory.
 import file_changes
 import io
+import ./outputs { below_current_folder }
 
 pub const chunk_bytes = 256 << 10
 
@@ -36,9 +37,4 @@ pub fn Spool.read_chunk(self, start: Size, end: Size) -> List<u8> {
 pub fn Spool.save_as(self, path: Str) {
   if path.cut_last('/') is (folder, some(_)) { io.make_folders(below_current_folder(folder)) }
   io.save_with(below_current_folder(path), add => @file.read_with(chunk => add(chunk)))
-}
-
-fn below_current_folder(path: Str) -> Path {
-  current: Path = "."
-  current.inside(path) else panic("the plan has checked each output's path")
 }
