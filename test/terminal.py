@@ -6,7 +6,7 @@ import pty
 import subprocess
 import termios
 
-from builds import PROGRAM, run_cases, stage, write_build
+from builds import PROGRAM, last_row, read, run_cases, stage, write_build
 
 
 def run_from_terminal(stages):
@@ -31,6 +31,25 @@ def run_from_terminal(stages):
 def test_a_stage_that_asks_for_a_password_fails():
     result = run_from_terminal([stage("fetch", "read password < /dev/tty")])
     assert result.returncode == 1 and "failed: it tried to use the terminal" in result.stdout
+
+
+def test_no_use_of_the_terminal_leaves_a_build_waiting():
+    uses = ["head -n 1 /dev/tty", "stty -echo < /dev/tty"]
+    places = ["{}", "cat; {}", "{} | cat", "({}) & wait", "trap '' TERM; {}", "exec >&- 2>&-; {}"]
+    commands = [place.format(use) for use in uses for place in places]
+    stages = [stage("scan", "seq 3")]
+    stages += [stage(f"s{n}", run, "scan", optional=True) for n, run in enumerate(commands)]
+    result = run_from_terminal(stages)
+    assert result.returncode == 0
+    for n, command in enumerate(commands):
+        state = last_row(result, f"s{n} (optional)")[2]
+        assert state == "failed: it tried to use the terminal", (command, state)
+
+
+def test_a_stage_that_is_only_paused_goes_on():
+    pause = "(sleep 1; kill -CONT $$) & kill -STOP $$; wait; echo a"
+    assert run_from_terminal([stage("cook", pause, output="out")]).returncode == 0
+    assert read("out") == b"a\n"
 
 
 run_cases(globals())
