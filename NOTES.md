@@ -34,7 +34,8 @@
   is complete, so that failure stops its readers only if it fails the build.
 - A stage fails if it leaves processes running 5 s after its command exits, since their work may be
   unfinished. So a compiler's cache server has to be started before the build.
-- A stage can't read the terminal. Its standard error is passed on by lines, after its name.
+- A stage fails if it tries to read the terminal or change its modes, as to ask for a password.
+- A stage's standard error is passed on by lines, after its name.
 - The build is shown as ready while optional stages still run, and the program waits for them.
 - An output's folders are made as needed, and a link can't lead it out of the current folder.
   Its own name can't be a link. Either mistake fails the stage when it comes to be saved.

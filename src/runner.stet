@@ -113,7 +113,7 @@ fn relay(plan: Plan, id: Size, spools: [Spool], pipe: Pipe, child: exec.Child) -
 
   claim if succeeds and result { read_output returned true }
 
-  (has_exited, is_read, _) = tasks.all(
+  (has_exited, is_read, _, _) = tasks.all(
     () => {
       // A stage may exit before it has read everything, as head does.
       tasks.cancel_when(
@@ -124,9 +124,19 @@ fn relay(plan: Plan, id: Size, spools: [Spool], pipe: Pipe, child: exec.Child) -
     },
     () => read_output(id, child, spools[id], plan.keeps_output(id)),
     () => show_errors(plan.stages[id], child),
+    () => refuse_terminal(child),
   )
 
   has_exited and is_read
+}
+
+// A stage that uses the terminal, as to ask for a password, is paused by Linux and would never end.
+fn refuse_terminal(child: exec.Child) {
+  // While this is on, the wait reports no other kind of pause, and leaves an exit to be collected.
+  Exec.defer_reaping(child, true)
+  status = Exec.wait(child)
+  Exec.defer_reaping(child, false)
+  if status is :stopped(_) { fail error.other("it tried to use the terminal") }
 }
 
 // Returns true at the end of the child's output, or false if the task is canceled first.
