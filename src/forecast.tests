@@ -100,6 +100,14 @@ test "a source that has outgrown its history is unknown" {
     == :unknown(Unknown { stage: 0, doubt: :overdue })
 }
 
+test "a source has outgrown its history even if it once found nothing" {
+  idle = Rehearsal([Actor { count: 100, pace: 1s, yields: (0, 1) }])
+  quiet = Rehearsal([Actor { count: 10, pace: 10s }])
+  today = Rehearsal([Actor { count: 1000, pace: 1s }])
+  expect forecast_at(today, history_of([idle, quiet]), 50s).build
+    == :unknown(Unknown { stage: 0, doubt: :overdue })
+}
+
 test "an optional stage has no say in the build's forecast" {
   var runs = history_of([Rehearsal(game())])
   window = window_at(Rehearsal(game()), runs, 0s)
