@@ -82,3 +82,34 @@ test "a stage that has suddenly slowed down isn't forecast at its old pace" {
   for second in 1..=60 { meter.printed("b\n", 1s * second) }
   expect model_of(each([], [cook]), meter, 100, 60s, :late) fails Doubt.overdue
 }
+
+type Count = Int where 0 <= it <= 100
+
+// An earlier run's records: those that it read, and those that it printed meanwhile and afterward.
+data Counts { read: Count, streamed: Count, in_tail: Count }
+
+test "output that goes far beyond every earlier run's after the input's end is never forecast" (
+  earlier: [Counts; 2],
+  read: Count,
+  printed_each: Count,
+) {
+  runs = earlier.map(run => Timings {
+    input: Mark { read: run.read, printed: run.streamed },
+    silence: 100,
+    records_out: run.streamed + run.in_tail,
+  })
+
+  var meter = Meter('\n')
+  for _ in 0..read {
+    meter.fed("a\n", 0s)
+    meter.printed("b\n".repeat(printed_each), 0s)
+    meter.batch_read(0s)
+  }
+
+  // That's more than twice what any of those runs would print from this much input.
+  meter.input_closed(0s)
+  most = runs.map(run => run.records_out * max(read, 1)).max() else 0
+  meter.printed("b\n".repeat(2 * (most + read * printed_each) + 1), 0s)
+  lean = each(Lean.all)
+  expect model_of(runs, meter, F64(read), 0s, lean) fails Doubt.overdue | Doubt.no_evidence
+}
