@@ -23,7 +23,14 @@ pub data Tail {
 pub fn plain(seconds: F64, records: F64, meter: Meter, now: Duration, lean: Lean) -> Tail {
   left = seconds - time_in_tail(meter, now)
   printing = max(left, 0)
-  Tail { printing, records, offsets: [lean.pick(0, printing)], is_overdue: left < -slack }
+  total = ((F64(meter.watch.mark.printed) + records) * lean.margin).ceil()
+  has_too_many = meter.watch.input_end is not none and F64(meter.output.records()) > total
+  Tail {
+    printing,
+    records,
+    offsets: [lean.pick(0, printing)],
+    is_overdue: has_too_many or left < -slack,
+  }
 }
 
 // `scale` is today's input over that of the earlier run.
