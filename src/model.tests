@@ -46,6 +46,17 @@ test "with no history, a stage has to be seen both reading and printing" {
   expect model_of([], after_reading(50, 1s, 1), 100, 50s, :late).seconds.sum().round() == 80
 }
 
+test "a hoarder's heading isn't progress" {
+  var meter = Meter('\n')
+  meter.printed("packer 2.1\nCopyright\n\n", 0s)
+  for _ in 0..50 {
+    meter.fed("a\n", 0s)
+    meter.batch_read(0s)
+  }
+
+  expect model_of([], meter, 100, 0s, :late) fails Doubt.no_evidence
+}
+
 test "a run with no input is no guide to one that has some" {
   idle = Timings { silence: 1 }
   expect model_of([idle], Meter('\n'), 100, 0s, :late) fails Doubt.no_evidence
