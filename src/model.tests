@@ -124,3 +124,24 @@ test "output that goes far beyond every earlier run's after the input's end is n
   lean = each(Lean.all)
   expect model_of(runs, meter, F64(read), 0s, lean) fails Doubt.overdue | Doubt.no_evidence
 }
+
+test "a first run is forecast exactly if the stage has kept printing as it reads" (
+  heading: Count,
+  outputs: List<Count?>,
+) {
+  var meter = Meter('\n'), moments = 0
+  meter.printed("b\n".repeat(heading), 0s)
+  for at, output in outputs {
+    meter.fed("a\n", 0s)
+    meter.printed("b\n".repeat(output else 0), 0s)
+    meter.batch_read(0s)
+    if (output else 0) > 0 or at == 0 and heading > 0 { moments += 1 }
+  }
+
+  total_in = F64(outputs.size + 10)
+  if moments >= 3 {
+    expect model_of([], meter, total_in, 0s, :late).to_read == 10
+  } else {
+    expect model_of([], meter, total_in, 0s, :late) fails Doubt.no_evidence
+  }
+}
