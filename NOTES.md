@@ -43,8 +43,9 @@
   That's judged by the links that lead somewhere when it starts.
 - History keeps a stage's last 10 successful runs, even from builds that failed. Changing a stage's
   name or command starts it afresh. A damaged history file is reported, ignored and left alone.
-- A stage with no history has measurable progress once it has read and printed three records. So on
-  its first run, a source, a hoarder or a stage that never prints is unknown until it ends.
+- A stage with no history has measurable progress once it has printed during three of the batches
+  that it has read. So on its first run, a source, a hoarder or a stage that never prints is unknown
+  until it ends.
 - If the latest quarter of a stage's records took over twice the time that history gave them, or
   yielded over twice as much, the late time supposes that the rest will be like them.
 - The forecast also becomes unknown when a batch takes over twice as long as expected plus 5 s, or a

@@ -29,7 +29,9 @@ pub data Model {
 pub data Situation { meter: read Meter, total_in: F64, now: Duration, lean: Lean }
 
 pub fn has_sample(meter: Meter) -> Bool {
-  meter.watch.mark.read >= sample_records and meter.watch.mark.printed >= sample_records
+  watch = meter.watch
+  min(watch.mark.read, watch.mark.printed) >= sample_records
+    and watch.batches_with_output >= sample_records  // A heading comes all at once.
 }
 
 // Follows one of the earlier runs that today hasn't contradicted, and `choice` says which. If there

@@ -22,6 +22,7 @@ fn Trail.keep_if_spaced(edit self, count: Size, take point: T) {
 pub type Stopwatch {
   pub readonly mark: Mark = Mark {},           // As of the last batch that the stage has read.
   pub readonly batch_since: Duration? = none,  // When the batch that's in its pipe was written.
+  pub readonly batches_with_output: Size = 0,
   pub readonly longest_pause: Duration = 0s,
   pub readonly longest_wait: Duration = 0s,  // The longest that a batch has taken.
   pub readonly input_end: Duration? = none,
@@ -45,6 +46,7 @@ pub fn Stopwatch.batch_read(edit self, read: Size, printed: Size, now: Duration)
   @longest_wait = max(@longest_wait, wait)
   var seconds = @mark.seconds
   if @mark.read == 0 { @warmup += wait } else { seconds += wait.float_seconds() }
+  if printed > @mark.printed { @batches_with_output += 1 }
   @mark = Mark { read, seconds, printed }
   @marks.add(read, @mark)
 }
