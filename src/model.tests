@@ -77,6 +77,11 @@ test "a run that today has outlasted gives way to a longer one, if there is one"
   expect model_of(runs, meter, 0, 200s, each(Lean.all)) fails Doubt.overdue
 }
 
+test "a slow start isn't overdue if an earlier run began as slowly" {
+  runs = [Timings { ..cook, warmup: 0, longest_pause: 1 }, cook]
+  expect model_of(runs, after_reading(0, 0s, 0), 100, 15s, :late).warmup.round() == 8
+}
+
 test "a stage that stopped reading early is expected to again" {
   head = Timings { input: Mark { read: 7, printed: 5 }, read_all: false, records_out: 5 }
   model = model_of([head], Meter('\n'), 1000, 0s, :late)
