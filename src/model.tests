@@ -150,3 +150,38 @@ test "a first run is forecast exactly if the stage has kept printing as it reads
     expect model_of([], meter, total_in, 0s, :late) fails Doubt.no_evidence
   }
 }
+
+data Pace { warmup: Count, per_record: Count }
+type Place = Int where 0 <= it < 3
+
+test "a day that repeats one earlier run is forecast, whatever the other runs were like" (
+  paces: [Pace; 3],
+  usual_at: Place,
+  is_starting: Bool,
+  progress: Count,
+  percent: Count,
+) {
+  runs = paces.map(pace => Timings {
+    warmup: F64(pace.warmup),
+    input: Mark { read: 101, seconds: F64(pace.per_record * 100), printed: 101 },
+    longest_pause: F64(max(pace.warmup, pace.per_record)),
+    records_out: 101,
+  })
+
+  usual = paces[usual_at]
+  read = if is_starting { 0 } else { progress }
+  var meter = Meter('\n'), now = 0s
+  for at in 0..=read {
+    meter.fed("a\n", now)
+    wait = 1s * if at == 0 { usual.warmup } else { usual.per_record }
+    now += if at < read { wait } else { wait * percent / 100 }
+    if at < read { meter.batch_read(now) }
+  }
+
+  for choice in 0..3 {
+    for lean in Lean.all {
+      model = choose(runs, choice, Situation { meter, total_in: 101, now, lean })
+      expect model.to_read == F64(101 - read)
+    }
+  }
+}
