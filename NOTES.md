@@ -48,7 +48,8 @@
   until it ends.
 - If the latest quarter of a stage's records took over twice the time that history gave them, or
   yielded over twice as much, the late time supposes that the rest will be like them.
-- The forecast also becomes unknown when a batch takes over twice as long as expected plus 5 s, or a
-  stage's output or its time after its input ended goes about 15% beyond all of its history.
+- An earlier run is set aside if a batch takes over twice as long as it suggests plus 5 s, or if,
+  once the input has ended, the stage's time or output goes about 15% beyond it. With no run left,
+  the forecast becomes unknown, unless the stage is just finishing its last record or two.
 - `--by 14:00` means today, even if 14:00 has passed.
 - If the runner itself gets SIGKILL, the stages are killed too, but one may see its input end first.

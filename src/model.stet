@@ -34,8 +34,8 @@ pub fn has_sample(meter: Meter) -> Bool {
     and watch.batches_with_output >= sample_records  // A heading comes all at once.
 }
 
-// Follows one of the earlier runs that today hasn't contradicted, and `choice` says which. If there
-// are none, it follows today's own progress.
+// Follows one of the earlier runs that today hasn't contradicted, and `choice` says which. If no
+// run's tail fits, it follows today's own progress.
 pub fn choose(runs: [Timings], choice: Size, today: Situation) -> Model {
   claim if runs.is_empty() and not has_sample(today.meter) { fails }
 
@@ -46,13 +46,12 @@ pub fn choose(runs: [Timings], choice: Size, today: Situation) -> Model {
 
   cautious = Situation { ..today, lean: :late }
   fitting = relevant.filter(run => not tail_like(run, cautious).is_overdue)
-  if not fitting.is_empty() {
-    run = fitting[choice % fitting.size]
-    if like_run(run, cautious).is_behind { fail Doubt.overdue }
-    return like_run(run, today)
+  for skipped in 0..fitting.size {
+    run = fitting[(choice + skipped) % fitting.size]
+    if not like_run(run, cautious).is_behind { return like_run(run, today) }
   }
 
-  if not has_sample(today.meter) { fail Doubt.overdue }
+  if not fitting.is_empty() or not has_sample(today.meter) { fail Doubt.overdue }
   slowest = like_today(cautious)
   if slowest.is_behind or slowest.tail.is_overdue { fail Doubt.overdue }
   like_today(today)
