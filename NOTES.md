@@ -2,22 +2,33 @@
 
 ## Open questions
 - **Is a "required child" the stage's shell, or every command that it runs?** Here it's the shell,
-  so `nosuchtool | sort` succeeds, as README.md warns. Running stages by `bash -o pipefail` would
-  catch that one, but would need bash, and could fail `yes | head`. A background command's exit code
-  would still be hidden.
+  so `nosuchtool | sort` succeeds, as README.md warns, and replaces its output with an empty file.
+  Running stages by `bash -o pipefail` would catch that one, but would need bash, and could fail
+  `yes | head`. A background command's exit code would still be hidden.
 - **"No history or measurable progress."** This is read as "neither one". A stage on its first run
   is forecast from today's pace once it's seen both reading and printing, and a stage with history
   is forecast before it has begun. If the owner meant that either lack is enough, every first run
-  should say unknown throughout.
+  should say unknown throughout. That would be safer: a first run is forecast too early, and may be
+  called in time, if a stage prints as it reads but also queues work inside itself, as
+  `cat | slowtool` does, or has a long last step. It turns unknown only once its input has ended.
 - **Does an unknown optional stage make the whole forecast unknown?** Here it doesn't, since it
   can't delay the build. Only its own row says unknown.
+- **Does rule 4 have to hold when the runner gets SIGKILL?** Here it doesn't. The stages are killed
+  too, but a quick one sees its input end first, and can publish half a build. Ruling that out
+  would take a process for each stage, to hold its pipe open.
+- **Does rule 4 cover a failure further back?** Here it doesn't. A stage that has succeeded stays
+  done, as `head` does if its own supplier fails later. Its output is complete, so that failure
+  stops its readers only if it fails the build. Otherwise they'd have to wait for every supplier.
+- **Should a build wait for whoever reads its standard error?** Here it does. With `2>&1 | less`, a
+  full pipe holds up every stage, and even SIGTERM, until it's read. The alternative is to drop
+  messages, or to keep them without limit.
 
 ## Rules that must always hold
 1. The build is never shown as ready until every required stage has exited successfully.
 2. The counts that I see are the records that were really relayed.
 3. Every stage gets exactly what the stages before it printed. Nothing is lost, added, reordered
    or spliced into another record.
-4. A stage is never told that its input is complete when a stage before it failed.
+4. A stage is never told that its input is complete when a stage that feeds it failed.
 5. If there's nothing to go on for a stage that I'm waiting for, the forecast says unknown.
 6. The early time is never after the late time.
 
@@ -30,8 +41,6 @@
   end.
 - When a required stage fails, every stage is stopped. When an optional one fails, only those after
   it are. Stopping is SIGTERM to all of a stage's processes, and SIGKILL 5 s later.
-- A stage that has succeeded stays done, as `head` does if its own supplier fails later. Its output
-  is complete, so that failure stops its readers only if it fails the build.
 - A stage fails if it leaves processes running 5 s after its command exits, since their work may be
   unfinished. So a compiler's cache server has to be started before the build.
 - A stage fails if it tries to read the terminal or change its modes, as to ask for a password.
@@ -51,5 +60,4 @@
 - An earlier run is set aside if a batch takes over twice as long as it suggests plus 5 s, or if,
   once the input has ended, the stage's time or output goes about 15% beyond it. With no run left,
   the forecast becomes unknown, unless the stage is just finishing its last record or two.
-- `--by 14:00` means today, even if 14:00 has passed.
-- If the runner itself gets SIGKILL, the stages are killed too, but one may see its input end first.
+- `--by 14:00` means today, even if 14:00 has passed. A date alone means the start of that day.
