@@ -354,3 +354,62 @@ test "a deadline is judged before the build ends, and after" {
     expect second.ends_with("Needed by 09:03:10: too late.\n")
   })
 }
+
+test "a first run that fails has no answer for a deadline, unless that has passed" {
+  (needed, answer) = each(("2099-01-01", "unknown"), ("2020-01-01", "too late"))
+  with_build(`{"stages": [{"name": "scan", "run": "scan"}]}`, () => {
+    script("scan", [:sleep(1s)], code: 3)
+    result = run_command("build.json --by {needed}T09:00")
+    expect result.exit_code == 1 and result.stdout == """
+      Stage  In  Out  To come  State
+      scan    -    0        -  running, time left unknown
+      Forecast: unknown, since scan has no history and no measurable progress.
+      Needed by {needed} 09:00:00: {answer}.
+
+      Stage  In  Out  To come  State
+      scan    -    0        -  failed with exit code 3
+      The build FAILED.
+
+      """
+  })
+}
+
+// Checks all that's printed by a build that fails, in which scan feeds ship.
+fn expect_failure(scan: List<exec.ScriptStep>, scan_code: Int, last_rows: Str) {
+  stages = [
+    plan.Stage { name: "scan", command: "scan" },
+    plan.Stage { name: "ship", command: "ship", inputs: [0] },
+  ]
+
+  with_build(build_file(stages), () => {
+    script("scan", scan, scan_code)
+    script("ship", [:read_to_end], code: 5)
+    result = run_command("build.json")
+    expect result.exit_code == 1 and result.stdout == """
+      Stage  In  Out  To come  State
+      scan    -    0        -  running, time left unknown
+      ship    0    0  unknown  running, time left unknown
+      Forecast: unknown, since scan has no history and no measurable progress.
+
+      Stage  In  Out  To come  State
+      {last_rows}
+      The build FAILED.
+
+      """
+  })
+}
+
+test "a stage whose supplier fails is stopped before its input ends" {
+  expect_failure([:sleep(500ms), :stdout("a\n"), :sleep(500ms)], scan_code: 3, """
+    scan    -    1        -  failed with exit code 3
+    ship    1    0        -  stopped
+    """)
+}
+
+test "a stage whose supplier succeeds sees its input end, even if it's empty" {
+  count = each(0, 3)
+  expect_failure([:sleep(1s), :stdout("a\n".repeat(count))], scan_code: 0, """
+    scan    -    {count}        -  done
+    ship    {count}    0        -  failed with exit code 5
+    """)
+}
