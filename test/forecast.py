@@ -54,4 +54,13 @@ def test_a_second_run_is_forecast_until_it_stalls():
     )
 
 
+def test_a_first_run_with_a_long_last_step_is_not_promised_in_time():
+    cook = "while read f; do sleep 0.05; echo $f; done; sleep 12; echo index"
+    needed = time.strftime("%Y-%m-%dT%H:%M:%S", time.localtime(time.time() + 9))
+    stages = [stage("scan", "seq 100"), stage("cook", cook, "scan")]
+    log = run(stages, "--by", needed, "--every", "200ms").stdout
+    assert "in time" not in log, log
+    assert "Decided by: scan > cook\nNo history for cook, so it may take longer.\nNeeded by" in log
+
+
 run_cases(globals())
