@@ -18,6 +18,13 @@ pub fn Report.text(self) -> Text {
     }
   }
 
+  // Nobody is told "in time" while they're waiting for a stage that has never been run.
+  claim every deadline.chance returned answer {
+    every id, runs in @evidence.runs {
+      if forecast.is_awaited(@evidence, id) and runs.is_empty() { answer is not :in_time }
+    }
+  }
+
   standing = verdict.verdict(@evidence.stages, @evidence.meters)
   expected = forecast.forecast(@evidence)
   @stage_table(expected, standing) + @summary(expected.build, standing)

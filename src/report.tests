@@ -96,3 +96,48 @@ test "a time that's too long to hold is unknown" {
   expect status_with([[Timings { records_out: 900 }], [slow], [quick], [quick]], 0s)
     .contains("Forecast: unknown, since s1 would take thousands of years.\n")
 }
+
+type Pace = Int where 1 <= it <= 5
+type Second = Int where 20 <= it < 100
+data Branch { past: Past, pace: Pace, is_optional: Bool }
+type Past = never_ran | had_no_input | worked
+
+// Each branch reads 20 records. A last one, which has history, keeps the build going for 100 s.
+test "a forecast names the stages that it has no history for, and then promises nothing" (
+  drawn: [Branch; 3],
+  second: Second,
+  time_left: u8,
+) {
+  branches = drawn[..] + [Branch { past: :worked, pace: 5, is_optional: false }]
+  today = Rehearsal(
+    [Actor { count: 20 }] + branches.map(branch => {
+      Actor { inputs: [0], pace: 1s * branch.pace, is_required: not branch.is_optional }
+    })
+  )
+
+  var runs = history_of([today]), names = List<Text>()
+  for at, branch in branches {
+    if branch.past is :worked { continue }
+    runs[at + 1] = if branch.past is :had_no_input { [Timings {}] } else { [] }
+    if not branch.is_optional and second < 20 * branch.pace { names.push("s{at + 1}") }
+  }
+
+  now = 1s * second
+  evidence = Evidence { stages: today.stages, meters: today.meters_at(now), runs, now }
+  :expected(window) = forecast.forecast(evidence).build else panic("every stage has a sample")
+  left = 1s * Int(time_left)
+  answer = if left >= window.late.after {
+    if names.is_empty() { "in time" } else { "unknown" }
+  } else if left >= window.early.after {
+    "at risk"
+  } else {
+    "too late"
+  }
+
+  report = Report { evidence, clock: Moment.epoch(), zone: Zone.new_utc() }
+  text = report.text()
+  warning = "No history for {names.join(", ")}, so it may take longer.\n"
+  expect if names.is_empty() { not text.contains("No history") } else { text.ends_with(warning) }
+  expect Report { ..report, deadline: report.clock + left }.text()
+    == text + "Needed by {report.time_of_day(report.clock + left)}: {answer}.\n"
+}
