@@ -5,12 +5,9 @@
   so `nosuchtool | sort` succeeds, as README.md warns, and replaces its output with an empty file.
   Running stages by `bash -o pipefail` would catch that one, but would need bash, and could fail
   `yes | head`. A background command's exit code would still be hidden.
-- **"No history or measurable progress."** This is read as "neither one". A stage on its first run
-  is forecast from today's pace once it's seen both reading and printing, and a stage with history
-  is forecast before it has begun. If the owner meant that either lack is enough, every first run
-  should say unknown throughout. That would be safer: a first run is forecast too early, and may be
-  called in time, if a stage prints as it reads but also queues work inside itself, as
-  `cat | slowtool` does, or has a long last step. It turns unknown only once its input has ended.
+- **Is a run with no input "history"?** Here it is only until the stage gets a record today. From
+  then on, a stage whose earlier runs all had no input has no history, as the forecast doesn't use
+  them. So it's named in "No history for", and the build isn't called in time.
 - **Does an unknown optional stage make the whole forecast unknown?** Here it doesn't, since it
   can't delay the build. Only its own row says unknown.
 - **Does rule 4 have to hold when the runner gets SIGKILL?** Here it doesn't. The stages are killed
@@ -31,6 +28,7 @@
 4. A stage is never told that its input is complete when a stage that feeds it failed.
 5. If there's nothing to go on for a stage that I'm waiting for, the forecast says unknown.
 6. The early time is never after the late time.
+7. I'm never told "in time" while I'm waiting for a stage that has no history.
 
 ## Other rules
 - In counts records once their last byte is in the stage's pipe, so it can be a batch ahead of what
@@ -52,6 +50,7 @@
   That's judged by the links that lead somewhere when it starts.
 - History keeps a stage's last 10 successful runs, even from builds that failed. Changing a stage's
   name or command starts it afresh. A damaged history file is reported, ignored and left alone.
+- The spec's "no history or measurable progress" means neither one. Either is enough for times.
 - A stage with no history has measurable progress once it has printed during three of the batches
   that it has read. So on its first run, a source, a hoarder or a stage that never prints is unknown
   until it ends.

@@ -24,11 +24,19 @@ pub fn parse(text: Str, local: Zone, now: Moment) -> Moment? {
   }
 }
 
-// `finish` is the early and the late time, if they're known.
-pub fn chance(deadline: Moment, finish: (Moment, Moment)?, now: Moment) -> Chance {
-  claim (result is :in_time) == (finish is some((_, late)) and late <= deadline)
+// `finish` is the early and the late time, if they're known. `may_take_longer` says that the late
+// time may have left out some work.
+pub fn chance(
+  deadline: Moment,
+  finish: (Moment, Moment)?,
+  now: Moment,
+  may_take_longer: Bool = false,
+) -> Chance {
+  spec seems_in_time = finish is some((_, late)) and late <= deadline
+  claim (result is :in_time) == (seems_in_time and not may_take_longer)
   claim (result is :at_risk) == (finish is some((early, late)) and early <= deadline < late)
-  claim (result is :unknown) == (finish is none and now <= deadline)
+  claim (result is :unknown)
+    == ((finish is none and now <= deadline) or (seems_in_time and may_take_longer))
 
   // Nobody is told to give up on a build that may still make it,
   claim if result is :too_late {
@@ -45,5 +53,9 @@ pub fn chance(deadline: Moment, finish: (Moment, Moment)?, now: Moment) -> Chanc
   }
 
   (early, late) = finish else return if now > deadline { :too_late } else { :unknown }
-  if late <= deadline { :in_time } else if early <= deadline { :at_risk } else { :too_late }
+  if late <= deadline {
+    return if may_take_longer { :unknown } else { :in_time }
+  }
+
+  if early <= deadline { :at_risk } else { :too_late }
 }

@@ -30,6 +30,23 @@ pub data Forecast { stages: List<StageForecast>, build: Outlook }
 // A build as it stands. `meters` and `runs` have an item for each stage.
 pub data Evidence { stages: [Stage], meters: [Meter], runs: [List<Timings>], now: Duration }
 
+// The stages that the build is waiting for, and whose last step nothing can show. They're in order.
+pub fn Evidence.without_history(self) -> List<Size> {
+  claim every id, runs in @runs {
+    if is_awaited(self, id) and runs.is_empty() { result.has(id) }
+  }
+
+  var ids = List<Size>()
+  for id, stage in @stages {
+    is_running = @meters[id].ending is none
+    if stage.is_required and is_running and not model.has_history(@runs[id], @meters[id]) {
+      ids.push(id)
+    }
+  }
+
+  ids
+}
+
 // One stage in one scenario.
 data Played { total_in: F64?, course: Course }
 type Course = known(Flow, Duration) | unknown(Unknown)

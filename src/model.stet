@@ -34,6 +34,11 @@ pub fn has_sample(meter: Meter) -> Bool {
     and watch.batches_with_output >= sample_records  // A heading comes all at once.
 }
 
+// Runs that had no input stop counting as history once the stage has some.
+pub fn has_history(runs: [Timings], meter: Meter) -> Bool {
+  runs.any(run => run.input.read > 0 or meter.input.records() == 0)
+}
+
 // Follows one of the earlier runs that today hasn't contradicted, and `choice` says which. If no
 // run's tail fits, it follows today's own progress.
 pub fn choose(runs: [Timings], choice: Size, today: Situation) -> Model {

@@ -111,9 +111,10 @@ fn Report.summary(self, outlook: Outlook, standing: Verdict) -> Text {
   claim result.starts_with(opening(@evidence, outlook))
 
   // While the build runs, the deadline is judged by its window, and rounding never shortens that.
-  claim before deadline.chance(needed, finish, now) {
+  claim before deadline.chance(needed, finish, now, may_take_longer) {
     @deadline == needed
       and now == @clock
+      and may_take_longer == not @evidence.without_history().is_empty()
       and (standing is :ready or match outlook {
         :expected(window) => finish is some((early, late))
           and early == @clock + window.early.after
@@ -138,6 +139,7 @@ fn Report.summary(self, outlook: Outlook, standing: Verdict) -> Text {
         late = @clock + whole_seconds_up(window.late.after)
         "Forecast: between {@time_of_day(early)} and {@time_of_day(late)}, in {span(window)}.\n"
           + @branches(window)
+          + @warning()
           + @chance((early, late))
       }
       :ended => panic("a running build has a required stage that hasn't ended")
@@ -165,9 +167,20 @@ fn Report.explain(self, cause: Unknown) -> Text {
   }
 }
 
+fn Report.warning(self) -> Text {
+  names = @evidence.without_history().map(id => @evidence.stages[id].name)
+  if names.is_empty() {
+    ""
+  } else {
+    "No history for {names.join(", ")}, so it may take longer.\n"
+  }
+}
+
 fn Report.chance(self, finish: (Moment, Moment)?) -> Text {
   needed = @deadline else return ""
-  "Needed by {@time_of_day(needed)}: {deadline.chance(needed, finish, @clock).words}.\n"
+  may_take_longer = not @evidence.without_history().is_empty()
+  answer = deadline.chance(needed, finish, @clock, may_take_longer)
+  "Needed by {@time_of_day(needed)}: {answer.words}.\n"
 }
 
 fn Report.branches(self, window: Window) -> Text {
