@@ -155,6 +155,41 @@ test "any history gives a sane forecast" (then: [Role; 4], roles: [Role; 4], per
   }
 }
 
+// A tool that takes `start_up` seconds to start, and reads a list that takes `listing` to make.
+data Tool { listing: Count, start_up: Count, pace: Few, printed: Few, hoards: Count? }
+
+fn day_of(tool: Tool, assets: Size) -> Rehearsal {
+  Rehearsal([
+    Actor { count: assets, hoards_for: 1s * tool.listing },
+    Actor {
+      inputs: [0],
+      start_up: 1s * tool.start_up,
+      pace: 1s * tool.pace,
+      yields: (tool.printed, 1),
+      hoards_for: tool.hoards.map(seconds => 1s * seconds),
+    },
+  ])
+}
+
+test "a day with no input ends inside its window, however much the earlier days had" (
+  tool: Tool,
+  earlier: [Count; 2],
+  percent: Percent,
+) {
+  today = day_of(tool, 0)
+  now = today.ends[1] * percent / 100
+  if today.ends[1] == 0s { return }
+  window = window_at(today, history_of(earlier.map(assets => day_of(tool, assets))), now)
+  expect window.early.after <= today.ends[1] - now <= window.late.after
+}
+
+test "a hoarder's heading doesn't end its start-up on a day with no input" {
+  cook = Actor { inputs: [0], heading: 1, start_up: 1m, yields: (1, 10), hoards_for: 30s }
+  runs = history_of([Rehearsal([Actor { count: 40 }, cook])])
+  now = each(0s, 50s, 80s)
+  expect window_at(Rehearsal([Actor {}, cook]), runs, now).late.after >= 90s - now
+}
+
 // Of the 400 assets, these first ones were the only ones that had changed before the earlier run.
 type Changed = Int where 0 <= it <= 200
 

@@ -7,6 +7,8 @@ import ./timings { Timings }
 pub data Actor {
   inputs: List<Size> = [],
   count: Size = 0,                // How many records a stage with no inputs prints.
+  heading: Size = 0,              // It prints this many records at once.
+  start_up: Duration = 0s,        // It reads nothing for this long.
   pace: Duration = 0s,            // For each record.
   heavy_from: Size? = none,       // From this record on, the pace is ten times slower.
   heavy_until: Size? = none,      // From this one on, it's back to normal.
@@ -47,11 +49,13 @@ fn Rehearsal.add(edit self, actor: Actor) {
   arrivals.sort()
   var at = 0s, held = 0
   if actor.inputs.is_empty() { @events.push(Event { at, stage, action: :close }) }
+  if actor.heading > 0 { @events.push(Event { at, stage, action: :print(actor.heading) }) }
   for index, arrival in arrivals {
     at = max(at, arrival)
     if not actor.inputs.is_empty() { @events.push(Event { at, stage, action: :feed }) }
     is_heavy =
       actor.heavy_from is some(first) and first <= index < (actor.heavy_until else arrivals.size)
+    at = max(at, actor.start_up)
     at += if is_heavy { actor.pace * 10 } else { actor.pace }
 
     (printed, read) = actor.yields
@@ -68,7 +72,7 @@ fn Rehearsal.add(edit self, actor: Actor) {
 
   for input in actor.inputs { at = max(at, @ends[input]) }
   @events.push(Event { at, stage, action: :close })
-  at += actor.hoards_for else 0s
+  at = max(at, actor.start_up) + (actor.hoards_for else 0s)
   if held > 0 { @events.push(Event { at, stage, action: :print(held) }) }
   @events.push(Event { at, stage, action: :exit })
   @ends.push(at)
