@@ -56,6 +56,9 @@
   until it ends.
 - If the latest quarter of a stage's records took over twice the time that history gave them, or
   yielded over twice as much, the late time supposes that the rest will be like them.
+- A stage's start-up time is how long its first record waited to be read, so it leaves out any part
+  that passed before that record came. On a day with no input, the late time counts it from the end
+  of the input, and the early time leaves it out. It may print as much as that run did meanwhile.
 - An earlier run is set aside if a batch takes over twice as long as it suggests plus 5 s, or if,
   once the input has ended, the stage's time or output goes about 15% beyond it. With no run left,
   the forecast becomes unknown, unless the stage is just finishing its last record or two.

@@ -180,11 +180,15 @@ test "a day with no input ends inside its window, however much the earlier days 
   now = today.ends[1] * percent / 100
   if today.ends[1] == 0s { return }
   window = window_at(today, history_of(earlier.map(assets => day_of(tool, assets))), now)
-  expect window.early.after <= today.ends[1] - now <= window.late.after
+  expect today.ends[1] - now <= window.late.after
+
+  // Until the list has been made, nothing shows that it'll be empty.
+  if now >= today.ends[0] { expect window.early.after <= today.ends[1] - now }
 }
 
-test "a hoarder's heading doesn't end its start-up on a day with no input" {
-  cook = Actor { inputs: [0], heading: 1, start_up: 1m, yields: (1, 10), hoards_for: 30s }
+test "a heading doesn't end a stage's start-up on a day with no input" {
+  tool = Actor { inputs: [0], heading: 1, start_up: 1m, yields: each((1, 1), (1, 10)) }
+  cook = each(Actor { ..tool, hoards_for: 30s }, Actor { ..tool, start_up: 90s })
   runs = history_of([Rehearsal([Actor { count: 40 }, cook])])
   now = each(0s, 50s, 80s)
   expect window_at(Rehearsal([Actor {}, cook]), runs, now).late.after >= 90s - now

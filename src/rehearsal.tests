@@ -49,7 +49,10 @@ fn Rehearsal.add(edit self, actor: Actor) {
   arrivals.sort()
   var at = 0s, held = 0
   if actor.inputs.is_empty() { @events.push(Event { at, stage, action: :close }) }
-  if actor.heading > 0 { @events.push(Event { at, stage, action: :print(actor.heading) }) }
+  if actor.heading > 0 {
+    @events.push(Event { at, stage, action: :print(actor.heading) })
+  }
+
   for index, arrival in arrivals {
     at = max(at, arrival)
     if not actor.inputs.is_empty() { @events.push(Event { at, stage, action: :feed }) }

@@ -19,11 +19,19 @@ pub data Tail {
   is_overdue: Bool = false,  // Today has already gone beyond this estimate.
 }
 
-// A tail that's taken as a whole, for a stage that prints as it reads, or never prints.
-pub fn plain(seconds: F64, records: F64, meter: Meter, now: Duration, lean: Lean) -> Tail {
+// A tail that's taken as a whole, for a stage that prints as it reads, or never prints. Up to
+// `heading` records in all are no surprise, even if fewer are expected.
+pub fn plain(
+  seconds: F64,
+  records: F64,
+  meter: Meter,
+  now: Duration,
+  lean: Lean,
+  heading: F64 = 0,
+) -> Tail {
   left = seconds - time_in_tail(meter, now)
   printing = max(left, 0)
-  total = ((F64(meter.watch.mark.printed) + records) * lean.margin).ceil()
+  total = max(((F64(meter.watch.mark.printed) + records) * lean.margin).ceil(), heading)
   has_too_many = meter.watch.input_end is not none and F64(meter.output.records()) > total
   Tail {
     printing,
@@ -35,12 +43,19 @@ pub fn plain(seconds: F64, records: F64, meter: Meter, now: Duration, lean: Lean
 
 // `scale` is today's input over that of the earlier run.
 pub fn like_run(run: Timings, scale: F64, meter: Meter, now: Duration, lean: Lean) -> Tail {
+  // With no input today, the stage starts up during its tail, unless it exits at once. Any of that
+  // run's records may have been a heading, which it prints meanwhile.
+  is_idle = scale == 0
+  start_up = if is_idle { lean.pick(0, run.warmup) * lean.margin } else { 0.0 }
+  heading = if is_idle { F64(run.records_out) } else { 0.0 }
+
   // One run can't show whether its tail is a fixed cost or grows with the input.
   growth = lean.pick(1, scale)
   stretch = growth * lean.margin
   if not run.hoards() {
-    seconds = (run.silence + run.printing + run.linger) * stretch
-    return plain(seconds, F64(run.records_out - run.input.printed) * scale, meter, now, lean)
+    seconds = start_up + (run.silence + run.printing + run.linger) * stretch
+    records = F64(run.records_out - run.input.printed) * scale
+    return plain(seconds, records, meter, now, lean, heading)
   }
 
   // Nor whether a few records, such as a list of archives, would become more.
@@ -48,12 +63,13 @@ pub fn like_run(run: Timings, scale: F64, meter: Meter, now: Duration, lean: Lea
   total = (F64(run.records_out) * output_growth).round()
   printed = F64(meter.output.records())
   records = max(total - printed, 0)
-  has_too_many = printed > total
+  has_too_many = printed > max(total, heading)
   linger = run.linger * stretch
   usual_printing = run.printing * output_growth * lean.margin
 
-  since = meter.watch.tail_output_since else {
-    silence = run.silence * stretch - time_in_tail(meter, now)
+  is_past_heading = time_in_tail(meter, meter.watch.last_output) >= start_up
+  since = (if is_past_heading { meter.watch.tail_output_since } else { none }) else {
+    silence = start_up + run.silence * stretch - time_in_tail(meter, now)
     return Tail {
       silence: max(silence, 0),
       printing: usual_printing,
