@@ -1,0 +1,64 @@
+#!/usr/bin/env python3
+"""Kills the runner in the middle of a build, and looks at what its stages did next."""
+import os
+import signal
+import subprocess
+import time
+from pathlib import Path
+
+from builds import PROGRAM, run_cases, stage, write_build
+
+
+def living_processes():
+    """The parent of each. A process is named by its ID and its start time, since IDs are reused."""
+    parents = {}
+    for pid in filter(str.isdigit, os.listdir("/proc")):
+        try:
+            fields = Path(f"/proc/{pid}/stat").read_bytes().rpartition(b")")[2].split()
+        except OSError:
+            continue
+        if fields[0] != b"Z":
+            parents[int(pid), fields[19]] = int(fields[1])
+    return parents
+
+
+def descendants(pid, parents):
+    children = {process for process, parent in parents.items() if parent == pid}
+    return children.union(*(descendants(child, parents) for child, _ in children))
+
+
+def wait_until(condition, seconds):
+    deadline = time.monotonic() + seconds
+    while not condition():
+        assert time.monotonic() < deadline
+        time.sleep(0.02)
+
+
+def kill_build(kill, is_under_way):
+    """Returns once none of the build's processes is left, which mustn't take over ten seconds."""
+    runner = subprocess.Popen(
+        [PROGRAM, "build.json"], stdout=subprocess.DEVNULL, stderr=subprocess.DEVNULL,
+        start_new_session=True,
+    )
+    try:
+        wait_until(is_under_way, 30)
+        processes = descendants(runner.pid, living_processes())
+        kill(runner.pid)
+        runner.wait(timeout=10)
+    finally:
+        runner.kill()
+    wait_until(lambda: processes.isdisjoint(living_processes()), 10)
+
+
+def test_killing_the_runner_does_not_publish_half_a_build():
+    write_build([
+        stage("scan", "echo a; sleep 20; echo b"),
+        stage("ship", "while read f; do : > armed; done; echo yes > published", "scan"),
+    ])
+    for _ in range(15):
+        kill_build(lambda pid: os.kill(pid, signal.SIGKILL), Path("armed").exists)
+        assert not os.path.exists("published")
+        os.remove("armed")
+
+
+run_cases(globals())
