@@ -1,9 +1,11 @@
 #!/usr/bin/env python3
 """Kills the runner in the middle of a build, and looks at what its stages did next."""
+import itertools
 import os
 import signal
 import subprocess
 import time
+from glob import glob
 from pathlib import Path
 
 from builds import PROGRAM, run_cases, stage, write_build
@@ -59,6 +61,41 @@ def test_killing_the_runner_does_not_publish_half_a_build():
         kill_build(lambda pid: os.kill(pid, signal.SIGKILL), Path("armed").exists)
         assert not os.path.exists("published")
         os.remove("armed")
+
+
+# Each makes NAME.armed once it has begun to read, and NAME.published once it has stopped.
+READ = "while read f; do : > NAME.armed; done; : > NAME.published"
+READERS = [
+    READ,
+    f"trap '' HUP INT TERM PIPE; {READ}",
+    f"cat | ({READ})",
+    f"exec 3<&0; ({READ}) <&3 & wait",
+    f"timeout 60 sh -c '{READ}'; exit",
+    f"setsid sh -c '{READ}'; exit",
+    "read f; : > NAME.armed; cat; : > NAME.published",
+    "read f; : > NAME.armed; cat >&2; : > NAME.published",
+]
+SUPPLIERS = {
+    "whole": "echo a",
+    "idle": "echo a; sleep 60",
+    "closed": "echo a; exec >&-; sleep 60",
+    "busy": "while echo a; do sleep 0.001; done",
+}
+
+
+def test_however_the_runner_dies_no_reader_takes_part_of_its_input_for_all():
+    supplies = [["idle"], ["closed"], ["busy"], ["whole", "idle"]]
+    readers = {f"s{n}": pair for n, pair in enumerate(itertools.product(READERS, supplies))}
+    write_build(
+        [stage(name, command) for name, command in SUPPLIERS.items()]
+        + [stage(name, run.replace("NAME", name), *inputs) for name, (run, inputs) in readers.items()]
+    )
+    signals = [signal.SIGKILL, signal.SIGUSR1, signal.SIGTERM]
+    for send, kind in itertools.product([os.kill, os.killpg], signals):
+        kill_build(lambda pid: send(pid, kind), lambda: len(glob("*.armed")) == len(readers))
+        assert [readers[Path(file).stem] for file in glob("*.published")] == [], (send, kind)
+        for file in glob("*.armed"):
+            os.remove(file)
 
 
 run_cases(globals())
