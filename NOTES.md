@@ -10,9 +10,6 @@
   them. So it's named in "No history for", and the build isn't called in time.
 - **Does an unknown optional stage make the whole forecast unknown?** Here it doesn't, since it
   can't delay the build. Only its own row says unknown.
-- **Does rule 4 have to hold when the runner gets SIGKILL?** Here it doesn't. The stages are killed
-  too, but a quick one sees its input end first, and can publish half a build. Ruling that out
-  would take a process for each stage, to hold its pipe open.
 - **Does rule 4 cover a failure further back?** Here it doesn't. A stage that has succeeded stays
   done, as `head` does if its own supplier fails later. Its output is complete, so that failure
   stops its readers only if it fails the build. Otherwise they'd have to wait for every supplier.
@@ -25,7 +22,7 @@
 2. The counts that I see are the records that were really relayed.
 3. Every stage gets exactly what the stages before it printed. Nothing is lost, added, reordered
    or spliced into another record.
-4. A stage is never told that its input is complete when a stage that feeds it failed.
+4. A stage is never told that its input is complete when it isn't, even if the runner is killed.
 5. If there's nothing to go on for a stage that I'm waiting for, the forecast says unknown.
 6. The early time is never after the late time.
 7. I'm never told "in time" while I'm waiting for a stage that has no history.
@@ -39,6 +36,7 @@
   end.
 - When a required stage fails, every stage is stopped. When an optional one fails, only those after
   it are. Stopping is SIGTERM to all of a stage's processes, and SIGKILL 5 s later.
+- If the runner is killed, every stage gets SIGKILL at once, and no process is left 10 s later.
 - A stage fails if it leaves processes running 5 s after its command exits, since their work may be
   unfinished. So a compiler's cache server has to be started before the build.
 - A stage fails if it tries to read the terminal or change its modes, as to ask for a password.

@@ -5,4 +5,4 @@ limits src/main.stet
   may read $1, /etc/localtime, /usr/share/zoneinfo
   may edit ., $--history, $TMPDIR, /tmp
   may run /bin/sh -c *
-  only src/runner may use exec.any_shell
+  only src/holder, src/runner may use exec.any_shell

@@ -1,9 +1,9 @@
 // Writes a stage's input to its pipe, from the spools of the stages that feed it.
 import error
-import exec { Exec }
 import net { Net }
 import tasks
 import ./board { Board }
+import ./holder { Holder }
 import ./merge { Merge }
 import ./pacing
 import ./plan { Plan }
@@ -11,19 +11,22 @@ import ./records
 import ./spool { Spool }
 
 // This program keeps the reading end too, to see when the stage has read what was written.
-pub type Pipe { pub readonly reading_end: net.Conn, writing_end: net.Conn }
+pub type Pipe {
+  pub readonly reading_end: net.Conn,
+  writing_end: net.Conn,
+  pub readonly holder: Holder,
+}
 
 pub fn Pipe.new() -> Pipe {
-  match Exec.pipe() {
-    :ok(reading_end, writing_end) => Pipe { reading_end, writing_end }
-    :failed(cause) => fail error.other("no pipe could be made: {cause}")
-  }
+  (reading_end, writing_end) = holder.new_pipe()
+  Pipe { holder: Holder(writing_end), reading_end, writing_end }
 }
 
 // Returns when it has closed the stage's input, or when the task is canceled.
 pub fn feed(plan: Plan, id: Size, spools: [Spool], pipe: Pipe) {
   // The input ends only when one merge, of this stage's supplies, says that it's all been sent.
   claim before Net.close(_) { last Merge.next returned :finish }
+  claim before Holder.release(_) { last Merge.next returned :finish }
   claim before Board.input_closed(which) { which == id and last Merge.next returned :finish }
   claim before Merge.new(_, separator) {
     separator == plan.separator.byte and Merge.new never called
@@ -75,6 +78,7 @@ pub fn feed(plan: Plan, id: Size, spools: [Spool], pipe: Pipe) {
       :finish => {
         Board.input_closed(id)
         Net.close(pipe.writing_end)
+        pipe.holder.release()
         return
       }
       :clash(first, second) => {

@@ -12,6 +12,7 @@ import ./deadline
 import ./display { Screen }
 import ./forecast { Evidence }
 import ./history { History }
+import ./holder { Holder }
 import ./meter { Meter }
 import ./outputs
 import ./plan { Plan }
@@ -25,6 +26,7 @@ import ./feeder
 // The relay's claims are on the functions that are listed here, so nothing may go around them.
 claim never uses Board.fed except [feeder.write]
 claim never uses Board.input_closed except [feeder.feed]
+claim never uses Holder.release except [feeder.feed]
 claim never uses Board.printed except [runner.read_output]
 claim never uses Board.ended except [runner.run]
 claim never uses Spool.add except [runner.read_output]

@@ -8,7 +8,10 @@ import server/scenarios { CommandResult, read_file, run_command, start_command, 
 with scenarios
 
 fn with_build(build: Str, scene: fn()) {
-  scenarios.run(main, autostart: false, files: [("build.json", build)], scene)
+  scenarios.run(main, autostart: false, files: [("build.json", build)], () => {
+    script("read line", [:read_until("\n")])  // Each stage's Holder runs this.
+    scene()
+  })
 }
 
 test "a build file that's missing or wrong exits with 2" {

@@ -90,6 +90,8 @@ fn start(stage: Stage, pipe: Pipe) -> exec.Child {
     input: :conn(pipe.reading_end.id()),
     output: :pipe,
     error: :pipe,
+    extra_fds: [pipe.holder.lifeline.id()],
+    first_extra_fd: 10,  // A shell line can't name this by mistake.
     group: :tree(grace),
     input_permit: exec.any_input(),
   }
