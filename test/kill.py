@@ -98,4 +98,16 @@ def test_however_the_runner_dies_no_reader_takes_part_of_its_input_for_all():
             os.remove(file)
 
 
+def test_the_runners_death_does_not_break_a_pipeline_inside_a_stage():
+    # If nothing were left to read what the tool prints, SIGPIPE would end its part of the pipeline.
+    for stream in [1, 2]:
+        tool = "while read f; do echo $f; echo $f >&3; done"
+        cook = f"exec 3>&{stream}; {tool} | ({READ})"
+        write_build([stage("scan", "seq 1000000; sleep 60"), stage("cook", cook, "scan")])
+        for _ in range(50):
+            kill_build(lambda pid: os.kill(pid, signal.SIGKILL), Path("NAME.armed").exists)
+            assert not os.path.exists("NAME.published"), stream
+            os.remove("NAME.armed")
+
+
 run_cases(globals())
