@@ -37,6 +37,7 @@
 - When a required stage fails, every stage is stopped. When an optional one fails, only those after
   it are. Stopping is SIGTERM to all of a stage's processes, and SIGKILL 5 s later.
 - If the runner is killed, every stage gets SIGKILL at once, and no process is left 10 s later.
+  For that, a stage starts with the descriptors 10, 11 and 12 open, and should leave them alone.
 - A stage fails if it leaves processes running 5 s after its command exits, since their work may be
   unfinished. So a compiler's cache server has to be started before the build.
 - A stage fails if it tries to read the terminal or change its modes, as to ask for a password.

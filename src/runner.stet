@@ -6,6 +6,7 @@ import tasks
 import ./board { Board }
 import ./display
 import ./feeder { Pipe }
+import ./holder
 import ./meter { Ending }
 import ./plan { Plan, Stage }
 import ./spool { Spool }
@@ -50,14 +51,17 @@ fn run_stage(plan: Plan, id: Size, spools: [Spool]) -> Ending {
   }
 
   claim before Board.must_stop(which) { which == id }
+  claim before relay(_, _, _, _, _, from, _) {
+    any start returned launched { identical(from, launched.output) }
+  }
 
   stage = plan.stages[id]
 
   // The pipe has to outlast the child, or a stage that's being stopped would see its input end.
   pipe = Pipe()
-  child = start(stage, pipe)
+  Launched { child, output, errors } = start(stage, pipe)
   is_relayed = tasks.cancel_when(
-    () => relay(plan, id, spools, pipe, child),
+    () => relay(plan, id, spools, pipe, child, output, errors),
     () => { _ = board.stage_ended.wait_until(() => Board.must_stop(id)) },
   ) catch e {
     _ = exec.stop(child, :term, grace)
@@ -85,28 +89,55 @@ fn run_stage(plan: Plan, id: Size, spools: [Spool]) -> Ending {
   :exited(0)
 }
 
-fn start(stage: Stage, pipe: Pipe) -> exec.Child {
+data Launched { child: exec.Child, output: net.Conn, errors: net.Conn }
+
+fn start(stage: Stage, pipe: Pipe) -> Launched {
+  // The output that's returned is the other end of the child's own.
+  claim if succeeds {
+    any holder.new_pipe returned ends {
+      identical(result.output, ends.0) and every exec.start(_, given) returned _ {
+        given.output is :conn(to) and to == ends.1.id()
+      }
+    }
+  }
+
+  (output, its_output) = holder.new_pipe()
+  (errors, its_errors) = holder.new_pipe()
   options = exec.Start {
     input: :conn(pipe.reading_end.id()),
-    output: :pipe,
-    error: :pipe,
-    extra_fds: [pipe.holder.lifeline.id()],
-    first_extra_fd: 10,  // A shell line can't name this by mistake.
+    output: :conn(its_output.id()),
+    error: :conn(its_errors.id()),
+
+    // These stay open until the whole tree is gone, even if this program is killed. So its input
+    // can't end, and SIGPIPE can't cut short one part of a pipeline while the next goes on.
+    extra_fds: [pipe.holder.lifeline.id(), output.id(), errors.id()],
+    first_extra_fd: 10,  // A shell line can't name these by mistake.
     group: :tree(grace),
     input_permit: exec.any_input(),
   }
 
   match exec.start(exec.any_shell("/bin/sh", stage.command), options) {
-    :started(child) => child
+    :started(child) => Launched { child, output, errors }
     :not_runnable => fail error.other("it couldn't be started")
     :failed(cause) => fail error.other("it couldn't be started: {cause}")
   }
 }
 
 // Returns true once the child has exited and all of its output is read, or false if it's canceled.
-fn relay(plan: Plan, id: Size, spools: [Spool], pipe: Pipe, child: exec.Child) -> Bool {
-  claim before read_output(which, _, into, is_kept) {
-    which == id and identical(into, spools[id]) and is_kept == plan.keeps_output(id)
+fn relay(
+  plan: Plan,
+  id: Size,
+  spools: [Spool],
+  pipe: Pipe,
+  child: exec.Child,
+  output: net.Conn,
+  errors: net.Conn,
+) -> Bool {
+  claim before read_output(which, from, into, is_kept) {
+    which == id
+      and identical(from, output)
+      and identical(into, spools[id])
+      and is_kept == plan.keeps_output(id)
   }
 
   claim before feeder.feed(_, which, from, to) {
@@ -124,8 +155,8 @@ fn relay(plan: Plan, id: Size, spools: [Spool], pipe: Pipe, child: exec.Child) -
       )
       Exec.wait_without_reaping(child) is :exited
     },
-    () => read_output(id, child, spools[id], plan.keeps_output(id)),
-    () => show_errors(plan.stages[id], child),
+    () => read_output(id, output, spools[id], plan.keeps_output(id)),
+    () => show_errors(plan.stages[id], errors),
     () => refuse_terminal(child),
   )
 
@@ -142,11 +173,8 @@ fn refuse_terminal(child: exec.Child) {
 }
 
 // Returns true at the end of the child's output, or false if the task is canceled first.
-fn read_output(id: Size, child: exec.Child, into: Spool, is_kept: Bool) -> Bool {
-  claim before Net.read(from, _, _) {
-    last Exec.stream(child, :output) returned some(output) and from == output
-  }
-
+fn read_output(id: Size, output: net.Conn, into: Spool, is_kept: Bool) -> Bool {
+  claim before Net.read(from, _, _) { identical(from, output) }
   claim if succeeds and result { last Net.read returned :closed }
 
   // What's spooled and metered is just what the last read brought.
@@ -164,7 +192,6 @@ fn read_output(id: Size, child: exec.Child, into: Spool, is_kept: Bool) -> Bool 
     Board.printed.calls.size == good_reads() and Spool.add never failed
   }
 
-  output = Exec.stream(child, :output) else panic("the output is a pipe")
   var bytes = List<u8>()
   loop {
     bytes.clear()
@@ -187,8 +214,7 @@ spec fn was_just_read(bytes: [u8]) -> Bool {
 spec fn good_reads() -> Int { Net.read.calls.count(call => call.result is some(:ok(_))) }
 
 // Passes on the child's standard error a line at a time, so that it doesn't run through the table.
-fn show_errors(stage: Stage, child: exec.Child) {
-  errors = Exec.stream(child, :error) else panic("the errors are a pipe")
+fn show_errors(stage: Stage, errors: net.Conn) {
   var line = List<u8>()
   while Net.read(errors, edit line, spool.chunk_bytes) is :ok(_) {
     if line.find_last('\n') is some(at) {
