@@ -33,6 +33,16 @@ def test_a_stage_that_asks_for_a_password_fails():
     assert result.returncode == 1 and "failed: it tried to use the terminal" in result.stdout
 
 
+def test_a_prompt_under_timeout_fails():
+    result = run_from_terminal([stage("fetch", 'timeout 600 sh -c "read x </dev/tty"')])
+    assert result.returncode == 1 and last_row(result, "fetch")[2].startswith("failed")
+
+
+def test_a_prompt_brings_no_message_but_the_stages_own():
+    errors = run_from_terminal([stage("fetch", "read x </dev/tty")]).stderr
+    assert all(line.startswith("fetch: ") for line in errors.splitlines()), errors
+
+
 def test_no_use_of_the_terminal_leaves_a_build_waiting():
     uses = ["head -n 1 /dev/tty", "stty -echo < /dev/tty"]
     places = ["{}", "cat; {}", "{} | cat", "({}) & wait", "trap '' TERM; {}", "exec >&- 2>&-; {}"]
