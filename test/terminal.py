@@ -28,6 +28,15 @@ def run_from_terminal(stages):
         os.close(terminal)
 
 
+def states_of(commands):
+    """Runs each command as an optional stage with some input, and pairs it with its last state."""
+    stages = [stage("scan", "seq 3")]
+    stages += [stage(f"s{n}", run, "scan", optional=True) for n, run in enumerate(commands)]
+    result = run_from_terminal(stages)
+    assert result.returncode == 0
+    return [(run, last_row(result, f"s{n} (optional)")[2]) for n, run in enumerate(commands)]
+
+
 def test_a_stage_that_asks_for_a_password_fails():
     result = run_from_terminal([stage("fetch", "read password < /dev/tty")])
     assert result.returncode == 1 and "failed: it tried to use the terminal" in result.stdout
@@ -47,13 +56,21 @@ def test_no_use_of_the_terminal_leaves_a_build_waiting():
     uses = ["head -n 1 /dev/tty", "stty -echo < /dev/tty"]
     places = ["{}", "cat; {}", "{} | cat", "({}) & wait", "trap '' TERM; {}", "exec >&- 2>&-; {}"]
     commands = [place.format(use) for use in uses for place in places]
-    stages = [stage("scan", "seq 3")]
-    stages += [stage(f"s{n}", run, "scan", optional=True) for n, run in enumerate(commands)]
-    result = run_from_terminal(stages)
-    assert result.returncode == 0
-    for n, command in enumerate(commands):
-        state = last_row(result, f"s{n} (optional)")[2]
+    for command, state in states_of(commands):
         assert state == "failed: it tried to use the terminal", (command, state)
+
+
+def test_no_process_of_a_stage_waits_for_the_terminal_whatever_its_group():
+    uses = ["head -n 1 /dev/tty", "stty -echo < /dev/tty"]
+    groups = [
+        "timeout 600 sh -c '{}'",
+        "timeout --foreground 600 sh -c '{}'",
+        "python3 -c \"import os; os.setpgid(0, 0); exit(os.system('{}') != 0)\"",
+    ]
+    places = ["{}", "cat; {} || exit", "{} & wait $!", "trap '' TTIN TTOU; {}"]
+    commands = [place.format(g.format(use)) for use in uses for g in groups for place in places]
+    for command, state in states_of(commands):
+        assert state.startswith("failed"), (command, state)
 
 
 def test_a_stage_that_is_only_paused_goes_on():
