@@ -40,7 +40,8 @@
   For that, a stage starts with the descriptors 10, 11 and 12 open, and should leave them alone.
 - A stage fails if it leaves processes running 5 s after its command exits, since their work may be
   unfinished. So a compiler's cache server has to be started before the build.
-- A stage fails if it tries to read the terminal or change its modes, as to ask for a password.
+- A stage has no terminal, so opening /dev/tty fails at once, as when it asks for a password. Its
+  shell decides whether that fails the stage.
 - A stage's standard error is passed on by lines, after its name.
 - The build is shown as ready while optional stages still run, and the program waits for them.
 - An output's folders are made as needed, and a link can't lead it out of the current folder.

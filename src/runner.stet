@@ -9,6 +9,7 @@ import ./feeder { Pipe }
 import ./holder
 import ./meter { Ending }
 import ./plan { Plan, Stage }
+import ./session
 import ./spool { Spool }
 
 // How long a stage's processes have to exit, after its command has or after SIGTERM.
@@ -104,19 +105,17 @@ fn start(stage: Stage, pipe: Pipe) -> Launched {
   (output, its_output) = holder.new_pipe()
   (errors, its_errors) = holder.new_pipe()
   options = exec.Start {
-    input: :conn(pipe.reading_end.id()),
     output: :conn(its_output.id()),
     error: :conn(its_errors.id()),
 
     // These stay open until the whole tree is gone, even if this program is killed. So its input
     // can't end, and SIGPIPE can't cut short one part of a pipeline while the next goes on.
     extra_fds: [pipe.holder.lifeline.id(), output.id(), errors.id()],
-    first_extra_fd: 10,  // A shell line can't name these by mistake.
     group: :tree(grace),
     input_permit: exec.any_input(),
   }
 
-  match exec.start(exec.any_shell("/bin/sh", stage.command), options) {
+  match session.start(stage.command, pipe.reading_end, options) {
     :started(child) => Launched { child, output, errors }
     :not_runnable => fail error.other("it couldn't be started")
     :failed(cause) => fail error.other("it couldn't be started: {cause}")
@@ -157,19 +156,10 @@ fn relay(
     },
     () => read_output(id, output, spools[id], plan.keeps_output(id)),
     () => show_errors(plan.stages[id], errors),
-    () => refuse_terminal(child),
+    () => session.hang_up(child),
   )
 
   has_exited and is_read
-}
-
-// A stage that uses the terminal, as to ask for a password, is paused by Linux and would never end.
-fn refuse_terminal(child: exec.Child) {
-  // While this is on, the wait reports no other kind of pause, and leaves an exit to be collected.
-  Exec.defer_reaping(child, true)
-  status = Exec.wait(child)
-  Exec.defer_reaping(child, false)
-  if status is :stopped(_) { fail error.other("it tried to use the terminal") }
 }
 
 // Returns true at the end of the child's output, or false if the task is canceled first.

@@ -1,8 +1,12 @@
 """Helpers for the scripts here, which run the built program, $PROGRAM, in an empty folder."""
+import contextlib
+import fcntl
 import json
 import os
+import pty
 import re
 import subprocess
+import termios
 from pathlib import Path
 
 PROGRAM = os.environ["PROGRAM"]
@@ -23,6 +27,21 @@ def run(stages, *options, code=0, **more):
     )
     assert result.returncode == code, result
     return result
+
+
+@contextlib.contextmanager
+def on_terminal():
+    """Gives the options that start a program from a new terminal, on which nothing is ever typed."""
+    keyboard, terminal = pty.openpty()
+    try:
+        yield {
+            "stdin": terminal,
+            "start_new_session": True,
+            "preexec_fn": lambda: fcntl.ioctl(0, termios.TIOCSCTTY, 0),
+        }
+    finally:
+        os.close(keyboard)
+        os.close(terminal)
 
 
 def last_row(result, name):

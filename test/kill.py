@@ -3,12 +3,13 @@
 import itertools
 import os
 import signal
-import subprocess
 import time
+from contextlib import nullcontext
 from glob import glob
 from pathlib import Path
+from subprocess import DEVNULL, Popen
 
-from builds import PROGRAM, run_cases, stage, write_build
+from builds import PROGRAM, on_terminal, run_cases, stage, write_build
 
 
 def living_processes():
@@ -36,12 +37,10 @@ def wait_until(condition, seconds):
         time.sleep(0.02)
 
 
-def kill_build(kill, is_under_way):
+def kill_build(kill, is_under_way, **options):
     """Returns once none of the build's processes is left, which mustn't take over ten seconds."""
-    runner = subprocess.Popen(
-        [PROGRAM, "build.json"], stdout=subprocess.DEVNULL, stderr=subprocess.DEVNULL,
-        start_new_session=True,
-    )
+    options = {"start_new_session": True, "stdout": DEVNULL, "stderr": DEVNULL, **options}
+    runner = Popen([PROGRAM, "build.json"], **options)
     try:
         wait_until(is_under_way, 30)
         processes = descendants(runner.pid, living_processes())
@@ -91,8 +90,12 @@ def test_however_the_runner_dies_no_reader_takes_part_of_its_input_for_all():
         + [stage(name, run.replace("NAME", name), *inputs) for name, (run, inputs) in readers.items()]
     )
     signals = [signal.SIGKILL, signal.SIGUSR1, signal.SIGTERM]
-    for send, kind in itertools.product([os.kill, os.killpg], signals):
-        kill_build(lambda pid: send(pid, kind), lambda: len(glob("*.armed")) == len(readers))
+    places = [lambda: nullcontext({}), on_terminal]
+    for send, kind, place in itertools.product([os.kill, os.killpg], signals, places):
+        with place() as options:
+            kill_build(
+                lambda pid: send(pid, kind), lambda: len(glob("*.armed")) == len(readers), **options
+            )
         assert [readers[Path(file).stem] for file in glob("*.published")] == [], (send, kind)
         for file in glob("*.armed"):
             os.remove(file)

@@ -1,31 +1,18 @@
 #!/usr/bin/env python3
 """Runs builds from a terminal, which their stages can't use."""
-import fcntl
-import os
-import pty
 import subprocess
-import termios
+from glob import glob
 
-from builds import PROGRAM, last_row, read, run_cases, stage, write_build
+from builds import PROGRAM, last_row, on_terminal, read, run_cases, stage, write_build
 
 
 def run_from_terminal(stages):
-    """Nothing is ever typed. The status goes to a pipe, so that it can be read."""
+    """The status goes to a pipe, so that it can be read."""
     write_build(stages)
-    keyboard, terminal = pty.openpty()
-    try:
+    with on_terminal() as options:
         return subprocess.run(
-            [PROGRAM, "build.json"],
-            stdin=terminal,
-            capture_output=True,
-            text=True,
-            timeout=30,
-            start_new_session=True,
-            preexec_fn=lambda: fcntl.ioctl(0, termios.TIOCSCTTY, 0),
+            [PROGRAM, "build.json"], capture_output=True, text=True, timeout=30, **options
         )
-    finally:
-        os.close(keyboard)
-        os.close(terminal)
 
 
 def states_of(commands):
@@ -39,7 +26,8 @@ def states_of(commands):
 
 def test_a_stage_that_asks_for_a_password_fails():
     result = run_from_terminal([stage("fetch", "read password < /dev/tty")])
-    assert result.returncode == 1 and "failed: it tried to use the terminal" in result.stdout
+    assert result.returncode == 1 and last_row(result, "fetch")[2].startswith("failed with exit")
+    assert "/dev/tty: No such device or address" in result.stderr
 
 
 def test_a_prompt_under_timeout_fails():
@@ -57,7 +45,8 @@ def test_no_use_of_the_terminal_leaves_a_build_waiting():
     places = ["{}", "cat; {}", "{} | cat", "({}) & wait", "trap '' TERM; {}", "exec >&- 2>&-; {}"]
     commands = [place.format(use) for use in uses for place in places]
     for command, state in states_of(commands):
-        assert state == "failed: it tried to use the terminal", (command, state)
+        is_hidden = command.endswith(("| cat", "& wait"))  # The shell doesn't pass that failure on.
+        assert state.startswith("done" if is_hidden else "failed with exit code"), (command, state)
 
 
 def test_no_process_of_a_stage_waits_for_the_terminal_whatever_its_group():
@@ -71,6 +60,29 @@ def test_no_process_of_a_stage_waits_for_the_terminal_whatever_its_group():
     commands = [place.format(g.format(use)) for use in uses for g in groups for place in places]
     for command, state in states_of(commands):
         assert state.startswith("failed"), (command, state)
+
+
+def test_a_stage_ends_as_it_would_with_no_terminal():
+    endings = {
+        "test \"$(cat)\" = \"$(seq 3)\"": "done",
+        "test $# = 0 -a $0 = /bin/sh -a ! -t 0 -a ! -e /dev/fd/9": "done",
+        "exit 137": "failed with exit code 137",
+        "kill -KILL $$": "killed by signal 9",
+        "kill -HUP $$": "killed by signal 1",
+        "(sleep 1; touch late) &": "done",
+        "sleep 60 &": "failed: it left processes running, which were killed",
+    }
+    states = dict(states_of(list(endings)))
+    assert states == endings and read("late") == b"", states
+
+
+def test_a_quiet_stage_prints_no_errors():
+    assert run_from_terminal([stage("cook", "true")]).stderr == ""
+
+
+def test_many_stages_lose_their_terminals_at_once():
+    states = states_of([f"cat; (sleep 0.5; touch {n}.late) &" for n in range(200)])
+    assert {state for _, state in states} == {"done"} and len(glob("*.late")) == 200
 
 
 def test_a_stage_that_is_only_paused_goes_on():
