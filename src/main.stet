@@ -129,6 +129,9 @@ fn run_build(job: Job, history_path: Path, interval: Duration) -> u8 {
 }
 
 fn run(options: Options) -> u8 {
+  // If any other kind of print is lost, the runtime turns an exit code of 0 into 101.
+  claim never uses Stdout except [io.write_stdout]
+
   // Each stage is forecast from its own history.
   claim before run_build(job, _, _) {
     last load_history returned earlier
