@@ -26,6 +26,7 @@
 5. If there's nothing to go on for a stage that I'm waiting for, the forecast says unknown.
 6. The early time is never after the late time.
 7. I'm never told "in time" while I'm waiting for a stage that has no history.
+8. A build that runs to its end exits with 0 exactly when it's ready, whoever is watching.
 
 ## Other rules
 - In counts records once their last byte is in the stage's pipe, so it can be a batch ahead of what

@@ -16,6 +16,7 @@ pub shared port Board = Meters {
   ended,
   supplies,
   must_stop,
+  is_over,
   snapshot,
   elapsed,
 }
@@ -108,6 +109,8 @@ fn Meters.must_stop(self, id: Size) -> Bool {
 
   verdict.must_stop(@plan.stages, @meters, id)
 }
+
+fn Meters.is_over(self) -> Bool { @meters.all(meter => meter.ending is not none) }
 
 fn Meters.snapshot(self) -> List<Meter> {
   claim identical(result, @meters)

@@ -1,38 +1,63 @@
 // Shows the status while the build runs. A terminal gets one table that's redrawn in place, with
 // the stages' messages above it. Anything else gets a new table now and then.
 import io
-import system { Env, Stdout }
+import system { Env }
 import tasks
 import unicode
 import unix { Terminal }
-import ./board
+import ./board { Board }
 
 const redraw_interval = 250ms
+const turn_ended = tasks.Notify.new()
 
-pub shared port Screen = Drawing { replace_height }
+pub shared port Screen = Drawing { replace_height, take_turn, end_turn }
 
-// How many lines of the terminal, just above the cursor, hold the table.
-pub data Drawing { height: Size = 0 }
+// `height` is how many lines of the terminal, just above the cursor, hold the table.
+pub data Drawing { height: Size = 0, is_in_use: Bool = false }
 
 fn Drawing.replace_height(edit self, height: Size) -> Size { replace(edit @height, height) }
 
-// Returns when the task is canceled, or when nobody reads the output any more. In a log, a stage's
+fn Drawing.take_turn(edit self) -> Bool { not replace(edit @is_in_use, true) }
+
+fn Drawing.end_turn(edit self) {
+  @is_in_use = false
+  turn_ended.wake_all()
+}
+
+// A write may wait for the terminal, and nothing else may move the cursor meanwhile.
+fn in_turn(f: fn()) {
+  tasks.uncanceled(forever, () => {
+    _ = turn_ended.wait_until(() => Screen.take_turn())
+    f()
+    Screen.end_turn()
+  })
+}
+
+// Returns when every stage has ended, or when nobody reads the output any more. In a log, a stage's
 // end is shown at once, and otherwise there's a table after each `interval`.
+//
+// Only a signal should cancel this, since a write that's cut off turns an exit code of 0 into 101.
 pub fn keep_showing(interval: Duration, status: fn() -> Text) {
   if Terminal.is_terminal(:output) and not (Env.get("TERM") is some(name) and name == "dumb") {
     loop {
-      draw(status())
-      if tasks.sleep(redraw_interval) is not :woke { return }
+      in_turn(() => draw(status()))
+      if not goes_on_after(redraw_interval) { return }
     }
   }
 
-  while not tasks.is_canceled() {
+  loop {
     io.write_stdout(status() + "\n") catch _ { return }
+    if Board.is_over() { return }
     _ = board.stage_ended.wait(interval)
 
     // Stages often end together, and one table will do for all of them.
-    _ = tasks.sleep(min(interval, redraw_interval))
+    if not goes_on_after(min(interval, redraw_interval)) { return }
   }
+}
+
+// Waits for `time`, but returns false as soon as every stage has ended or the task is canceled.
+fn goes_on_after(time: Duration) -> Bool {
+  not board.stage_ended.wait_until(time, () => Board.is_over()) and not tasks.is_canceled()
 }
 
 // The exit code says how the build went, so it doesn't matter if nobody is reading.
@@ -41,8 +66,10 @@ pub fn show_last(status: Str) {
 }
 
 pub fn show_message(message: Str) {
-  erase()
-  io.print_error(message)
+  in_turn(() => {
+    erase()
+    io.print_error(message)
+  })
 }
 
 pub fn erase() { replace_table([]) }
@@ -62,7 +89,7 @@ fn draw(status: Str) {
 fn replace_table(lines: [Text]) {
   height = Screen.replace_height(lines.size)
   if height == 0 and lines.is_empty() { return }
-  if height > 0 { Stdout.write("\r\u{1b}[{height}A\u{1b}[J") }
-  for line in lines { Stdout.write("{line}\n") }
-  _ = Stdout.flush()
+  var text = if height > 0 { "\r\u{1b}[{height}A\u{1b}[J" } else { "" }
+  for line in lines { text.add("{line}\n") }
+  io.write_stdout(text) catch _ {}  // The build goes on if the terminal has gone.
 }

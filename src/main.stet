@@ -109,12 +109,9 @@ fn run_build(job: Job, history_path: Path, interval: Duration) -> u8 {
 
   with Board = board.Meters(build), Screen = display.Drawing {} {
     (_, signal) = sockets.until_signal([:int, :term, :hup], runner.grace * 3, () => {
-      tasks.cancel_when(
+      _ = tasks.all(
         () => runner.run(build, spools),
-        () => {
-          display.keep_showing(interval, () => job.status(Board.snapshot(), Board.elapsed()))
-          _ = tasks.sleep(forever)  // The build goes on even if nobody is watching.
-        },
+        () => display.keep_showing(interval, () => job.status(Board.snapshot(), Board.elapsed())),
       )
     })
 

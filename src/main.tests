@@ -271,6 +271,22 @@ test "a terminal shows one table, below the stages' messages" {
   })
 }
 
+test "stages that complain at the same time, as the table is drawn, lose no message" {
+  with_build(build_file(["a", "b"].map(name => plan.Stage { name, command: name })), () => {
+    for name in ["a", "b"] {
+      script(name, [:sleep(250ms), :stderr("oops\n"), :sleep(250ms)])
+    }
+
+    screen = simulate(only: [], () => {
+      process = start_command("build.json", has_terminal: true)
+      expect process.wait_for_exit(1m) == 0
+      screen_of(process)
+    })
+
+    expect screen.size == 6 and screen[..2].sorted() == ["a: oops", "b: oops"]
+  })
+}
+
 // How many runs of each stage the history file holds.
 fn saved_runs(path: Str = "whenready-history.json") -> List<(Text, Int)> {
   saved = read_file(path) else return []
