@@ -1,21 +1,9 @@
 # Notes
 
 ## Open questions
-- **Is a "required child" the stage's shell, or every command that it runs?** Here it's the shell,
-  so `nosuchtool | sort` succeeds, as README.md warns, and replaces its output with an empty file.
-  Running stages by `bash -o pipefail` would catch that one, but would need bash, and could fail
-  `yes | head`. A background command's exit code would still be hidden.
 - **Is a run with no input "history"?** Here it is only until the stage gets a record today. From
   then on, a stage whose earlier runs all had no input has no history, as the forecast doesn't use
   them. So it's named in "No history for", and the build isn't called in time.
-- **Does an unknown optional stage make the whole forecast unknown?** Here it doesn't, since it
-  can't delay the build. Only its own row says unknown.
-- **Does rule 4 cover a failure further back?** Here it doesn't. A stage that has succeeded stays
-  done, as `head` does if its own supplier fails later. Its output is complete, so that failure
-  stops its readers only if it fails the build. Otherwise they'd have to wait for every supplier.
-- **Should a build wait for whoever reads its standard error?** Here it does. With `2>&1 | less`, a
-  full pipe holds up every stage, and even SIGTERM, until it's read. The alternative is to drop
-  messages, or to keep them without limit.
 
 ## Rules that must always hold
 1. The build is never shown as ready until every required stage has exited successfully.
@@ -29,6 +17,10 @@
 8. A build that runs to its end exits with 0 exactly when it's ready, whoever is watching.
 
 ## Other rules
+- The spec's "required child" is the stage's shell, and not each command that it runs.
+- Rule 4 covers only the stages that feed one directly. A stage that has succeeded stays done, as
+  `head` does if its own supplier fails later. That stops its readers only if it fails the build.
+- An optional stage that's unknown, or has no history, doesn't change the build's forecast.
 - In counts records once their last byte is in the stage's pipe, so it can be a batch ahead of what
   the stage has read. To come counts those that have yet to be put there.
 - A last record with no separator counts once its stage has succeeded, and goes last in a merge. If

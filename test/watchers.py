@@ -11,6 +11,7 @@ import subprocess
 import termios
 import time
 from concurrent.futures import ThreadPoolExecutor
+from subprocess import DEVNULL
 
 from builds import PROGRAM, run_cases, stage, write_build
 
@@ -26,6 +27,14 @@ def test_a_ready_build_exits_with_0_after_its_terminal_has_gone():
     os.close(screen)
     open("gone", "w").close()
     assert runner.wait(timeout=30) == 0, runner.returncode
+
+
+def test_the_build_waits_for_whoever_reads_its_messages():
+    write_build([stage("cook", "seq 200000 >&2; touch cooked")])
+    runner = subprocess.Popen([PROGRAM, "build.json"], stdout=DEVNULL, stderr=subprocess.PIPE)
+    time.sleep(1)
+    assert not os.path.exists("cooked")
+    assert runner.communicate(timeout=60)[1].count(b"\n") == 200000 and runner.returncode == 0
 
 
 def pipe():
@@ -57,7 +66,7 @@ def read_to_end(fd):
 def exit_code(build, channel, streams, pause, is_read):
     """The watcher reads nothing for `pause` seconds, and then reads everything or goes away."""
     theirs, ours = channel()
-    options = {"stdout": subprocess.DEVNULL, "stderr": subprocess.DEVNULL}
+    options = {"stdout": DEVNULL, "stderr": DEVNULL}
     options.update(dict.fromkeys(streams, ours))
     runner = subprocess.Popen([PROGRAM, build, "--every", "100ms"], env=TERMINAL, **options)
     os.close(ours)
