@@ -31,7 +31,7 @@ def run(stages, *options, code=0, **more):
 
 @contextlib.contextmanager
 def on_terminal():
-    """Gives the options that start a program from a new terminal, on which nothing is ever typed."""
+    """Gives the options that start a program from a new terminal. Nothing is ever typed."""
     keyboard, terminal = pty.openpty()
     try:
         yield {

@@ -85,10 +85,10 @@ SUPPLIERS = {
 def test_however_the_runner_dies_no_reader_takes_part_of_its_input_for_all():
     supplies = [["idle"], ["closed"], ["busy"], ["whole", "idle"]]
     readers = {f"s{n}": pair for n, pair in enumerate(itertools.product(READERS, supplies))}
-    write_build(
-        [stage(name, command) for name, command in SUPPLIERS.items()]
-        + [stage(name, run.replace("NAME", name), *inputs) for name, (run, inputs) in readers.items()]
-    )
+    stages = [stage(name, command) for name, command in SUPPLIERS.items()]
+    for name, (command, inputs) in readers.items():
+        stages.append(stage(name, command.replace("NAME", name), *inputs))
+    write_build(stages)
     signals = [signal.SIGKILL, signal.SIGUSR1, signal.SIGTERM]
     places = [lambda: nullcontext({}), on_terminal]
     for send, kind, place in itertools.product([os.kill, os.killpg], signals, places):
@@ -99,6 +99,19 @@ def test_however_the_runner_dies_no_reader_takes_part_of_its_input_for_all():
         assert [readers[Path(file).stem] for file in glob("*.published")] == [], (send, kind)
         for file in glob("*.armed"):
             os.remove(file)
+
+
+def test_a_kill_while_the_stages_are_being_stopped_leaves_nothing():
+    def term_then_kill(pid):
+        os.kill(pid, signal.SIGTERM)
+        time.sleep(1)
+        os.kill(pid, signal.SIGKILL)
+
+    # The shell exits at SIGTERM, and the reader that it started goes on.
+    ship = f"(trap '' TERM; {READ}); exit"
+    write_build([stage("scan", SUPPLIERS["idle"]), stage("ship", ship, "scan")])
+    kill_build(term_then_kill, Path("NAME.armed").exists)
+    assert not os.path.exists("NAME.published")
 
 
 def test_the_runners_death_does_not_break_a_pipeline_inside_a_stage():
