@@ -1,9 +1,11 @@
 # Notes
 
 ## Open questions
-- **Is a run with no input "history"?** Here it is only until the stage gets a record today. From
-  then on, a stage whose earlier runs all had no input has no history, as the forecast doesn't use
-  them. So it's named in "No history for", and the build isn't called in time.
+- **Is `no_history` null or `[]` when a forecast has history for every stage?** Here it's null,
+  since the text has no such line then.
+- **Should a run put back a status file that's removed or emptied?** Here it does. So if a later
+  run's status is removed before an earlier run has seen it, and the later run has ended, the file
+  goes back to the earlier one. A run looks twice a second.
 
 ## Rules that must always hold
 1. The build is never shown as ready until every required stage has exited successfully.
@@ -15,6 +17,10 @@
 6. The early time is never after the late time.
 7. I'm never told "in time" while I'm waiting for a stage that has no history.
 8. A build that runs to its end exits with 0 exactly when it's ready, whoever is watching.
+9. An answer is one whole, true status of the latest run. I'm never told ready because of an earlier
+   run, or given a forecast by a lost one.
+10. Once a build has started, publishing and asking never hold up a stage, or change its data or
+    exit code.
 
 ## Other rules
 - The spec's "required child" is the stage's shell, and not each command that it runs.
@@ -43,6 +49,8 @@
   That's judged by the links that lead somewhere when it starts.
 - History keeps a stage's last 10 successful runs, even from builds that failed. Changing a stage's
   name or command starts it afresh. A damaged history file is reported, ignored and left alone.
+- A run with no input is history only until the stage gets a record today. From then on, a stage
+  whose earlier runs all had no input is named in "No history for", and the build isn't in time.
 - The spec's "no history or measurable progress" means neither one. Either is enough for times.
 - A stage with no history has measurable progress once it has printed during three of the batches
   that it has read. So on its first run, a source, a hoarder or a stage that never prints is unknown
@@ -56,3 +64,15 @@
   once the input has ended, the stage's time or output goes about 15% beyond it. With no run left,
   the forecast becomes unknown, unless the stage is just finishing its last record or two.
 - `--by 14:00` means today, even if 14:00 has passed. A date alone means the start of that day.
+- A run starts when it takes over its status file, after all that could refuse it. That decides
+  which run started last, whatever the clocks say. The earlier one stops publishing, and says nothing.
+- A status file's folder isn't made. A pipe or a device is refused, and so is a path that an output
+  or the history needs as a folder.
+- A write to the status file is given up after 10 s, so a run may start or exit that much later.
+  After trouble the run keeps trying, but never replaces what isn't a status.
+- After a signal, askers are told FAILED at once, while the stages may still be running.
+- A run is also lost if it was last heard from 10 s or more in the asker's future.
+- An ask's times left count from when the run was last heard from. But a deadline that has passed
+  for the asker is too late, unless the build is ready.
+- A failed build's text has no deadline, so its `needed_by` and `answer` are null. A stage's `name`
+  leaves out "(optional)".
