@@ -19,6 +19,7 @@ import ./plan { Plan }
 import ./report { Report }
 import ./runner
 import ./spool { Spool }
+import ./status { Status }
 import ./timings { Timings }
 import ./verdict
 import ./feeder
@@ -76,13 +77,15 @@ fn record_history(path: Path, build: Plan, meters: [Meter]) {
 data Job { build: Plan, runs: List<List<Timings>>, zone: Zone, deadline: Moment? }
 
 fn Job.status(self, meters: [Meter], now: Duration) -> Text {
-  claim last Report.text(shown) returned text
+  claim last Status.new(given, _) returned found
+    and identical(given, Evidence { stages: @build.stages, meters, runs: @runs, now })
+    and last Report.text(shown) returned text
     and result == text
-    and identical(shown.evidence, Evidence { stages: @build.stages, meters, runs: @runs, now })
+    and identical(shown.status, found)
     and shown.deadline == @deadline
 
   evidence = Evidence { stages: @build.stages, meters, runs: @runs, now }
-  Report { evidence, clock: Clock.now(), zone: @zone, deadline: @deadline }.text()
+  Report { status: Status(evidence, Clock.now()), zone: @zone, deadline: @deadline }.text()
 }
 
 // Runs the build to its end, or until a signal comes, and shows its status meanwhile.
