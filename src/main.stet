@@ -39,6 +39,7 @@ data Options {
   deadline: Text?,           // when the build is needed, as 14:00 or 2027-01-08T09:00
   history: cli.File?,        // where to keep earlier runs (default: whenready-history.json)
   interval: Interval = 30s,  // how often to print the status when the output isn't a terminal
+  quiet: Bool,               // print nothing on standard output
 }
 
 type Interval = Duration where it > 0s, "has to be more than 0"
@@ -89,7 +90,7 @@ fn Job.status(self, meters: [Meter], now: Duration) -> Text {
 }
 
 // Runs the build to its end, or until a signal comes, and shows its status meanwhile.
-fn run_build(job: Job, history_path: Path, interval: Duration) -> u8 {
+fn run_build(job: Job, history_path: Path, interval: Duration, is_quiet: Bool) -> u8 {
   // The exit code and the last status are both for the last meters that were seen.
   claim if succeeds {
     runner.run returned _
@@ -97,7 +98,7 @@ fn run_build(job: Job, history_path: Path, interval: Duration) -> u8 {
       and result == (if verdict.has_succeeded(job.build.stages, meters) { 0 } else { 1 })
       and last Job.status(_, shown) returned status
       and identical(shown, meters)
-      and display.show_last(status) called
+      and (is_quiet or display.show_last(status) called)
   }
 
   // Every status is for the meters as they stand.
@@ -114,7 +115,9 @@ fn run_build(job: Job, history_path: Path, interval: Duration) -> u8 {
     (_, signal) = sockets.until_signal([:int, :term, :hup], runner.grace * 3, () => {
       _ = tasks.all(
         () => runner.run(build, spools),
-        () => display.keep_showing(interval, () => job.status(Board.snapshot(), Board.elapsed())),
+        () => if not is_quiet {
+          display.keep_showing(interval, () => job.status(Board.snapshot(), Board.elapsed()))
+        },
       )
     })
 
@@ -123,7 +126,8 @@ fn run_build(job: Job, history_path: Path, interval: Duration) -> u8 {
     meters = Board.snapshot()
     record_history(history_path, build, meters)
     if signal is some(kind) { Signals.exit_with_signal(kind) }
-    display.show_last(job.status(meters, Board.elapsed()))
+    last_status = job.status(meters, Board.elapsed())
+    if not is_quiet { display.show_last(last_status) }
     if verdict.verdict(build.stages, meters) is :ready { 0 } else { 1 }
   }
 }
@@ -133,7 +137,7 @@ fn run(options: Options) -> u8 {
   claim never uses Stdout except [io.write_stdout]
 
   // Each stage is forecast from its own history.
-  claim before run_build(job, _, _) {
+  claim before run_build(job, _, _, _) {
     last load_history returned earlier
       and job.runs.size == job.build.stages.size
       and every id, stage in job.build.stages { identical(job.runs[id], earlier.runs_of(stage)) }
@@ -159,7 +163,7 @@ fn run(options: Options) -> u8 {
     deadline: needed_by,
   }
 
-  run_build(job, history_path, options.interval)
+  run_build(job, history_path, options.interval, options.quiet)
 }
 
 fn main() -> u8 {

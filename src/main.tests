@@ -248,6 +248,17 @@ test "the build goes on when nobody reads its status" {
   })
 }
 
+test "a quiet build prints only its stages' messages, and has the same exit code" {
+  code = each(0, 1)
+  with_build(`{"stages": [{"name": "scan", "run": "scan"}]}`, () => {
+    script("scan", [:sleep(1s), :stderr("oops\n")], code)
+    expect run_command("build.json --quiet")
+      == CommandResult { exit_code: code, stderr: "scan: oops\n" }
+    process = start_command("build.json --quiet", has_terminal: true)
+    expect process.wait_for_exit(1m) == code and screen_of(process) == ["scan: oops"]
+  })
+}
+
 fn screen_of(process: scenarios.HostProcess) -> List<Text> {
   var pane = tui.Pane.new(80, 24, 0)
   _ = pane.push(process.terminal_output().bytes)
