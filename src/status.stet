@@ -1,4 +1,5 @@
 // All that's shown of a build at one time. It has no zone and no deadline, which are the reader's.
+import json { Json }
 import time
 import ./forecast { Evidence, Outlook, StageForecast, Unknown, Window }
 import ./meter { Ending, Meter }
@@ -15,6 +16,8 @@ pub type Status {
   claim if @summary is :ready(_) {
     every row in @rows { not row.is_required or row.state is :ended(:exited(0)) }
   }
+
+pub Status is Json
 
 pub data Row {
   name: Text,
@@ -34,6 +37,8 @@ pub data Remainder { to_come: (Int, Int)?, time_left: Span? }
 
 pub type Span { pub readonly early: time.Seconds, pub readonly late: time.Seconds }
   claim @early <= @late
+
+pub Span is Json
 
 pub type Summary = ready(Finished) | failed | unknown(reason: Text) | expected(Expected)
 

@@ -1,0 +1,96 @@
+// A status file holds one Bulletin: the status of the run that started last. It's only ever
+// replaced whole, so a reader needs no lock.
+import error
+import file_details
+import io
+import json { Json }
+import ./forecast { Evidence }
+import ./status { Status }
+
+pub data Bulletin { run: Run, status: Status }
+
+pub Bulletin is Json {
+  is_saved = true
+  run as "whenready_run"
+}
+
+const opening = `{"whenready_run":`
+
+// `rank` puts runs in the order that they started, even if the clock was set back between them.
+pub data Run { build: Text, started: Moment, deadline: Moment?, rank: Int }
+
+// How long to wait for another run's write to end.
+pub const patience = 10s
+
+fn not_a_status() -> error.Error { error.other("it isn't a build's status") }
+
+// Returns none if the file is missing or empty.
+pub fn load(path: Path) -> Bulletin? {
+  file = file_details.open_regular_file(path) catch io.Error { reason: :missing, .. } {
+    return none
+  }
+
+  // Some other file may be far too large to read.
+  if file.read_exact(0, opening.size) is some(start) and start != opening.bytes {
+    fail not_a_status()
+  }
+
+  parse(file.read_all())
+}
+
+fn parse(contents: [u8]) -> Bulletin? {
+  if contents.is_empty() { return none }
+  json.decode_saved<Bulletin>(contents) catch _ { fail not_a_status() }
+}
+
+// Goes by the clock where it can, since the file may have been removed since the last run began.
+fn next_rank(previous: Bulletin?, now: Moment) -> Int {
+  claim if succeeds and previous is some(earlier) { result > earlier.run.rank }
+
+  earlier = previous else return now.micros()
+  max(now.micros(), earlier.run.rank.checked_add(1) else fail not_a_status())
+}
+
+// Starts a run, and gives it the file. If this fails, the file is as it was.
+pub fn take_over(path: Path, build: Str, deadline: Moment?, evidence: Evidence) -> Run {
+  _ = load(path)
+  var run: Run? = none
+  io.update(path, wait: patience, contents => {
+    started = Clock.now()
+    ours = Run { build, started, deadline, rank: next_rank(parse(contents else []), started) }
+    run = ours
+    json.encode(Bulletin { run: ours, status: Status(evidence, started) }).into_bytes()
+  }) catch e {
+    // The last sync can fail when the file has been replaced already.
+    if run is none or load(path)?.run != run { fail e }
+  }
+
+  run else panic("the file was updated")
+}
+
+// Returns false, and leaves the file alone, if a later run has it.
+pub fn update(path: Path, ours: Bulletin) -> Bool {
+  _ = load(path)
+  io.update(
+    path,
+    wait: patience,
+    contents => replacement(parse(contents else []), ours),
+  ) catch Superseded(_) {
+    return false
+  }
+
+  true
+}
+
+data Superseded {}
+
+fn replacement(found: Bulletin?, ours: Bulletin) -> List<u8> {
+  // A later run's status is never replaced.
+  claim if found is some(theirs) and theirs.run.rank > ours.run.rank { fails }
+
+  if found is some(theirs) and theirs.run != ours.run and theirs.run.rank >= ours.run.rank {
+    fail Superseded {}
+  }
+
+  json.encode(ours).into_bytes()
+}
