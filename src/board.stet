@@ -3,12 +3,13 @@ import tasks
 import ./meter { Ending, Meter }
 import ./plan { Plan }
 import ./records { Tally }
-import ./verdict
+import ./verdict { Verdict }
 
 pub const output_changed = tasks.Notify.new()
 pub const stage_ended = tasks.Notify.new()
 
 pub shared port Board = Meters {
+  begin,
   fed,
   batch_read,
   input_closed,
@@ -16,6 +17,7 @@ pub shared port Board = Meters {
   ended,
   supplies,
   must_stop,
+  standing,
   is_over,
   snapshot,
   elapsed,
@@ -55,6 +57,8 @@ pub fn Meters.new(plan: Plan) -> Meters {
 
   Meters { plan, meters: meter.at_start(plan), start: Clock.monotonic() }
 }
+
+fn Meters.begin(edit self) { @start = Clock.monotonic() }
 
 fn Meters.elapsed(self) -> Duration { Clock.monotonic() - @start }
 
@@ -109,6 +113,8 @@ fn Meters.must_stop(self, id: Size) -> Bool {
 
   verdict.must_stop(@plan.stages, @meters, id)
 }
+
+fn Meters.standing(self) -> Verdict { verdict.verdict(@plan.stages, @meters) }
 
 fn Meters.is_over(self) -> Bool { @meters.all(meter => meter.ending is not none) }
 

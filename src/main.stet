@@ -16,6 +16,7 @@ import ./holder { Holder }
 import ./meter { Meter }
 import ./outputs
 import ./plan { Plan }
+import ./publisher { Publisher }
 import ./report { Report }
 import ./runner
 import ./spool { Spool }
@@ -39,6 +40,7 @@ data Options {
   deadline: Text?,           // when the build is needed, as 14:00 or 2027-01-08T09:00
   history: cli.File?,        // where to keep earlier runs (default: whenready-history.json)
   interval: Interval = 30s,  // how often to print the status when the output isn't a terminal
+  status: cli.File?,         // where to keep the status, for --ask
   quiet: Bool,               // print nothing on standard output
 }
 
@@ -75,7 +77,7 @@ fn record_history(path: Path, build: Plan, meters: [Meter]) {
 }
 
 // What stays the same throughout a run. `runs` has each stage's history.
-data Job { build: Plan, runs: List<List<Timings>>, zone: Zone, deadline: Moment? }
+data Job { name: Text, build: Plan, runs: List<List<Timings>>, zone: Zone, deadline: Moment? }
 
 fn Job.status(self, meters: [Meter], now: Duration) -> Text {
   claim last Status.new(given, _) returned found
@@ -89,8 +91,24 @@ fn Job.status(self, meters: [Meter], now: Duration) -> Text {
   Report { status: Status(evidence, Clock.now()), zone: @zone, deadline: @deadline }.text()
 }
 
+fn start_publishing(job: Job, path: Path) -> Publisher {
+  Publisher(path, job.name, job.deadline, job.build, job.runs) catch e {
+    fail cannot_publish(path, "{e}")
+  }
+}
+
+fn cannot_publish(path: Path, reason: Str) -> CannotStart {
+  CannotStart { message: "the status can't be kept in {path.display()}: {reason}" }
+}
+
 // Runs the build to its end, or until a signal comes, and shows its status meanwhile.
-fn run_build(job: Job, history_path: Path, interval: Duration, is_quiet: Bool) -> u8 {
+fn run_build(
+  job: Job,
+  history_path: Path,
+  status_path: Path?,
+  interval: Duration,
+  is_quiet: Bool,
+) -> u8 {
   // The exit code and the last status are both for the last meters that were seen.
   claim if succeeds {
     runner.run returned _
@@ -113,11 +131,15 @@ fn run_build(job: Job, history_path: Path, interval: Duration, is_quiet: Bool) -
 
   with Board = board.Meters(build), Screen = display.Drawing {} {
     (_, signal) = sockets.until_signal([:int, :term, :hup], runner.grace * 3, () => {
+      // This comes after all else that can refuse the run, and no signal can cut it short.
+      publishing = status_path.map(path => start_publishing(job, path))
+      Board.begin()
       _ = tasks.all(
         () => runner.run(build, spools),
         () => if not is_quiet {
           display.keep_showing(interval, () => job.status(Board.snapshot(), Board.elapsed()))
         },
+        () => if publishing is some(to_file) { to_file.keep_publishing() },
       )
     })
 
@@ -137,7 +159,7 @@ fn run(options: Options) -> u8 {
   claim never uses Stdout except [io.write_stdout]
 
   // Each stage is forecast from its own history.
-  claim before run_build(job, _, _, _) {
+  claim before run_build(job, _, _, _, _) {
     last load_history returned earlier
       and job.runs.size == job.build.stages.size
       and every id, stage in job.build.stages { identical(job.runs[id], earlier.runs_of(stage)) }
@@ -155,15 +177,23 @@ fn run(options: Options) -> u8 {
     fail CannotStart { message: e.message }
   }
 
+  status_path = options.status?.path()
+  if status_path is some(path) {
+    outputs.check_status(path, build.stages, options.build.path(), history_path) catch e {
+      fail cannot_publish(path, e.message)
+    }
+  }
+
   earlier = load_history(history_path)
   job = Job {
+    name: options.build.text(),
     runs: build.stages.map(stage => earlier.runs_of(stage)),
     build,
     zone: local_zone,
     deadline: needed_by,
   }
 
-  run_build(job, history_path, options.interval, options.quiet)
+  run_build(job, history_path, status_path, options.interval, options.quiet)
 }
 
 fn main() -> u8 {

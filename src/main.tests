@@ -4,6 +4,7 @@ import json
 import tasks
 import extra/tui
 import server/scenarios { CommandResult, read_file, run_command, start_command, write_file }
+import ./bulletin
 
 with scenarios
 
@@ -442,4 +443,53 @@ test "a stage whose supplier succeeds sees its input end, even if it's empty" {
     scan    -    {count}        -  done
     ship    {count}    0        -  failed with exit code 5
     """)
+}
+
+fn published() -> bulletin.Bulletin {
+  json.decode<bulletin.Bulletin>(read_file("today.status") else panic("there's no status"))
+}
+
+test "a run keeps its status up to date, and is otherwise the same" {
+  with_diamond(scene: () => {
+    process = start_command("build.json --status today.status")
+    scenarios.wait(100ms)
+    for _ in 0..99 {
+      expect Clock.now() - published().status.taken < 1s
+        and published().status.summary is :unknown(_)
+      scenarios.wait(1s)
+    }
+
+    expect process.wait_for_exit(2s) == 0 and process.stderr() == ""
+    expect process.stdout().ends_with("It finished at 09:01:40, after 1m40s.\n")
+    expect published().status.summary is :ready(_) and published().run.build == "build.json"
+  })
+}
+
+test "a file that holds something else is refused, and no stage starts" {
+  with_diamond(scene: () => {
+    write_file("notes.txt", "Playtest at 14:00\n")
+    expect run_command("build.json --status notes.txt") == CommandResult {
+      exit_code: 2,
+      stderr: "whenready: the status can't be kept in notes.txt: it isn't a build's status\n",
+    }
+
+    expect read_file("notes.txt") == "Playtest at 14:00\n" and Exec.calls.is_empty()
+  })
+}
+
+test "trouble with the file is reported once, and the status is back when it's over" {
+  with_diamond(scene: () => {
+    process = start_command("build.json --status today.status")
+    for _ in 0..2 {
+      scenarios.wait(5s)
+      write_file("today.status", "notes")
+      scenarios.wait(5s)
+      expect read_file("today.status") == "notes"
+      scenarios.remove_file("today.status")
+    }
+
+    expect process.wait_for_exit(2m) == 0 and published().status.summary is :ready(_)
+    expect process.stderr()
+      == "whenready: the status wasn't saved in today.status: it isn't a build's status\n"
+  })
 }

@@ -1,0 +1,73 @@
+#!/usr/bin/env python3
+"""Publishes a build's status in real folders, beside links and files that mustn't be lost."""
+import itertools
+import os
+import subprocess
+
+from builds import PROGRAM, read, run, run_cases, stage
+
+MARKER = [stage("a", "touch started")]
+
+
+def expect_refusal(path, *options, stages=MARKER):
+    result = run(stages, "--status", path, *options, code=2)
+    assert path in result.stderr and result.stdout == "", result
+    assert not os.path.exists("started"), path
+
+
+def test_a_path_that_cannot_hold_a_status_is_refused():
+    os.mkdir("folder")
+    os.mkfifo("pipe")
+    os.symlink("loop", "loop")
+    with open("huge", "wb") as file:
+        file.truncate(1 << 40)
+    for path in ["folder", "missing/status", "pipe", "loop", "huge", "/dev/null", "/proc/status"]:
+        expect_refusal(path)
+    assert sorted(os.listdir()) == ["build.json", "folder", "huge", "loop", "pipe"]
+    os.remove("huge")
+
+
+def test_a_link_cannot_lead_the_status_out_of_the_current_folder():
+    os.symlink("/dev/shm", "shared")
+    expect_refusal("shared/whenready-test.status")
+
+
+def test_a_build_starts_exactly_if_its_status_has_a_file_of_its_own():
+    names = ["build.json", "here/build.json", "past", "../past", "out/game", "latest/game", "new"]
+    names += ["to_past", "to_game", "to_free", "free", "../free", "./out/../past"]
+    histories = ["past", "../past", "to_past"]
+    for case, (name, history) in enumerate(itertools.product(names, histories)):
+        os.makedirs(f"{case}/work/out")
+        os.chdir(f"{case}/work")
+        links = {"latest": "out", "here": ".", "to_past": "past", "to_game": "out/game"}
+        for link, target in {**links, "to_free": "free"}.items():
+            os.symlink(target, link)
+        stages = [*MARKER, stage("b", "true", output="out/game"), stage("c", "true", output="new/c")]
+        needed = ["build.json", history, "out/game", "new"]
+        if os.path.realpath(name) in map(os.path.realpath, needed):
+            expect_refusal(name, "--history", history, stages=stages)
+            assert "build.json" in name or not os.path.exists(name), name
+        else:
+            result = run(stages, "--status", name, "--history", history)
+            assert result.stderr == "" and b"ready" in read(name), result
+        os.chdir("../..")
+
+
+def test_any_refused_run_leaves_the_status_as_it_was():
+    run([stage("a", "true")], "--status", "status")
+    before = read("status")
+    run([stage("a", "")], "--status", "status", code=2)
+    run([stage("a", "true", output="build.json")], "--status", "status", code=2)
+    for options in [["--by", "noon"], ["--every", "0s"], ["--history", "status"]]:
+        run(MARKER, "--status", "status", *options, code=2)
+    no_room = {**os.environ, "TMPDIR": os.path.abspath("missing")}
+    command = [PROGRAM, "build.json", "--status", "status"]
+    assert subprocess.run(command, env=no_room, capture_output=True).returncode == 2
+    assert read("status") == before
+
+
+def test_the_status_is_there_before_any_stage_starts():
+    run([stage("a", "test -s status")], "--status", "status")
+
+
+run_cases(globals())
