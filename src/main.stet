@@ -1,13 +1,16 @@
 // whenready BUILD
+// whenready --ask PATH
 //
-// Runs the stages of a build file, and says when the build will be ready.
+// Runs the stages of a build file, and says when the build will be ready. Or asks that of a run.
 import cli
 import io
 import sockets
 import system
 import tasks
 import zone { Zone }
+import ./answer { Question }
 import ./board { Board }
+import ./bulletin
 import ./deadline
 import ./display { Screen }
 import ./forecast { Evidence }
@@ -36,18 +39,24 @@ claim never uses Spool.save_as except [runner.run_stage]
 
 // Runs a build, counts the records that pass between its stages, and forecasts when it will finish.
 data Options {
-  build: cli.File,
-  deadline: Text?,           // when the build is needed, as 14:00 or 2027-01-08T09:00
-  history: cli.File?,        // where to keep earlier runs (default: whenready-history.json)
-  interval: Interval = 30s,  // how often to print the status when the output isn't a terminal
-  status: cli.File?,         // where to keep the status, for --ask
-  quiet: Bool,               // print nothing on standard output
+  build: cli.File?,
+  deadline: Text?,     // when the build is needed, as 14:00 or 2027-01-08T09:00
+  history: cli.File?,  // where to keep earlier runs (default: whenready-history.json)
+  // how often to print the status when the output isn't a terminal (30s by default)
+  interval: Interval?,
+  status: cli.File?,  // where to keep the status, for --ask
+  ask: cli.File?,     // run nothing, and show the status that's kept there
+  since: Text?,       // with --ask, disregard a run that started before then
+  quiet: Bool,        // print nothing on standard output
 }
+  where ask is none or (build is none and status is none and history is none and interval is none),
+    "--ask can't be given with BUILD, --status, --history or --every",
+    ask is not none or since is none, "--since is only for --ask"
 
 type Interval = Duration where it > 0s, "has to be more than 0"
 
 Options is cli.Cli {
-  build as "BUILD", deadline as "--by TIME", interval as "--every TIME"
+  build as "BUILD", deadline as "--by TIME", interval as "--every TIME", since as "--since TIME"
 }
 
 // Nothing has been started, because of a mistake in what the user gave.
@@ -58,6 +67,15 @@ fn read_plan(path: Path) -> Plan {
   plan.parse(source) catch e {
     fail CannotStart { message: "{path.display()}: {e.message}" }
   }
+}
+
+fn read_zone() -> Zone {
+  zone.local(system.time_zone()) catch e { fail CannotStart { message: "{e}" } }
+}
+
+fn read_time(option: Str, given: Text?, local_zone: Zone) -> Moment? {
+  deadline.parse(try given, local_zone, Clock.now())
+    else fail CannotStart { message: "{option} needs a time such as 14:00 or 2027-01-08T09:00" }
 }
 
 fn complain(message: Str) { io.print_error("whenready: {message}") }
@@ -85,10 +103,12 @@ fn Job.status(self, meters: [Meter], now: Duration) -> Text {
     and last Report.text(shown) returned text
     and result == text
     and identical(shown.status, found)
+    and shown.now == found.taken
     and shown.deadline == @deadline
 
   evidence = Evidence { stages: @build.stages, meters, runs: @runs, now }
-  Report { status: Status(evidence, Clock.now()), zone: @zone, deadline: @deadline }.text()
+  clock = Clock.now()
+  Report { status: Status(evidence, clock), now: clock, zone: @zone, deadline: @deadline }.text()
 }
 
 fn start_publishing(job: Job, path: Path) -> Publisher {
@@ -154,7 +174,7 @@ fn run_build(
   }
 }
 
-fn run(options: Options) -> u8 {
+fn run(build_file: cli.File, options: Options) -> u8 {
   // If any other kind of print is lost, the runtime turns an exit code of 0 into 101.
   claim never uses Stdout except [io.write_stdout]
 
@@ -165,44 +185,77 @@ fn run(options: Options) -> u8 {
       and every id, stage in job.build.stages { identical(job.runs[id], earlier.runs_of(stage)) }
   }
 
-  build = read_plan(options.build.path())
-  local_zone = zone.local(system.time_zone()) catch e { fail CannotStart { message: "{e}" } }
-  needed_by = options.deadline.map(text => {
-    deadline.parse(text, local_zone, Clock.now())
-      else fail CannotStart { message: "--by needs a time such as 14:00 or 2027-01-08T09:00" }
-  })
-
+  build = read_plan(build_file.path())
+  local_zone = read_zone()
+  needed_by = read_time("--by", options.deadline, local_zone)
   history_path: Path = options.history?.path() else "whenready-history.json"
-  outputs.check(build.stages, options.build.path(), history_path) catch e {
+  outputs.check(build.stages, build_file.path(), history_path) catch e {
     fail CannotStart { message: e.message }
   }
 
   status_path = options.status?.path()
   if status_path is some(path) {
-    outputs.check_status(path, build.stages, options.build.path(), history_path) catch e {
+    outputs.check_status(path, build.stages, build_file.path(), history_path) catch e {
       fail cannot_publish(path, e.message)
     }
   }
 
   earlier = load_history(history_path)
   job = Job {
-    name: options.build.text(),
+    name: build_file.text(),
     runs: build.stages.map(stage => earlier.runs_of(stage)),
     build,
     zone: local_zone,
     deadline: needed_by,
   }
 
-  run_build(job, history_path, status_path, options.interval, options.quiet)
+  run_build(job, history_path, status_path, options.interval else 30s, options.quiet)
+}
+
+fn ask(path: Path, options: Options) -> u8 {
+  // It only reads the file, so it can't disturb a build.
+  claim never uses files except [files.read]
+  claim never uses programs
+  claim never uses Stdout except [io.write_stdout]
+
+  // The text and the exit code are both for one reading of the file.
+  claim bulletin.load.calls.size <= 1
+  claim if succeeds {
+    last bulletin.load returned latest
+      and last Question.answer(_, found) returned told
+      and found == latest
+      and result == told.standing().exit_code
+  }
+
+  local_zone = read_zone()
+  needed_by = read_time("--by", options.deadline, local_zone)
+  since = read_time("--since", options.since, local_zone)
+  found = bulletin.load(path) catch e {
+    fail CannotStart { message: "{path.display()} can't be used: {e}" }
+  }
+
+  told = Question { deadline: needed_by, since, zone: local_zone, now: Clock.now() }.answer(found)
+  if not options.quiet { display.show_last(told.text()) }
+  told.standing().exit_code
 }
 
 fn main() -> u8 {
   // Nothing else makes it exit with 0, apart from a request such as --help.
-  claim if succeeds and result == 0 { run_build returned 0 or cli.report returned 0 }
+  claim if succeeds and result == 0 {
+    run_build returned 0 or ask returned 0 or cli.report returned 0
+  }
+
   claim every run_build returned code { succeeds and result == code }
+  claim every ask returned code { succeeds and result == code }
 
   options = cli.read<Options>("whenready") catch e { return cli.report(e) }
-  run(options) catch CannotStart(problem) {
+  {
+    if options.ask is some(file) { return ask(file.path(), options) }
+    build_file = options.build
+      else return cli.report(cli.invalid("whenready", "too few arguments for BUILD: expected 1"))
+
+    run(build_file, options)
+  } catch CannotStart(problem) {
     complain(problem.message)
     2
   }

@@ -2,6 +2,7 @@
 import exec { Exec, Script }
 import json
 import tasks
+import time
 import extra/tui
 import server/scenarios { CommandResult, read_file, run_command, start_command, write_file }
 import ./bulletin
@@ -491,5 +492,138 @@ test "trouble with the file is reported once, and the status is back when it's o
     expect process.wait_for_exit(2m) == 0 and published().status.summary is :ready(_)
     expect process.stderr()
       == "whenready: the status wasn't saved in today.status: it isn't a build's status\n"
+  })
+}
+
+const publish = "build.json --status today.status"
+const no_build = CommandResult { exit_code: 4, stdout: "No build has been started.\n" }
+
+fn asked(options: Str = "") -> CommandResult { run_command("--ask today.status {options}".trim()) }
+
+test "a missing or empty file has no build" {
+  with_diamond(scene: () => {
+    expect asked("--by 2099-01-01T09:00") == no_build and read_file("today.status") is none
+    write_file("today.status", "")
+    expect asked() == no_build and asked("--quiet") == CommandResult { exit_code: 4 }
+  })
+}
+
+test "an asker is shown what the run shows, for their own deadline or else the run's" {
+  with_diamond(scene: () => {
+    _ = run_command("build.json")
+    process = start_command("{publish} --by 09:05 --every 100ms")
+    scenarios.wait(30.7s)
+    expect asked() == CommandResult {
+      exit_code: 3,
+      stdout: """
+        build.json, started at 09:01:40.
+        Stage  In  Out  To come  State
+        scan    -    3        -  done
+        art     3    0        0  running, 30s to 49s left
+        audio   3    1        -  done
+        pack    1    0      4-6  running, 51s to 1m29s left
+        Forecast: between 09:03:02 and 09:03:39, in 51s to 1m29s.
+        Decided by: scan > art > pack
+        Needed by 09:05:00: in time.
+
+        """,
+    }
+
+    expect asked().stdout.cut('\n') is (_, some(shown)) and process.stdout().contains(shown)
+    expect asked("--by 09:03:20").stdout.ends_with("Needed by 09:03:20: at risk.\n")
+    expect asked("--by 09:03").stdout.ends_with("Needed by 09:03:00: too late.\n")
+
+    expect process.wait_for_exit(2m) == 0
+    last_shown = process.stdout().split_text("\n\n").last() else panic("nothing was shown")
+    scenarios.wait(1h)
+    expect asked() == CommandResult { stdout: "build.json, started at 09:01:40.\n{last_shown}" }
+    expect asked("--by 09:03").stdout.ends_with("Needed by 09:03:00: too late.\n")
+  })
+}
+
+test "yesterday's build has its date, and doesn't pass for today's" {
+  with_diamond(scene: () => {
+    _ = run_command(publish)
+    day = time.date(Clock.now())
+    expect asked("--since 09:00").exit_code == 0 and asked("--since 09:00:01") == no_build
+    scenarios.wait(24h)
+    expect asked().stdout.starts_with("build.json, started at {day} 09:00:00.\n")
+    expect asked().stdout.ends_with("It finished at {day} 09:01:40, after 1m40s.\n")
+    expect asked("--since 08:00") == no_build
+  })
+}
+
+test "a killed run is lost after 10 seconds, and keeps its counts" {
+  with_diamond(scene: () => {
+    _ = run_command("build.json")
+    _ = start_command("{publish} --by 09:05")
+    scenarios.wait(30.7s)
+    scenarios.kill()
+    scenarios.wait(9.4s)
+    expect asked().exit_code == 3
+    scenarios.wait(600ms)
+    expect asked() == CommandResult {
+      exit_code: 4,
+      stdout: """
+        build.json, started at 09:01:40.
+        Stage  In  Out  To come  State
+        scan    -    3        -  done
+        art     3    0        -  unknown
+        audio   3    1        -  done
+        pack    1    0        -  unknown
+        Forecast: unknown, since the build was last heard from at 09:02:10.
+        Needed by 09:05:00: unknown.
+
+        """,
+    }
+
+    expect asked("--by 09:02:15").stdout.ends_with("Needed by 09:02:15: too late.\n")
+  })
+}
+
+// The build is ready after 1.1 s, and its optional stage goes on for an hour.
+fn with_slow_extra(scene: fn()) {
+  stages = [
+    plan.Stage { name: "game", command: "game" },
+    plan.Stage { name: "docs", command: "docs", is_required: false },
+  ]
+
+  with_build(build_file(stages), () => {
+    script("game", [:sleep(1.1s)])
+    script("docs", [:sleep(1h)])
+    scene()
+  })
+}
+
+test "a build is published as soon as it's ready, and stays so if its run is killed" {
+  with_slow_extra(() => {
+    _ = start_command(publish)
+    scenarios.wait(1.2s)
+    scenarios.kill()
+    scenarios.wait(10s)
+    expect asked().exit_code == 0
+      and asked().stdout
+        .ends_with("-  unknown\nThe build is READY. It finished at 09:00:01, after 1s.\n")
+  })
+}
+
+test "an ask is refused for a run's options, a bad time or a file that isn't a status" {
+  wrong = each("build.json", "--status s", "--history h", "--every 30s", "--by 2pm", "--since 2pm")
+  with_diamond(scene: () => {
+    for result in [asked(wrong), run_command("--ask build.json"), run_command("--ask .")] {
+      expect result.exit_code == 2 and result.stdout == "" and result.stderr != ""
+    }
+  })
+}
+
+test "a run is refused for an ask's options, or with no build file" {
+  with_diamond(scene: () => {
+    expect run_command("{publish} --since 09:00").exit_code == 2
+    expect run_command("--status today.status") == CommandResult {
+      exit_code: 2,
+      stderr: "whenready: too few arguments for BUILD: expected 1 (see --help)\n",
+    }
+
+    expect asked() == no_build and Exec.calls.is_empty()
   })
 }

@@ -4,7 +4,8 @@ import zone { Zone }
 import ./deadline { Chance }
 import ./status { Expected, Row, Span, State, Status, Summary }
 
-pub data Report { status: Status, zone: read Zone, deadline: Moment? = none }
+// `now` is the time by the reader's clock.
+pub data Report { status: Status, now: Moment, zone: read Zone, deadline: Moment? = none }
 
 pub fn Report.text(self) -> Text {
   // The table is followed by a summary, which opens with the truth about this status.
@@ -25,7 +26,7 @@ spec fn opening(summary: Summary) -> [u8] {
     :ready(_) => "The build is READY."
     :failed => "The build FAILED."
     :expected(_) => "Forecast: between "
-    :unknown(_) => "Forecast: unknown, "
+    :unknown(_) | :lost => "Forecast: unknown, "
   }
 }
 
@@ -81,6 +82,7 @@ fn state_words(state: State) -> Text {
     :ended(:killed(signal)) => "killed by signal {signal}"
     :ended(:broke(reason)) => "failed: {reason}"
     :ended(:stopped) => "stopped"
+    :unknown => "unknown"
   }
 }
 
@@ -94,6 +96,9 @@ fn Report.summary(self) -> Text {
     }
     :failed => "The build FAILED.\n"
     :unknown(reason) => "Forecast: unknown, since {reason}.\n"
+    :lost => {
+      "Forecast: unknown, since the build was last heard from at {@time_of_day(@status.taken)}.\n"
+    }
     :expected(expected) => {
       (early, late) = @window(expected.time_left)
       left = span(expected.time_left)
@@ -121,25 +126,32 @@ fn warning(names: [Text]) -> Text {
 fn Report.chance(self) -> (Moment, Chance)? {
   // While the build runs, the deadline is judged by its window, and rounding never shortens that.
   claim before deadline.chance(needed, finish, now, may_take_longer) {
-    @deadline == needed and now == @status.taken and match @status.summary {
+    @deadline == needed and now == @now and match @status.summary {
       :ready(finished) => finish == (finished.at, finished.at)
       :expected(expected) => finish is some((early, late))
-        and early == @status.taken + expected.time_left.early
-        and late == @status.taken + whole_seconds_up(expected.time_left.late)
+        and early == max(@status.taken + expected.time_left.early, @now)
+        and late == max(@status.taken + whole_seconds_up(expected.time_left.late), @now)
         and late >= @status.taken + expected.time_left.late
         and may_take_longer == not expected.no_history.is_empty()
       else => finish is none
     }
   }
 
+  // Nobody is left hoping for a build that isn't ready, once the deadline has passed.
+  claim if result is some((needed, answer)) and needed < @now and @status.summary is not :ready(_) {
+    answer is :too_late
+  }
+
   needed = try @deadline
-  now = @status.taken
   answer = match @status.summary {
-    :ready(finished) => deadline.chance(needed, (finished.at, finished.at), now)
+    :ready(finished) => deadline.chance(needed, (finished.at, finished.at), @now)
     :failed => return none
-    :unknown(_) => deadline.chance(needed, none, now)
+    :unknown(_) | :lost => deadline.chance(needed, none, @now)
     :expected(expected) => {
-      deadline.chance(needed, @window(expected.time_left), now, not expected.no_history.is_empty())
+      // The status may be older than its own early time, but the build can't finish in the past.
+      (early, late) = @window(expected.time_left)
+      finish = (max(early, @now), max(late, @now))
+      deadline.chance(needed, finish, @now, not expected.no_history.is_empty())
     }
   }
 
@@ -158,8 +170,8 @@ fn branches(expected: Expected) -> Text {
 }
 
 // Includes the date if it isn't today's.
-fn Report.time_of_day(self, moment: Moment) -> Text {
-  is_today = @zone.to_local(moment).date == @zone.to_local(@status.taken).date
+pub fn Report.time_of_day(self, moment: Moment) -> Text {
+  is_today = @zone.to_local(moment).date == @zone.to_local(@now).date
   @zone.format(if is_today { "%H:%M:%S" } else { "%Y-%m-%d %H:%M:%S" }, moment)
 }
 

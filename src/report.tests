@@ -17,7 +17,7 @@ fn report_at(now: Duration, earlier: [Rehearsal], start: Str = "2027-01-07T12:00
   runs = if earlier.is_empty() { List.filled(4, List<Timings>()) } else { history_of(earlier) }
   evidence = Evidence { stages: today.stages, meters: today.meters_at(now), runs, now }
   clock = (time.parse(start) else panic("not a time")) + now
-  Report { status: Status(evidence, clock), zone: Zone.new_utc() }.text()
+  Report { status: Status(evidence, clock), now: clock, zone: Zone.new_utc() }.text()
 }
 
 test "a running build shows its counts, its window and its branch" {
@@ -57,7 +57,7 @@ test "an optional stage that has no forecast doesn't keep the build from being r
   runs = List.filled(2, List<Timings>())
   evidence = Evidence { stages: today.stages, meters: today.meters_at(3s), runs, now: 3s }
   found = Status(evidence, Moment.epoch() + 3s)
-  expect Report { status: found, zone: Zone.new_utc() }.text() == """
+  expect Report { status: found, now: found.taken, zone: Zone.new_utc() }.text() == """
     Stage          In  Out  To come  State
     s0              -    2        -  done
     s1 (optional)   1    0        1  running, time left unknown
@@ -83,7 +83,12 @@ fn status_with(runs: [List<Timings>], now: Duration) -> Text {
 
   evidence = Evidence { stages: today.stages, meters: today.meters_at(now), runs, now }
   clock = Moment.from_seconds(1_800_000_000)
-  Report { status: Status(evidence, clock), zone: Zone.new_utc(), deadline: clock + 1h }.text()
+  Report {
+    status: Status(evidence, clock),
+    now: clock,
+    zone: Zone.new_utc(),
+    deadline: clock + 1h,
+  }.text()
 }
 
 const quick = Timings { input: Mark { read: 1, printed: 1 }, records_out: 1 }
@@ -136,10 +141,11 @@ test "a forecast names the stages that it has no history for, and then promises 
     "too late"
   }
 
-  report = Report { status: Status(evidence, Moment.epoch()), zone: Zone.new_utc() }
+  clock = Moment.epoch()
+  report = Report { status: Status(evidence, clock), now: clock, zone: Zone.new_utc() }
   text = report.text()
   warning = "No history for {names.join(", ")}, so it may take longer.\n"
   expect if names.is_empty() { not text.contains("No history") } else { text.ends_with(warning) }
-  expect Report { ..report, deadline: Moment.epoch() + left }.text()
-    == text + "Needed by {report.time_of_day(Moment.epoch() + left)}: {answer}.\n"
+  expect Report { ..report, deadline: clock + left }.text()
+    == text + "Needed by {report.time_of_day(clock + left)}: {answer}.\n"
 }

@@ -6,6 +6,9 @@ import ./meter { Ending, Meter }
 import ./plan { Stage }
 import ./verdict
 
+// A run that's been silent for this long is lost.
+const longest_silence = 10s
+
 // Every time left counts from `taken`.
 pub type Status {
   pub readonly taken: Moment,
@@ -31,6 +34,7 @@ pub type State =
   | running(Remainder)
   | stopping  // It's still running, but the build has failed.
   | ended(Ending)
+  | unknown  // It was running when its run was last heard from.
 
 // Each part is none if it's unknown. `to_come` is the fewest and the most records.
 pub data Remainder { to_come: (Int, Int)?, time_left: Span? }
@@ -40,7 +44,7 @@ pub type Span { pub readonly early: time.Seconds, pub readonly late: time.Second
 
 pub Span is Json
 
-pub type Summary = ready(Finished) | failed | unknown(reason: Text) | expected(Expected)
+pub type Summary = ready(Finished) | failed | unknown(reason: Text) | expected(Expected) | lost
 
 pub data Finished { at: Moment, took: time.Seconds }
 
@@ -90,6 +94,43 @@ pub fn Status.new(evidence: Evidence, clock: Moment) -> Status {
   Status { taken: clock, rows, summary }
 }
 
+// What can still be said at `now`, if nothing has been heard since. A status from the future is no
+// better, since the clocks don't show how old it is.
+pub fn Status.as_of(self, now: Moment) -> Status {
+  claim if (now - @taken).abs() < 10s { result == self }
+
+  // Silence never changes a count, an ending or a verdict,
+  claim result.taken == @taken and result.has_rows_of(self)
+  claim if @summary is :ready(_) | :failed { result.summary == @summary }
+  claim if result.summary is :ready(_) | :failed { result.summary == @summary }
+
+  // and a lost run has no forecast, and no stage that's said to be running.
+  claim if (now - @taken).abs() >= 10s {
+    result.summary is :ready(_) | :failed | :lost
+      and every row in result.rows { row.state is :ended(_) | :unknown }
+  }
+
+  if (now - @taken).abs() < longest_silence { return self }
+  Status {
+    taken: @taken,
+    rows: @rows.map(row => if row.state is :ended(_) {
+      row
+    } else {
+      Row { ..row, state: :unknown }
+    }),
+    summary: if @summary is :ready(_) | :failed { @summary } else { :lost },
+  }
+}
+
+// The rows differ only in what they say of stages that haven't ended.
+spec fn Status.has_rows_of(self, other: Status) -> Bool {
+  @rows.size == other.rows.size and every id, row in @rows {
+    row == Row { ..other.rows[id], state: row.state }
+      and (row.state == other.rows[id].state
+        or not (row.state is :ended(_) or other.rows[id].state is :ended(_)))
+  }
+}
+
 // It has the build's own verdict, and each stage's own counts and ending.
 pub spec fn Status.is_true_to(self, evidence: Evidence) -> Bool {
   (@summary is :ready(_)) == verdict.has_succeeded(evidence.stages, evidence.meters)
@@ -108,6 +149,7 @@ spec fn Row.is_of(self, stage: Stage, meter: Meter) -> Bool {
     and match @state {
       :running(_) | :stopping => meter.ending is none
       :ended(ending) => meter.ending == ending
+      :unknown => false
     }
 }
 
@@ -119,6 +161,7 @@ spec fn follows(summary: Summary, outlook: Outlook) -> Bool {
     :expected(expected) => outlook is :expected(window)
       and expected.time_left.early == window.early.after
       and expected.time_left.late == window.late.after
+    :lost => false
   }
 }
 
