@@ -627,3 +627,15 @@ test "a run is refused for an ask's options, or with no build file" {
     expect asked() == no_build and Exec.calls.is_empty()
   })
 }
+
+test "a run that a signal stops has failed, unless it was ready" {
+  (delay, code) = each((1s, 1), (2s, 0))
+  with_slow_extra(() => {
+    process = start_command(publish)
+    scenarios.wait(delay)
+    process.signal(each(:int, :term, :hup))
+    expect process.wait_for_exit(20s) is some(129 | 130 | 143)
+    scenarios.wait(1m)
+    expect asked().exit_code == code and asked().stdout.contains("-  stopped\nThe build ")
+  })
+}

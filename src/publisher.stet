@@ -31,35 +31,51 @@ pub fn Publisher.new(
   Publisher { path, run, build, runs }
 }
 
-// Returns when every stage's end has been published, or when a later run has the file.
+// Returns when every stage's end has been published, or when a later run has the file. Only a
+// signal should cancel this. The build has then failed, unless it was ready, and publishing goes on
+// while its stages stop.
 pub fn Publisher.keep_publishing(self) {
   var has_complained = false
-  loop {
-    (standing, is_over) = (Board.standing(), Board.is_over())
-    is_ours = tasks.uncanceled(forever, () => @publish(@status()) catch e {
-      if not replace(edit has_complained, true) {
-        display.show_message("whenready: the status wasn't saved in {@path.display()}: {e}")
-      }
-
-      true
-    })
-
-    if is_over or not is_ours { return }
-    _ = board.stage_ended.wait_until(
-      interval,
-      () => Board.is_over() or Board.standing() != standing,
-    )
+  while not tasks.is_canceled() {
+    if not @take_turn(edit has_complained, is_given_up: false) { return }
   }
+
+  is_given_up = Board.standing() is not :ready
+  tasks.uncanceled(forever, () => while @take_turn(edit has_complained, is_given_up) {})
 }
 
-fn Publisher.status(self) -> Status {
+// Publishes once, and waits until it's time to again. Returns false if there's no need to.
+fn Publisher.take_turn(self, edit has_complained: Bool, is_given_up: Bool) -> Bool {
+  (standing, is_over) = (Board.standing(), Board.is_over())
+  is_ours = tasks.uncanceled(forever, () => @publish(is_given_up) catch e {
+    if not replace(edit has_complained, true) {
+      display.show_message("whenready: the status wasn't saved in {@path.display()}: {e}")
+    }
+
+    true
+  })
+
+  if is_over or not is_ours { return false }
+  _ = board.stage_ended.wait_until(interval, () => Board.is_over() or Board.standing() != standing)
+  true
+}
+
+fn Publisher.publish(self, is_given_up: Bool) -> Bool {
+  // What's published is this run's own status, for the meters as they stand.
+  claim before bulletin.update(_, given) {
+    given.run == @run
+      and last Board.snapshot returned seen
+      and last Status.new(used, _) returned made
+      and identical(used.meters, seen)
+      and identical(used.stages, @build.stages)
+      and identical(used.runs, @runs)
+      and given.status == if is_given_up { made.given_up() } else { made }
+  }
+
   (meters, now, clock) = (Board.snapshot(), Board.elapsed(), Clock.now())
   evidence = Evidence { stages: @build.stages, meters, runs: @runs, now }
-  cores.compute(() => Status(evidence, clock)) else fail error.other("there was no thread for it")
-}
-
-fn Publisher.publish(self, take status: Status) -> Bool {
-  ours = Bulletin { run: @run, status }
+  current = cores.compute(() => Status(evidence, clock)) else fail error.other("no thread was free")
+  ours = Bulletin { run: @run, status: if is_given_up { current.given_up() } else { current } }
   tasks.limit_waits(bulletin.patience, () => {
     cores.without_blocking(() => bulletin.update(@path, ours))
   })

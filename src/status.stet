@@ -94,6 +94,21 @@ pub fn Status.new(evidence: Evidence, clock: Moment) -> Status {
   Status { taken: clock, rows, summary }
 }
 
+// The status of a build that a signal is stopping, whatever its stages go on to do.
+pub fn Status.given_up(self) -> Status {
+  claim result.summary is :failed and result.taken == @taken and result.has_rows_of(self)
+
+  Status {
+    taken: @taken,
+    rows: @rows.map(row => if row.state is :running(_) {
+      Row { ..row, state: :stopping }
+    } else {
+      row
+    }),
+    summary: :failed,
+  }
+}
+
 // What can still be said at `now`, if nothing has been heard since. A status from the future is no
 // better, since the clocks don't show how old it is.
 pub fn Status.as_of(self, now: Moment) -> Status {

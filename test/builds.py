@@ -7,6 +7,7 @@ import pty
 import re
 import subprocess
 import termios
+import time
 from pathlib import Path
 
 PROGRAM = os.environ["PROGRAM"]
@@ -27,6 +28,30 @@ def run(stages, *options, code=0, **more):
     )
     assert result.returncode == code, result
     return result
+
+
+@contextlib.contextmanager
+def start(stages, status="status", **options):
+    """Starts a quiet run that publishes its status, and kills it if it outlasts the block."""
+    write_build(stages)
+    runner = subprocess.Popen([PROGRAM, "build.json", "--status", status, "--quiet"], **options)
+    try:
+        yield runner
+    finally:
+        runner.kill()
+        runner.wait()
+
+
+def ask(*options, status="status", **more):
+    command = [PROGRAM, "--ask", status, *options]
+    return subprocess.run(command, capture_output=True, text=True, timeout=30, **more)
+
+
+def wait_for(is_true, seconds=30):
+    end = time.monotonic() + seconds
+    while not is_true():
+        assert time.monotonic() < end, "it never happened"
+        time.sleep(0.02)
 
 
 @contextlib.contextmanager
