@@ -11,6 +11,7 @@ import zone { Zone }
 import ./answer { Question }
 import ./board { Board }
 import ./bulletin
+import ./dashboard
 import ./deadline
 import ./display { Screen }
 import ./forecast { Evidence }
@@ -40,18 +41,18 @@ claim never uses Spool.save_as except [runner.run_stage]
 // Runs a build, counts the records that pass between its stages, and forecasts when it will finish.
 data Options {
   build: cli.File?,
-  deadline: Text?,     // when the build is needed, as 14:00 or 2027-01-08T09:00
-  history: cli.File?,  // where to keep earlier runs (default: whenready-history.json)
-  // how often to print the status when the output isn't a terminal (30s by default)
-  interval: Interval?,
-  status: cli.File?,  // where to keep the status, for --ask
-  ask: cli.File?,     // run nothing, and show the status that's kept there
-  since: Text?,       // with --ask, disregard a run that started before then
-  quiet: Bool,        // print nothing on standard output
+  deadline: Text?,      // when the build is needed, as 14:00 or 2027-01-08T09:00
+  history: cli.File?,   // where to keep earlier runs (default: whenready-history.json)
+  interval: Interval?,  // how often to print the status, if not to a terminal (30s by default)
+  status: cli.File?,    // where to keep the status, for --ask
+  ask: cli.File?,       // run nothing, and show the status that's kept there
+  since: Text?,         // with --ask, disregard a run that started before then
+  json: Bool,           // with --ask, answer with one line of JSON
+  quiet: Bool,          // print nothing on standard output
 }
   where ask is none or (build is none and status is none and history is none and interval is none),
     "--ask can't be given with BUILD, --status, --history or --every",
-    ask is not none or since is none, "--since is only for --ask"
+    ask is not none or (since is none and not json), "--since and --json are only for --ask"
 
 type Interval = Duration where it > 0s, "has to be more than 0"
 
@@ -235,7 +236,10 @@ fn ask(path: Path, options: Options) -> u8 {
   }
 
   told = Question { deadline: needed_by, since, zone: local_zone, now: Clock.now() }.answer(found)
-  if not options.quiet { display.show_last(told.text()) }
+  if not options.quiet {
+    display.show_last(if options.json { dashboard.line(told) } else { told.text() })
+  }
+
   told.standing().exit_code
 }
 

@@ -505,6 +505,8 @@ test "a missing or empty file has no build" {
     expect asked("--by 2099-01-01T09:00") == no_build and read_file("today.status") is none
     write_file("today.status", "")
     expect asked() == no_build and asked("--quiet") == CommandResult { exit_code: 4 }
+    expect asked("--json") == CommandResult { exit_code: 4, stdout: `{"state":"none"}` + "\n" }
+    expect asked("--json --quiet") == CommandResult { exit_code: 4 }
   })
 }
 
@@ -577,6 +579,7 @@ test "a killed run is lost after 10 seconds, and keeps its counts" {
         """,
     }
 
+    expect asked("--json").stdout.starts_with(`{"state":"lost","build":"build.json",`)
     expect asked("--by 09:02:15").stdout.ends_with("Needed by 09:02:15: too late.\n")
   })
 }
@@ -619,6 +622,7 @@ test "an ask is refused for a run's options, a bad time or a file that isn't a s
 test "a run is refused for an ask's options, or with no build file" {
   with_diamond(scene: () => {
     expect run_command("{publish} --since 09:00").exit_code == 2
+    expect run_command("{publish} --json").exit_code == 2
     expect run_command("--status today.status") == CommandResult {
       exit_code: 2,
       stderr: "whenready: too few arguments for BUILD: expected 1 (see --help)\n",

@@ -110,7 +110,7 @@ fn Report.summary(self) -> Text {
 }
 
 // The early and the late time.
-fn Report.window(self, time_left: Span) -> (Moment, Moment) {
+pub fn Report.window(self, time_left: Span) -> (Moment, Moment) {
   (@status.taken + time_left.early, @status.taken + whole_seconds_up(time_left.late))
 }
 
@@ -123,7 +123,7 @@ fn warning(names: [Text]) -> Text {
 }
 
 // The deadline and its answer. A failed build has neither.
-fn Report.chance(self) -> (Moment, Chance)? {
+pub fn Report.chance(self) -> (Moment, Chance)? {
   // While the build runs, the deadline is judged by its window, and rounding never shortens that.
   claim before deadline.chance(needed, finish, now, may_take_longer) {
     @deadline == needed and now == @now and match @status.summary {
