@@ -69,7 +69,7 @@
 - A status file's folder isn't made. A pipe or a device is refused, and so is a path that an output
   or the history needs as a folder. As for the history, a run can't write by way of a link that
   leads out of the current folder or the temporary one, so give it the real path.
-- A write to the status file is given up after 10 s, so a run may start or exit that much later.
+- A read or a write of the status file is given up after 10 s, so a run may exit that much later.
   After trouble the run keeps trying, but never replaces what isn't a status.
 - After a signal, askers are told FAILED at once, while the stages may still be running.
 - A run is also lost if it was last heard from 10 s or more in the asker's future.

@@ -1,9 +1,11 @@
 // A status file holds one Bulletin: the status of the run that started last. It's only ever
 // replaced whole, so a reader needs no lock.
+import cores
 import error
 import file_details
 import io
 import json { Json }
+import tasks
 import ./forecast { Evidence }
 import ./status { Status }
 
@@ -19,8 +21,13 @@ const opening = `{"whenready_run":`
 // `rank` puts runs in the order that they started, even if the clock was set back between them.
 pub data Run { build: Text, started: Moment, deadline: Moment?, rank: Int }
 
-// How long to wait for another run's write to end.
-pub const patience = 10s
+// How long to wait for the disk, or for another run's write to end.
+const patience = 10s
+
+// Only this task waits for the disk, and not for ever, even if that's a share that has gone.
+pub fn patiently<R: Owned, E>(f: concurrent fn() -> R fails E) -> R {
+  tasks.limit_waits(patience, () => cores.without_blocking(f))
+}
 
 fn not_a_status() -> error.Error { error.other("it isn't a build's status") }
 

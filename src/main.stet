@@ -231,7 +231,7 @@ fn ask(path: Path, options: Options) -> u8 {
   local_zone = read_zone()
   needed_by = read_time("--by", options.deadline, local_zone)
   since = read_time("--since", options.since, local_zone)
-  found = bulletin.load(path) catch e {
+  found = bulletin.patiently(() => bulletin.load(path)) catch e {
     fail CannotStart { message: "{path.display()} can't be used: {e}" }
   }
 

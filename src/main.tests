@@ -643,3 +643,110 @@ test "a run that a signal stops has failed, unless it was ready" {
     expect asked().exit_code == code and asked().stdout.contains("-  stopped\nThe build ")
   })
 }
+
+// `early.json` is ready after `early_time`, and `late.json` fails after `late_time`.
+fn with_two_builds(early_time: Duration, late_time: Duration, scene: fn()) {
+  with_build("", () => {
+    for (name, time, code) in [("early", early_time, 0), ("late", late_time, 1)] {
+      write_file("{name}.json", build_file([plan.Stage { name, command: name }]))
+      script(name, [:sleep(time)], code)
+    }
+
+    scene()
+  })
+}
+
+test "the file belongs to the run that started last, whichever ends last" {
+  with_two_builds(each(1.2s, 3s, 9s), late_time: each(0s, 4s), () => {
+    first = start_command("early.json --status today.status")
+    scenarios.wait(1.1s)
+    scenarios.move_clock(each(0s, -1h))
+    second = start_command("late.json --status today.status")
+    for _ in 0..40 {
+      scenarios.wait(250ms)
+      result = asked()
+      expect result.stdout.starts_with("late.json, ") and result.exit_code is 1 | 3
+    }
+
+    expect first.exit_code() == 0 and first.stderr() == "" and second.exit_code() == 1
+    expect asked().exit_code == 1
+  })
+}
+
+test "a run that ends as the next one starts never has the last word, however they race" {
+  with_two_builds(0s, late_time: 0s, () => {
+    (codes, during) = simulate(only: [], () => {
+      first = start_command("early.json --status today.status --quiet")
+      scenarios.wait_for(1m, () => read_file("today.status") is not none)
+      (second, answer) =
+        tasks.all(() => run_command("late.json --status today.status --quiet"), () => asked())
+      ((first.wait_for_exit(1m), second.exit_code), answer)
+    })
+
+    expect codes == (some(0), 1) and during.exit_code is 0 | 1 | 3
+    expect asked().stdout.starts_with("late.json, ") and asked().exit_code == 1
+  })
+}
+
+test "whatever fails, an earlier run's READY doesn't outlast the start of a stage" {
+  with_two_builds(0s, late_time: 1s, () => {
+    expect run_command("early.json --status today.status").exit_code == 0
+    _ = simulate(() => run_command("late.json --status today.status"))
+    result = asked()
+    expect result.exit_code != 2 and result != no_build
+    if Exec.calls.any(call => call.last() == "late") {
+      expect result.stdout.starts_with("late.json, ") and result.exit_code != 0
+    }
+  })
+}
+
+test "a failing disk under the status doesn't change how the build goes" {
+  with_slow_extra(() => {
+    process = start_command("{publish} --quiet")
+    scenarios.wait(200ms)
+    scenarios.set_disk_fault(each(:full, :error, :stalled("today.status")))
+    scenarios.wait(1m)
+    expect asked().exit_code != 0
+    scenarios.set_disk_fault(:ok)
+    scenarios.wait(12s)
+    expect asked().stdout.ends_with("It finished at 09:00:01, after 1s.\n")
+    expect process.wait_for_exit(1h) == 0 and process.stderr().lines().size == 1
+  })
+}
+
+test "a build with a failed optional stage is ready, and the next build's failure replaces that" {
+  stages = [
+    plan.Stage { name: "scan", command: "scan" },
+    plan.Stage { name: "pack", command: "pack", inputs: [0] },
+    plan.Stage { name: "thumbs", command: "thumbs", inputs: [0], is_required: false },
+  ]
+
+  with_build(build_file(stages), () => {
+    script("scan", [:sleep(1s), :stdout("1\n2\n3\n4\n")])
+    script("pack", [:read_to_end])
+    script("thumbs", [], code: 7)
+    expect run_command("{publish} --quiet") == CommandResult {}
+    expect asked("--since 2020-01-01T09:00 --quiet") == CommandResult {}
+    expect asked("--since 2099-01-01T09:00") == no_build
+
+    write_file("c.json", build_file([stages[0], plan.Stage { ..stages[1], name: "ship" }]))
+    script("ship", [:read_to_end, :stdout("1\n2\n3\n4\n")], code: 5)
+    expect run_command("c.json --status today.status --history other") == CommandResult {
+      exit_code: 1,
+      stdout: """
+        Stage  In  Out  To come  State
+        scan    -    0        -  running, time left unknown
+        ship    0    0  unknown  running, time left unknown
+        Forecast: unknown, since scan has no history and no measurable progress.
+
+        Stage  In  Out  To come  State
+        scan    -    4        -  done
+        ship    4    4        -  failed with exit code 5
+        The build FAILED.
+
+        """,
+    }
+
+    expect asked("--quiet") == CommandResult { exit_code: 1 }
+  })
+}

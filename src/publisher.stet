@@ -76,7 +76,5 @@ fn Publisher.publish(self, is_given_up: Bool) -> Bool {
   evidence = Evidence { stages: @build.stages, meters, runs: @runs, now }
   current = cores.compute(() => Status(evidence, clock)) else fail error.other("no thread was free")
   ours = Bulletin { run: @run, status: if is_given_up { current.given_up() } else { current } }
-  tasks.limit_waits(bulletin.patience, () => {
-    cores.without_blocking(() => bulletin.update(@path, ours))
-  })
+  bulletin.patiently(() => bulletin.update(@path, ours))
 }
