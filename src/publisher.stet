@@ -46,7 +46,7 @@ pub fn Publisher.keep_publishing(self) {
 
 // Publishes once, and waits until it's time to again. Returns false if there's no need to.
 fn Publisher.take_turn(self, edit has_complained: Bool, is_given_up: Bool) -> Bool {
-  (standing, is_over) = (Board.standing(), Board.is_over())
+  (standing, is_over, due) = (Board.standing(), Board.is_over(), Board.elapsed() + interval)
   is_ours = tasks.uncanceled(forever, () => @publish(is_given_up) catch e {
     if not replace(edit has_complained, true) {
       display.show_message("whenready: the status wasn't saved in {@path.display()}: {e}")
@@ -56,7 +56,10 @@ fn Publisher.take_turn(self, edit has_complained: Bool, is_given_up: Bool) -> Bo
   })
 
   if is_over or not is_ours { return false }
-  _ = board.stage_ended.wait_until(interval, () => Board.is_over() or Board.standing() != standing)
+  _ = board.stage_ended.wait_until(
+    due - Board.elapsed(),
+    () => Board.is_over() or Board.standing() != standing,
+  )
   true
 }
 

@@ -2,6 +2,7 @@
 import error
 import exec { Exec }
 import net { Net }
+import semaphore { Semaphore }
 import tasks
 import ./board { Board }
 import ./display
@@ -15,19 +16,29 @@ import ./spool { Spool }
 // How long a stage's processes have to exit, after its command has or after SIGTERM.
 pub const grace = 5s
 
+shared port Turns = Semaphore
+
+// Starting a process blocks every task, and a thousand take seconds. So the stages queue up, and
+// other tasks, such as the one that publishes the status, get to run between them.
+fn wait_for_turn() {
+  semaphore.with_permit(Turns, () => { _ = tasks.sleep(0s) }) catch _ {}
+}
+
 // `spools` has one for each stage. Every stage has an ending on the Board when this returns.
 pub fn run(plan: Plan, spools: [Spool]) {
-  tasks.each_index(plan.stages.size, id => {
-    claim before Board.ended(which, recorded) {
-      which == id and (recorded is not :exited(0) or run_stage(id: id) returned :exited(0))
-    }
+  with Turns = Semaphore.new(1) {
+    tasks.each_index(plan.stages.size, id => {
+      claim before Board.ended(which, recorded) {
+        which == id and (recorded is not :exited(0) or run_stage(id: id) returned :exited(0))
+      }
 
-    ending: Ending = run_stage(plan, id, spools) catch e {
-      if tasks.is_canceled() { :stopped } else { :broke("{e}") }
-    }
+      ending: Ending = run_stage(plan, id, spools) catch e {
+        if tasks.is_canceled() { :stopped } else { :broke("{e}") }
+      }
 
-    Board.ended(id, ending)
-  })
+      Board.ended(id, ending)
+    })
+  }
 }
 
 fn run_stage(plan: Plan, id: Size, spools: [Spool]) -> Ending {
@@ -57,10 +68,14 @@ fn run_stage(plan: Plan, id: Size, spools: [Spool]) -> Ending {
   }
 
   stage = plan.stages[id]
+  wait_for_turn()
 
   // The pipe has to outlast the child, or a stage that's being stopped would see its input end.
   pipe = Pipe()
   Launched { child, output, errors } = start(stage, pipe)
+
+  // This is behind the stages that have yet to start, so relaying can't delay them.
+  wait_for_turn()
   is_relayed = tasks.cancel_when(
     () => relay(plan, id, spools, pipe, child, output, errors),
     () => { _ = board.stage_ended.wait_until(() => Board.must_stop(id)) },
