@@ -1,6 +1,8 @@
 // Shows the status while the build runs. A terminal gets one table that's redrawn in place, with
 // the stages' messages above it. Anything else gets a new table now and then.
+import exec { Exec }
 import io
+import net { Net }
 import system { Env }
 import tasks
 import unicode
@@ -69,6 +71,15 @@ pub fn show_message(message: Str) {
   in_turn(() => {
     erase()
     io.print_error(message)
+  })
+}
+
+// Like `show_message`, but only this task waits for the reader. Each call uses up a descriptor.
+pub fn show_without_blocking(message: Str) {
+  :ok(errors) = Exec.standard_stream(:error) else return show_message(message)
+  in_turn(() => {
+    erase()
+    _ = Net.write(errors, "{message}\n")
   })
 }
 

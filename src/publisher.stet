@@ -49,7 +49,7 @@ fn Publisher.take_turn(self, edit has_complained: Bool, is_given_up: Bool) -> Bo
   (standing, is_over, due) = (Board.standing(), Board.is_over(), Board.elapsed() + interval)
   is_ours = tasks.uncanceled(forever, () => @publish(is_given_up) catch e {
     if not replace(edit has_complained, true) {
-      display.show_message("whenready: the status wasn't saved in {@path.display()}: {e}")
+      display.show_without_blocking("whenready: the status wasn't saved in {@path.display()}: {e}")
     }
 
     true

@@ -1,10 +1,14 @@
 #!/usr/bin/env python3
 """Publishes a build's status in real folders, beside links and files that mustn't be lost."""
+import contextlib
+import fcntl
 import itertools
 import os
+import shutil
+import socket
 import subprocess
 
-from builds import PROGRAM, read, run, run_cases, stage
+from builds import PROGRAM, ask, read, run, run_cases, stage, start, wait_for
 
 MARKER = [stage("a", "touch started")]
 
@@ -42,7 +46,7 @@ def test_a_build_starts_exactly_if_its_status_has_a_file_of_its_own():
         links = {"latest": "out", "here": ".", "to_past": "past", "to_game": "out/game"}
         for link, target in {**links, "to_free": "free"}.items():
             os.symlink(target, link)
-        stages = [*MARKER, stage("b", "true", output="out/game"), stage("c", "true", output="new/c")]
+        stages = [*MARKER, stage("b", ":", output="out/game"), stage("c", ":", output="new/c")]
         needed = ["build.json", history, "out/game", "new"]
         if os.path.realpath(name) in map(os.path.realpath, needed):
             expect_refusal(name, "--history", history, stages=stages)
@@ -68,6 +72,61 @@ def test_any_refused_run_leaves_the_status_as_it_was():
 
 def test_the_status_is_there_before_any_stage_starts():
     run([stage("a", "test -s status")], "--status", "status")
+
+
+@contextlib.contextmanager
+def in_trouble(errors, last_words="true"):
+    """Runs a build whose status loses its folder. It relays a record once that's been noticed."""
+    os.mkdir("board")
+    scan = stage("scan", "until test -e gone; do sleep 0.05; done; sleep 1.5; echo a")
+    pack = stage("pack", f"cat; {last_words}", "scan", output="game")
+    with start([scan, pack], "board/s", stderr=errors) as runner:
+        wait_for(lambda: os.path.exists("board/s"))
+        os.rename("board", "gone")
+        wait_for(lambda: os.path.exists("game"))
+        yield
+        assert runner.wait(timeout=30) == 0 and read("game") == b"a\n"
+    shutil.rmtree("gone")
+    os.remove("game")
+
+
+def test_trouble_is_reported_once_in_a_log_file():
+    with open("log", "w") as log:
+        print("earlier", file=log, flush=True)
+        with in_trouble(log, "echo later >&2"):
+            pass
+    earlier, report, later = read("log").splitlines()
+    assert (earlier, later) == (b"earlier", b"pack: later") and b"saved in board/s" in report
+
+
+def test_reporting_trouble_to_a_full_pipe_holds_up_no_stage():
+    for theirs, ours in [os.pipe(), [end.detach() for end in socket.socketpair()]]:
+        os.set_blocking(ours, False)
+        with contextlib.suppress(BlockingIOError):
+            while os.write(ours, b"." * 4096):
+                pass
+        os.set_blocking(ours, True)
+        with in_trouble(ours):
+            assert os.get_blocking(ours)
+            os.close(ours)
+            with open(theirs, "rb") as messages:
+                assert messages.read().count(b"wasn't saved in board/s") == 1
+
+
+def test_trouble_leaves_the_exit_code_alone_if_its_report_is_lost():
+    theirs, ours = os.pipe()
+    os.close(theirs)
+    for errors in [ours, os.open("/dev/full", os.O_WRONLY), subprocess.DEVNULL]:
+        with in_trouble(errors):
+            pass
+
+
+def test_a_reader_that_locks_the_file_holds_up_no_stage():
+    with start([stage("scan", "sleep 1; echo a", output="game")]) as runner:
+        wait_for(lambda: os.path.exists("status"))
+        with open("status") as status:
+            fcntl.flock(status, fcntl.LOCK_EX)
+            assert runner.wait(timeout=30) == 0 and ask().returncode == 0
 
 
 run_cases(globals())
