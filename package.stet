@@ -2,7 +2,8 @@ stet 55 sha384:26ddffcae810c9e652173bd82c143449b901fbec22662ef3d37be99e9c436ea6b
 
 // All that this program may access. If its code needs more, stet check says what to add.
 limits src/main.stet
-  may read $1, $--ask, /dev/tty, /etc/localtime, /usr/share/zoneinfo
+  // --ask has to follow a link out of the asker's folder, and no narrower line allows that.
+  may read anything
   may edit ., $--history, $--status, $TMPDIR, /tmp
   may run /bin/sh -c *
   only src/holder, src/session may use exec.any_shell
