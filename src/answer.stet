@@ -50,6 +50,22 @@ pub fn Answer.standing(self) -> Standing {
   }
 }
 
+// Nobody goes to a playtest with an unfinished build, or with yesterday's.
+pub proof fn exits_with_0_only_for_a_ready_build(question: Question, found: Bulletin?) {
+  claim if question.answer(found).standing().exit_code == 0 {
+    found is some(latest)
+      and (if question.since is some(since) { latest.run.started >= since })
+      and every row in latest.status.rows { not row.is_required or row.state is :ended(:exited(0)) }
+  }
+}
+
+// Nobody goes on waiting for a run that has gone.
+pub proof fn a_silent_run_is_not_running(question: Question, latest: Bulletin) {
+  claim if question.now - latest.status.taken >= 10s {
+    question.answer(latest).standing().exit_code != 3
+  }
+}
+
 pub fn Answer.text(self) -> Text {
   :about(run, told) = self else return "No build has been started.\n"
   "{run.build}, started at {told.time_of_day(run.started)}.\n" + told.text()

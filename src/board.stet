@@ -20,6 +20,7 @@ pub shared port Board = Meters {
   standing,
   is_over,
   snapshot,
+  timed_snapshot,
   elapsed,
 }
 
@@ -122,4 +123,10 @@ fn Meters.snapshot(self) -> List<Meter> {
   claim identical(result, @meters)
 
   @meters
+}
+
+fn Meters.timed_snapshot(self) -> (List<Meter>, Duration) {
+  claim identical(result.0, @meters)
+
+  (@meters, @elapsed())
 }

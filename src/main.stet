@@ -145,6 +145,9 @@ fn run_build(
     last board.Meters.snapshot returned meters and identical(shown, meters)
   }
 
+  // An earlier run's status is gone before any stage starts.
+  claim before runner.run(_, _) { status_path is none or start_publishing returned _ }
+
   build = job.build
   spools = List.filled_by(build.stages.size, _ => Spool()) catch e {
     fail CannotStart { message: e.unquoted() }

@@ -64,20 +64,33 @@ fn Publisher.take_turn(self, edit has_complained: Bool, is_given_up: Bool) -> Bo
 }
 
 fn Publisher.publish(self, is_given_up: Bool) -> Bool {
-  // What's published is this run's own status, for the meters as they stand.
+  // What's published is this run's own status, as it stands.
   claim before bulletin.update(_, given) {
     given.run == @run
-      and last Board.snapshot returned seen
-      and last Status.new(used, _) returned made
-      and identical(used.meters, seen)
-      and identical(used.stages, @build.stages)
-      and identical(used.runs, @runs)
-      and given.status == if is_given_up { made.given_up() } else { made }
+      and any Publisher.status returned made {
+        given.status == if is_given_up { made.given_up() } else { made }
+      }
   }
 
-  (meters, now, clock) = (Board.snapshot(), Board.elapsed(), Clock.now())
-  evidence = Evidence { stages: @build.stages, meters, runs: @runs, now }
-  current = cores.compute(() => Status(evidence, clock)) else fail error.other("no thread was free")
+  current = @status()
   ours = Bulletin { run: @run, status: if is_given_up { current.given_up() } else { current } }
   bulletin.patiently(() => bulletin.update(@path, ours))
+}
+
+fn Publisher.status(self) -> Status {
+  claim if succeeds {
+    any Board.timed_snapshot returned seen {
+      result.is_true_to(Evidence {
+        stages: @build.stages,
+        meters: seen.0,
+        runs: @runs,
+        now: seen.1,
+      })
+    }
+  }
+
+  (meters, now) = Board.timed_snapshot()
+  clock = Clock.now()
+  evidence = Evidence { stages: @build.stages, meters, runs: @runs, now }
+  cores.compute(() => Status(evidence, clock)) else fail error.other("no thread was free")
 }
