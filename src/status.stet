@@ -63,6 +63,10 @@ pub fn Status.new(evidence: Evidence, clock: Moment) -> Status {
     identical(given, evidence) and follows(result.summary, expected.build)
   }
 
+  claim if result.summary is :expected(expected) {
+    expected.no_history.size == evidence.without_history().size
+  }
+
   // A forecast always warns of a stage that the build is waiting for, and that has never been run.
   claim every id, runs in evidence.runs {
     if forecast.is_awaited(evidence, id) and runs.is_empty() { not result.may_promise() }
