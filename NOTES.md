@@ -65,12 +65,12 @@
   the forecast becomes unknown, unless the stage is just finishing its last record or two.
 - `--by 14:00` means today, even if 14:00 has passed. A date alone means the start of that day.
 - A run starts when it takes over its status file, after all that could refuse it. That decides
-  which run started last, whatever the clocks say. The earlier one stops publishing, and says nothing.
+  which run started last, whatever the clocks say. The earlier one quietly stops publishing.
 - A status file's folder isn't made. A pipe or a device is refused, and so is a path that an output
   or the history needs as a folder. As for the history, a run can't write by way of a link that
   leads out of the current folder or the temporary one, so give it the real path.
-- A read or a write of the status file is given up after 10 s, so a run may exit that much later.
-  After trouble the run keeps trying, but never replaces what isn't a status.
+- An ask, or a running build's write, gives up on the disk after 10 s, so a run may exit late. After
+  trouble the run keeps trying, but never replaces what isn't a status.
 - After a signal, askers are told FAILED at once, while the stages may still be running.
 - A run is also lost if it was last heard from 10 s or more in the asker's future.
 - An ask's times left count from when the run was last heard from. But a deadline that has passed
