@@ -91,13 +91,18 @@ test "the line has just what the text shows" (
   without_history: Id?,
   ending: (Id, Ending)?,
 ) {
-  (text, encoded) = text_and_line(
+  (whole, encoded) = text_and_line(
     100ms * tenths,
     1s * silence,
     needed.map(second => started + 1s * second),
     if without_history is some(id) { [id] } else { [] },
     ending.map(((id, how)) => (Size(id), how)),
   )
+
+  // Only the summary is searched, since a row's reason for failing can have any words in it.
+  lines = whole.lines()
+  start = lines.find_last_where(row => row.starts_with("The build") or row.starts_with("Forecast"))
+  text = lines[(start else panic("there's no summary"))..].join("\n") + "\n"
 
   found = json.decode_strict<Build>(encoded)
   expect encoded.count("\n") == 1
