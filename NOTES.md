@@ -66,6 +66,8 @@
 - `--by 14:00` means today, even if 14:00 has passed. A date alone means the start of that day.
 - A run starts when it takes over its status file, after all that could refuse it. That decides
   which run started last, whatever the clocks say. The earlier one quietly stops publishing.
+- No stage starts until that would survive a power cut. If the disk fails to sync it twice, the run
+  is refused, though the file may have changed. Askers then find it lost.
 - A status file's folder isn't made. A pipe or a device is refused, and so is a path that an output
   or the history needs as a folder. As for the history, a run can't write by way of a link that
   leads out of the current folder or the temporary one, so give it the real path.

@@ -58,19 +58,27 @@ fn next_rank(previous: Bulletin?, now: Moment) -> Int {
   max(now.micros(), earlier.run.rank.checked_add(1) else fail not_a_status())
 }
 
-// Starts a run, and gives it the file. If this fails, the file is as it was.
+// Starts a run, and gives it the file durably. A failure leaves the file as it was, unless the disk
+// fails twice.
 pub fn take_over(path: Path, build: Str, deadline: Moment?, evidence: Evidence) -> Run {
-  _ = load(path)
+  before = load(path)
+  save_new_run(path, build, deadline, evidence) catch e {
+    if load(path) == before { fail e }
+
+    // The last sync failed, after the file was replaced. It's too late to refuse the run cleanly,
+    // but if it went on, a power cut could bring back an earlier run's READY.
+    save_new_run(path, build, deadline, evidence)
+  }
+}
+
+fn save_new_run(path: Path, build: Str, deadline: Moment?, evidence: Evidence) -> Run {
   var run: Run? = none
   io.update(path, wait: patience, contents => {
     started = Clock.now()
     ours = Run { build, started, deadline, rank: next_rank(parse(contents else []), started) }
     run = ours
     json.encode(Bulletin { run: ours, status: Status(evidence, started) }).into_bytes()
-  }) catch e {
-    // The last sync can fail when the file has been replaced already.
-    if run is none or load(path)?.run != run { fail e }
-  }
+  })
 
   run else panic("the file was updated")
 }

@@ -64,3 +64,11 @@ test "a run that's refused has changed nothing, whichever change the disk fails"
   expected = start("b") catch _ { first }
   expect load("status") == expected
 }
+
+test "a power cut doesn't undo a run's start, whichever change the disk fails" {
+  _ = start("a")
+  Fs.failing_changes = [each(0..12)]
+  ours = start("b") catch _ { return }
+  Disk.restart(each(0..10))
+  expect load("status") == ours
+}
