@@ -1,17 +1,16 @@
 # Notes
 
 ## Open questions
-- **Is `no_history` null or `[]` when a forecast has history for every stage?** Here it's null,
-  since the text has no such line then.
-- **Should a run put back a status file that's removed or emptied?** Here it does. So if a later
-  run's status is removed before an earlier run has seen it, and the later run has ended, the file
-  goes back to the earlier one. A run looks twice a second.
+- **What should a stage's readers get from a try that prints and then fails?** Here, nothing. Records
+  can't be taken back, so passing them on would repeat or splice them (rule 3). The price is that a
+  stage with `retries` doesn't overlap with its readers: they wait until a try has succeeded, or the
+  last one has begun. The other choice is to relay at once, and not retry a stage that has printed.
 
 ## Rules that must always hold
 1. The build is never shown as ready until every required stage has exited successfully.
 2. The counts that I see are the records that were really relayed.
 3. Every stage gets exactly what the stages before it printed. Nothing is lost, added, reordered
-   or spliced into another record.
+   or spliced into another record. For a stage that's retried, that's what its final try printed.
 4. A stage is never told that its input is complete when it isn't, even if the runner is killed.
 5. If there's nothing to go on for a stage that I'm waiting for, the forecast says unknown.
 6. The early time is never after the late time.
@@ -21,6 +20,8 @@
    run, or given a forecast by a lost one.
 10. Once a build has started, publishing and asking never hold up a stage, or change its data or
     exit code.
+11. A stage is never run more than `retries` + 1 times, or again after it has succeeded.
+12. In a build with no `retries`, each stage runs once, and its output is relayed as it's printed.
 
 ## Other rules
 - The spec's "required child" is the stage's shell, and not each command that it runs.
@@ -39,6 +40,13 @@
   For that, a stage starts with the descriptors 10, 11 and 12 open, and should leave them alone.
 - A stage fails if it leaves processes running 5 s after its command exits, since their work may be
   unfinished. So a compiler's cache server has to be started before the build.
+- Each try gets the stage's whole input from the start. In, Out and the forecast are for the latest
+  try alone, so the counts go back to 0. The forecast supposes that this try will succeed.
+- Output that's held back for a possible retry counts in Out, and in its readers' To come.
+- A retry waits until the failed try's processes are gone, which takes up to 5 s if it left some.
+- No retry starts once the build has failed, a signal has come, or a stage that feeds it has failed.
+  The stage then keeps the ending and the counts of the try that it had, and there's no retry line.
+- `retries` has to be written as a plain integer, so `2.0`, `"2"` and `null` are refused.
 - A stage has no terminal, so opening /dev/tty fails at once, as when it asks for a password. Its
   shell decides whether that fails the stage.
 - A stage's standard error is passed on by lines, after its name.
@@ -68,6 +76,9 @@
   which run started last, whatever the clocks say. The earlier one quietly stops publishing.
 - No stage starts until that would survive a power cut. If the disk fails to sync it twice, the run
   is refused, though the file may have changed. Askers then find it lost.
+- A run puts back a status file that's removed or emptied, and looks twice a second. So if a later
+  run's status is removed before an earlier run has seen it, and the later run has ended, the file
+  goes back to the earlier one.
 - A status file's folder isn't made. A pipe or a device is refused, and so is a path that an output
   or the history needs as a folder. As for the history, a run can't write by way of a link that
   leads out of the current folder or the temporary one, so give it the real path.
@@ -79,3 +90,4 @@
   for the asker is too late, unless the build is ready.
 - A failed build's text has no deadline, so its `needed_by` and `answer` are null. A stage's `name`
   leaves out "(optional)".
+- `no_history` is null, and not `[]`, when a forecast has history for every stage.
