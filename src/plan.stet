@@ -7,12 +7,16 @@ pub table Separator | byte: u8 {
   nul               | 0
 }
 
+// How many more times a stage may be run after its first try.
+pub type Retries = Int where 0 <= it <= 9
+
 pub data Stage {
   name: Text,
   command: Text,
   inputs: List<Size> = [],  // The positions of the stages that feed it.
   output: Text? = none,
   is_required: Bool = true,
+  retries: Retries = 0,
 }
 
 pub type Plan { pub readonly stages: List<Stage>, pub readonly separator: Separator }
@@ -49,6 +53,7 @@ data Entry {
   from: List<Text> = [],
   output: Text? = none,
   optional: Bool = false,
+  retries: Retries = 0,
 }
 
 pub fn parse(source: [u8]) -> Plan {
@@ -62,6 +67,7 @@ pub fn parse(source: [u8]) -> Plan {
       inputs: find_inputs(entry, stages),
       output: entry.output,
       is_required: not entry.optional,
+      retries: entry.retries,
     })
   }
 

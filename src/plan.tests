@@ -54,3 +54,16 @@ test "outputs are distinct, and stay below the current folder" {
 test "a misspelled field is refused" {
   expect problem(`{"name": "a", "run": "x", "optinal": true}`).contains("optinal")
 }
+
+fn with_retries(value: Str) -> Text { `{"name": "a", "run": "x", "retries": ` + value + "}" }
+
+test "retries is a whole number from 0 to 9" {
+  count = each(0..=9)
+  expect parse(`{"stages": [` + with_retries("{count}") + "]}").stages[0].retries == count
+}
+
+test "any other value of retries is refused by name" {
+  value =
+    each("10", "-1", "1.5", "2.0", "1e400", "9".repeat(30), `"2"`, "true", "null", "[1]", "\{}")
+  expect problem(with_retries(value)).contains("retries")
+}
