@@ -100,13 +100,19 @@ fn Meters.ended(edit self, id: Size, ending: Ending) {
   stage_ended.wake_all()
 }
 
-// The outputs of the stages that feed this one.
+// What this stage may read of the stages that feed it.
 fn Meters.supplies(self, id: Size) -> List<Tally> {
   spec inputs = @plan.stages[id].inputs
   claim result.size == inputs.size
-  claim every at, input in inputs { identical(result[at], @meters[input].output) }
+  claim every at, input in inputs { identical(result[at], @released(input)) }
 
-  @plan.stages[id].inputs.map(input => @meters[input].output)
+  @plan.stages[id].inputs.map(input => @released(input))
+}
+
+// As much of this stage's output as its readers may have.
+fn Meters.released(self, id: Size) -> Tally {
+  meter = @meters[id]
+  if meter.is_held_back(@plan.stages[id]) { Tally(@plan.separator.byte) } else { meter.output }
 }
 
 fn Meters.must_stop(self, id: Size) -> Bool {

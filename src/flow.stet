@@ -15,6 +15,11 @@ pub data Flow {
 
 pub fn Flow.total(self) -> F64 { @printed + @parcels.sum(parcel => parcel.records) }
 
+// How it looks to readers who get nothing until the stage has ended.
+pub fn Flow.held_back(self) -> Flow {
+  Flow { ..self, printed: 0, parcels: [Parcel { at: @ends, records: @total() }] }
+}
+
 // By the time `at`, `count` of the unread records will have come, the last of them from `input`.
 data Arrival { count: F64, at: F64, input: Size? }
 

@@ -214,7 +214,7 @@ fn play_stage(evidence: Evidence, id: Size, earlier: [Played], choice: Size, lea
     work = model.choose(evidence.runs[id], choice, today)
     played = flow.play(work, inputs, F64(meter.watch.mark.read), printed, lean)
     ends = Duration.from_float_seconds(played.ends) else fail Doubt.too_far_off
-    :known(played, ends)
+    :known(if meter.is_held_back(evidence.stages[id]) { played.held_back() } else { played }, ends)
   } catch doubt {
     :unknown(Unknown { stage: id, doubt })
   }

@@ -57,6 +57,21 @@ test "heavy assets at the end of the list are expected" {
   expect_good_forecasts(Rehearsal(actors), [Rehearsal(actors)], first_tenth: 1, percent: 35)
 }
 
+test "readers that have to wait for a stage with retries are forecast from history without any" {
+  var actors = game()
+  actors[each(0..4)].retries = 1
+  expect_good_forecasts(Rehearsal(actors), [Rehearsal(game())], first_tenth: 1, percent: 35)
+}
+
+test "a reader's work isn't expected to overlap with a stage that has retries" {
+  runs = history_of([Rehearsal([Actor { count: 100, pace: 1s }, Actor { inputs: [0], pace: 1s }])])
+  today = Rehearsal([Actor { count: 100, pace: 1s, retries: 1 }, Actor { inputs: [0], pace: 1s }])
+  window = window_at(today, runs, 50s)
+  expect today.ends[1] == 200s and window.early.after <= 150s <= window.late.after
+  expect forecast_at(today, runs, 50s).stages[1].to_come is some((fewest, most))
+    and 50 <= fewest <= 100 <= most
+}
+
 test "a full rebuild isn't forecast to end as quickly as the cached one before it did" {
   cached = Actor { inputs: [0], pace: 1s, heavy_from: 0, heavy_until: 60 }
   runs = history_of([Rehearsal([Actor { count: 200 }, cached])])

@@ -147,7 +147,9 @@ fn build_file(stages: [plan.Stage]) -> Text {
   entries = stages.map(stage => {
     from = json.encode(stage.inputs.map(input => stages[input].name))
     name = json.encode(stage.name)
-    "\{\"name\": {name}, \"run\": {name}, \"from\": {from}, \"optional\": {not stage.is_required}}"
+    retries = if stage.retries > 0 { ", \"retries\": {stage.retries}" } else { "" }
+    flags = "\"optional\": {not stage.is_required}{retries}"
+    "\{\"name\": {name}, \"run\": {name}, \"from\": {from}, {flags}}"
   })
 
   `{"stages": [` + entries.join(", ") + "]}"
@@ -748,5 +750,27 @@ test "a build with a failed optional stage is ready, and the next build's failur
     }
 
     expect asked("--quiet") == CommandResult { exit_code: 1 }
+  })
+}
+
+// scan feeds pack.
+fn with_pair(scan_retries: plan.Retries, pack_retries: plan.Retries = 0, scene: fn()) {
+  stages = [
+    plan.Stage { name: "scan", command: "scan", retries: scan_retries },
+    plan.Stage { name: "pack", command: "pack", inputs: [0], retries: pack_retries },
+  ]
+
+  with_build(build_file(stages), scene)
+}
+
+test "a stage with retries has its output counted at once, and passed on when it succeeds" {
+  with_pair(scan_retries: 1, () => {
+    script("scan", [:stdout("a\nb\n"), :sleep(10s)])
+    script("pack", [:read_to_end])
+    process = start_command(publish)
+    scenarios.wait(9s)
+    expect asked().stdout.contains("scan    -    2 ") and asked().stdout.contains("pack    0    0 ")
+    expect input_of("pack") == ""
+    expect process.wait_for_exit(2s) == 0 and input_of("pack") == "a\nb\n"
   })
 }

@@ -1,6 +1,6 @@
 // What's known about one stage: what has entered it, what has left it, when, and how it ended.
 // Every `now` is the time since the build began.
-import ./plan { Plan }
+import ./plan { Plan, Stage }
 import ./records { Tally }
 import ./stopwatch { Stopwatch }
 import ./timings { Timings }
@@ -52,6 +52,9 @@ pub spec fn Meter.splits_at(self, separator: u8) -> Bool {
 pub fn Meter.has_succeeded(self) -> Bool { @ending is some(:exited(0)) }
 
 pub fn Meter.has_failed(self) -> Bool { @ending is not none and not @has_succeeded() }
+
+// Records can't be taken back from a reader, so none may see a try that another could replace.
+pub fn Meter.is_held_back(self, stage: Stage) -> Bool { stage.retries > 0 and not @has_succeeded() }
 
 // These bytes have been written to the stage's input pipe.
 pub fn Meter.fed(edit self, bytes: [u8], now: Duration) {

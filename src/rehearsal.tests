@@ -1,7 +1,7 @@
 // Plays made-up builds a record at a time, with none of the forecast's code, to give its tests real
 // meters and the true finishing time.
 import ./meter { Ending, Meter }
-import ./plan { Stage }
+import ./plan { Retries, Stage }
 import ./timings { Timings }
 
 pub data Actor {
@@ -16,6 +16,7 @@ pub data Actor {
   discards_from: Size? = none,    // From this record on, it prints nothing.
   hoards_for: Duration? = none,   // It prints only this long after its input has ended.
   is_required: Bool = true,
+  retries: Retries = 0,  // With any, its readers wait for its end. Its first try succeeds.
 }
 
 type Action = feed | read | close | print(Size) | exit
@@ -37,12 +38,14 @@ fn Rehearsal.add(edit self, actor: Actor) {
     command: "x",
     inputs: actor.inputs,
     is_required: actor.is_required,
+    retries: actor.retries,
   })
 
   var arrivals = List.filled(actor.count, 0s)
   for event in @events {
     if actor.inputs.has(event.stage) and event.action is :print(count) {
-      arrivals.grow_by(count, event.at)
+      is_held_back = @stages[event.stage].retries > 0
+      arrivals.grow_by(count, if is_held_back { @ends[event.stage] } else { event.at })
     }
   }
 
