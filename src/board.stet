@@ -14,6 +14,7 @@ pub shared port Board = Meters {
   batch_read,
   input_closed,
   printed,
+  restarted,
   ended,
   supplies,
   must_stop,
@@ -90,6 +91,8 @@ fn Meters.printed(edit self, id: Size, bytes: [u8]) {
   @meters[id].printed(bytes, @elapsed())
   output_changed.wake_all()
 }
+
+fn Meters.restarted(edit self, id: Size) { @meters[id].restarted(@plan.stages[id], @elapsed()) }
 
 fn Meters.ended(edit self, id: Size, ending: Ending) {
   spec was = (old self).reading(id)

@@ -36,7 +36,7 @@ claim never uses Holder.release except [feeder.feed]
 claim never uses Board.printed except [runner.read_output]
 claim never uses Board.ended except [runner.run]
 claim never uses Spool.add except [runner.read_output]
-claim never uses Spool.save_as except [runner.run_stage]
+claim never uses Spool.save_as except [runner.run_try]
 
 // Runs a build, counts the records that pass between its stages, and forecasts when it will finish.
 data Options {

@@ -1,6 +1,7 @@
 // These tests run the real main on a simulated machine. The scripts in test/ use real commands.
 import exec { Exec, Script }
 import json
+import sim
 import tasks
 import time
 import extra/tui
@@ -772,5 +773,156 @@ test "a stage with retries has its output counted at once, and passed on when it
     expect asked().stdout.contains("scan    -    2 ") and asked().stdout.contains("pack    0    0 ")
     expect input_of("pack") == ""
     expect process.wait_for_exit(2s) == 0 and input_of("pack") == "a\nb\n"
+  })
+}
+
+// The command's next try does this, and later ones go back to its `script`.
+fn script_once(command: Str, steps: List<exec.ScriptStep>, code: Int) {
+  Exec.register_once("/bin/sh", Script { steps, code }, [command])
+}
+
+// What each try of the command read.
+fn inputs_of(command: Str) -> List<Text> {
+  var inputs = List<Text>()
+  for at, call in Exec.calls {
+    if call.last() == command { inputs.push(Exec.stdin_of(at)) }
+  }
+
+  inputs
+}
+
+fn tries_of(command: Str) -> Int { Exec.calls.count(call => call.last() == command) }
+
+test "a stage is retried until it succeeds, and its reader gets only that try's output" {
+  with_pair(scan_retries: each(2, 9), () => {
+    script_once("scan", [:stdout("1\nhal"), :sleep(1s)], code: 75)
+    script_once("scan", [:stdout("the license server is busy\n"), :sleep(1s)], code: 75)
+    script("scan", [:stdout("1\n2\n3\n")])
+    script("pack", [:read_to_end])
+    result = run_command("build.json")
+    expect result.exit_code == 0 and tries_of("scan") == 3 and inputs_of("pack") == ["1\n2\n3\n"]
+    expect result.stdout.ends_with("""
+      scan    -    3        -  done
+      pack    3    0        -  done
+      The build is READY. It finished at 09:00:02, after 2s.
+
+      """)
+  })
+}
+
+test "a stage that never succeeds fails as its last try did" {
+  with_build(`{"stages": [{"name": "sign", "run": "sign", "retries": 2}]}`, () => {
+    for code in 1..=3 { script_once("sign", [:sleep(1s), :stderr("busy")], code) }
+    expect run_command("build.json") == CommandResult {
+      exit_code: 1,
+      stdout: """
+        Stage  In  Out  To come  State
+        sign    -    0        -  running, time left unknown
+        Forecast: unknown, since sign has no history and no measurable progress.
+
+        Stage  In  Out  To come  State
+        sign    -    0        -  failed with exit code 3
+        The build FAILED.
+
+        """,
+      stderr: """
+        sign: busy
+        whenready: sign failed with exit code 1, so it's starting try 2 of 3.
+        sign: busy
+        whenready: sign failed with exit code 2, so it's starting try 3 of 3.
+        sign: busy
+
+        """,
+    }
+  })
+}
+
+test "the last try is relayed as it prints, and its failure stops its reader" {
+  with_pair(scan_retries: 1, () => {
+    script_once("scan", [:stdout("x\ny\n"), :sleep(1s)], code: 75)
+    script("scan", [:stdout("a\n"), :sleep(1s)], code: 3)
+    script("pack", [:read_to_end])
+    result = run_command("build.json")
+    expect result.exit_code == 1 and inputs_of("pack") == ["a\n"]
+    expect result.stdout.ends_with("""
+      scan    -    1        -  failed with exit code 3
+      pack    1    0        -  stopped
+      The build FAILED.
+
+      """)
+  })
+}
+
+test "each try gets its input from the start, and askers see the stage running" {
+  sim.set_max_delay(0ms)
+  with_pair(scan_retries: 0, pack_retries: 2, () => {
+    script("scan", [:stdout("a\nb\n"), :sleep(10s), :stdout("c\n")])
+    script_once("pack", [:read_until("a\n"), :sleep(1s)], code: 1)
+    script_once("pack", [:read_to_end, :sleep(1s)], code: 1)
+    script("pack", [:read_to_end, :sleep(9s)])
+    process = start_command(publish)
+    for _ in 0..79 {
+      scenarios.wait(250ms)
+      expect asked().exit_code == 3 and published().status.rows[1].state is :running(_)
+    }
+
+    expect process.wait_for_exit(1s) == 0 and inputs_of("pack")[1..] == ["a\nb\nc\n", "a\nb\nc\n"]
+    expect asked().stdout.contains("pack    3    0        -  done")
+  })
+}
+
+test "an optional stage is retried even once the build is ready" {
+  stages = [
+    plan.Stage { name: "pack", command: "pack" },
+    plan.Stage { name: "thumbs", command: "thumbs", is_required: false, retries: 1 },
+  ]
+
+  with_build(build_file(stages), () => {
+    script("pack", [])
+    script("thumbs", [:sleep(1s)], code: 7)
+    expect run_command("build.json --quiet") == CommandResult {
+      stderr: "whenready: thumbs failed with exit code 7, so it's starting try 2 of 2.\n",
+    }
+
+    expect tries_of("thumbs") == 2
+  })
+}
+
+test "a stage that's stopped by a failure or a signal isn't retried" {
+  is_signaled = each(false, true)
+  with_pair(scan_retries: 0, pack_retries: 3, () => {
+    script("scan", [:sleep(2s)], code: 2)
+    script("pack", [:sleep(8s)], code: 1)
+    process = start_command("build.json --quiet")
+    scenarios.wait(1s)
+    if is_signaled { process.signal(:term) }
+    expect process.wait_for_exit(20s) == if is_signaled { 143 } else { 1 }
+    expect tries_of("pack") == 1 and process.stderr() == ""
+  })
+}
+
+test "history keeps only the try that succeeded, whatever retries is" {
+  with_build(`{"stages": [{"name": "scan", "run": "scan", "retries": 1}]}`, () => {
+    script_once("scan", [:stdout("x\ny\n"), :sleep(1h)], code: 75)
+    script("scan", [:sleep(10s), :stdout("a\n")])
+    expect run_command("build.json").exit_code == 0
+    write_file("build.json", `{"stages": [{"name": "scan", "run": "scan"}]}`)
+    expect run_command("build.json").stdout.contains(", in 8s to 12s.")
+
+    saved = read_file("whenready-history.json") else panic("there's no history")
+    runs = json.decode<history.History>(saved).entries.flat_map(entry => entry.runs)
+    expect runs.map(run => (run.silence.round(), run.records_out)) == [(10.0, 1), (10.0, 1)]
+  })
+}
+
+test "a retry is forecast from its own start" {
+  sim.set_max_delay(0ms)
+  with_build(`{"stages": [{"name": "scan", "run": "scan", "retries": 1}]}`, () => {
+    script("scan", [:sleep(100s), :stdout("a\n")])
+    _ = run_command("build.json")
+    script_once("scan", [:sleep(90s)], code: 75)
+    _ = start_command(publish)
+    scenarios.wait(100.2s)
+    expect asked().stdout.contains("running, 1m15s to 1m45s left")
   })
 }

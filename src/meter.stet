@@ -1,5 +1,5 @@
-// What's known about one stage: what has entered it, what has left it, when, and how it ended.
-// Every `now` is the time since the build began.
+// What's known about one stage's latest try: what has entered it, what has left it, when, and how
+// the stage ended. Every `now` is the time since the build began.
 import ./plan { Plan, Stage }
 import ./records { Tally }
 import ./stopwatch { Stopwatch }
@@ -17,6 +17,7 @@ pub type Meter {
   pub readonly watch: Stopwatch = Stopwatch(),
   pub readonly ending: Ending? = none,
   pub readonly ended_at: Duration = 0s,
+  pub readonly earlier_tries: Size = 0,
 }
   // Output that a failure cut short never counts as complete.
   claim @output.is_complete == (@ending is some(:exited(0)))
@@ -54,7 +55,17 @@ pub fn Meter.has_succeeded(self) -> Bool { @ending is some(:exited(0)) }
 pub fn Meter.has_failed(self) -> Bool { @ending is not none and not @has_succeeded() }
 
 // Records can't be taken back from a reader, so none may see a try that another could replace.
-pub fn Meter.is_held_back(self, stage: Stage) -> Bool { stage.retries > 0 and not @has_succeeded() }
+pub fn Meter.is_held_back(self, stage: Stage) -> Bool {
+  @earlier_tries < stage.retries and not @has_succeeded()
+}
+
+// Forgets a try that failed, as the next one starts.
+pub fn Meter.restarted(edit self, stage: Stage, now: Duration) {
+  require @ending is none and @is_held_back(stage)
+
+  self = Meter { ..Meter(@output.separator), earlier_tries: @earlier_tries + 1 }
+  if stage.inputs.is_empty() { @input_closed(now) }
+}
 
 // These bytes have been written to the stage's input pipe.
 pub fn Meter.fed(edit self, bytes: [u8], now: Duration) {

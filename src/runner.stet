@@ -41,7 +41,39 @@ pub fn run(plan: Plan, spools: [Spool]) {
   }
 }
 
+// Returns how the stage's last try ended.
 fn run_stage(plan: Plan, id: Size, spools: [Spool]) -> Ending {
+  stage = plan.stages[id]
+  wait_for_turn()
+  var ending = run_try(plan, id, spools, notice: none)
+  for retry in 0..stage.retries {
+    failure = retried_failure(ending) else break
+    spools[id].clear()
+
+    // This is the last wait before the try starts, so the test below it is up to date.
+    wait_for_turn()
+    if tasks.is_canceled() or Board.must_stop(id) { break }
+
+    Board.restarted(id)
+    next = "try {retry + 2} of {stage.retries + 1}"
+    ending =
+      run_try(plan, id, spools, "whenready: {stage.name} {failure}, so it's starting {next}.")
+  }
+
+  ending
+}
+
+// Words a failure of the command itself, which is the only kind that's retried.
+fn retried_failure(ending: Ending) -> Text? {
+  match ending {
+    :exited(0) | :broke(_) | :stopped => none
+    :exited(code) => "failed with exit code {code}"
+    :killed(signal) => "was killed by signal {signal}"
+  }
+}
+
+// Runs the stage's command once, on all of its input. `notice` is shown once it has started.
+fn run_try(plan: Plan, id: Size, spools: [Spool], notice: Text?) -> Ending {
   // A stage succeeds only if its child was seen to exit with 0, and its output has been saved.
   claim if succeeds and result is :exited(0) {
     exec.wait_for_end returned :exited(0)
@@ -68,11 +100,11 @@ fn run_stage(plan: Plan, id: Size, spools: [Spool]) -> Ending {
   }
 
   stage = plan.stages[id]
-  wait_for_turn()
 
   // The pipe has to outlast the child, or a stage that's being stopped would see its input end.
   pipe = Pipe()
   Launched { child, output, errors } = start(stage, pipe)
+  if notice is some(line) { display.show_message(line) }
 
   // This is behind the stages that have yet to start, so relaying can't delay them.
   wait_for_turn()

@@ -20,6 +20,8 @@ pub fn Spool.add(self, bytes: [u8]) {
   @file.add(bytes)
 }
 
+pub fn Spool.clear(self) { @file.resize(0) }
+
 // Returns the bytes from `start` to `end`, or just the first chunk of them.
 pub fn Spool.read_chunk(self, start: Size, end: Size) -> List<u8> {
   claim if succeeds { result.size == min(end - start, chunk_bytes) }
