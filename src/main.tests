@@ -129,7 +129,16 @@ fn expect_relayed(log: Str, name: Str, supplies: [List<Text>]) {
 }
 
 // A stage of a generated build. It reads all of its input, works, prints its records and exits.
-data Role { reads: [Bool; 3], is_optional: Bool, minutes: Few, records: Few, is_faulty: Bool }
+data Role {
+  reads: [Bool; 3],
+  is_optional: Bool,
+  minutes: Few,
+  records: Few,
+  is_faulty: Bool,
+  flakes: Few,  // Before that, this many tries read it all, print junk a minute later and fail.
+  spare: Few,   // If it isn't faulty, it has this many retries that it doesn't need.
+}
+
 type Few = Int where 0 <= it <= 3
 
 // The first stage is required, and a stage after an optional one is optional too.
@@ -138,7 +147,8 @@ fn stages_for(roles: [Role]) -> List<plan.Stage> {
   for id, role in roles {
     inputs = List.filled_by(id, input => Size(input)).filter(input => role.reads[input])
     is_required = id == 0 or (not role.is_optional and inputs.all(at => stages[at].is_required))
-    stages.push(plan.Stage { name: "s{id}", command: "s{id}", inputs, is_required })
+    retries = role.flakes + if role.is_faulty { 0 } else { role.spare }
+    stages.push(plan.Stage { name: "s{id}", command: "s{id}", inputs, is_required, retries })
   }
 
   stages
@@ -169,7 +179,8 @@ fn survivors(roles: [Role], stages: [plan.Stage]) -> List<Bool> {
   for id, stage in stages {
     starts = stage.inputs.map(input => if roles[input].is_faulty { forever } else { ends[input] })
     start = starts.max() else 0s
-    ends.push(if start == forever { forever } else { start + work_time(roles, id) })
+    took = 1m * roles[id].flakes + work_time(roles, id)
+    ends.push(if start == forever { forever } else { start + took })
     if stage.is_required and roles[id].is_faulty { build_fails = min(build_fails, ends[id]) }
   }
 
@@ -181,11 +192,21 @@ fn input_of(command: Str) -> Text {
 }
 
 test "any build is relayed, counted and stopped as a plain model says" (roles: [Role; 4]) {
+  expect_as_modeled(roles.map(role => Role { ..role, flakes: 0, spare: 0 }))
+}
+
+test "so is any build with retries" (roles: [Role; 4]) { expect_as_modeled(roles) }
+
+fn expect_as_modeled(roles: [Role]) {
   stages = stages_for(roles)
   with_build(build_file(stages), () => {
     for id, role in roles {
       output = output_of(roles, id).join("")
       code = if role.is_faulty { 7 } else { 0 }
+      for _ in 0..role.flakes {
+        script_once("s{id}", [:read_to_end, :sleep(1m), :stdout("junk\nhal")], code: 75)
+      }
+
       script("s{id}", [:read_to_end, :sleep(work_time(roles, id)), :stdout(output)], code)
     }
 
@@ -197,6 +218,10 @@ test "any build is relayed, counted and stopped as a plain model says" (roles: [
     rows = result.stdout.lines().last_items(5).map(line => line.replace(" (optional)", ""))
     for id, survives in survivors(roles, stages) {
       cells = rows[id].words().list()
+      tries = inputs_of("s{id}")
+      notices = result.stderr.count("whenready: s{id} failed with exit code 75, so")
+      expect notices + 1 == tries.size <= roles[id].flakes + 1
+      expect not tries.any(input => input.contains("junk"))
       if not survives {
         expect cells[2..].join(" ") == "0 - stopped"
         continue
@@ -208,8 +233,11 @@ test "any build is relayed, counted and stopped as a plain model says" (roles: [
       expect cells.join(" ") == "s{id} {count_in} {roles[id].records} - {state}"
 
       // The sort is stable, so this also compares the order of each stage's records.
-      received = input_of("s{id}").lines().map(line => "{line}\n")
-      expect received.sorted_by(record => record[1]) == supply
+      expect tries.size == roles[id].flakes + 1
+      for input in tries {
+        received = input.lines().map(line => "{line}\n")
+        expect received.sorted_by(record => record[1]) == supply
+      }
     }
   })
 }
@@ -924,5 +952,39 @@ test "a retry is forecast from its own start" {
     _ = start_command(publish)
     scenarios.wait(100.2s)
     expect asked().stdout.contains("running, 1m15s to 1m45s left")
+  })
+}
+
+test "whatever fails, a failed try's output reaches no reader and no file" {
+  stages = `
+    {"stages": [
+      {"name": "scan", "run": "scan", "retries": 1, "output": "list"},
+      {"name": "pack", "run": "pack", "retries": 1, "from": ["scan"]}
+    ]}
+    `
+  with_build(stages, () => {
+    script_once("scan", [:stdout("junk\nand more ju"), :sleep(1s)], code: 75)
+    script("scan", [:stdout("a\nb\n")])
+    script_once("pack", [:read_until("\n")], code: 75)
+    script("pack", [:read_to_end])
+    result = simulate(() => run_command("build.json --quiet"))
+    expect inputs_of("pack").all(input => "a\nb\n".starts_with(input))
+    expect read_file("list") is none | some("a\nb\n")
+    expect tries_of("scan") <= 2 and tries_of("pack") <= 2
+    if result.exit_code == 0 {
+      expect read_file("list") == "a\nb\n" and inputs_of("pack").last() == "a\nb\n"
+    }
+  })
+}
+
+test "a retry that races the build's failure has its line only if it starts" {
+  with_pair(scan_retries: 0, pack_retries: 1, () => {
+    script("scan", [:sleep(1s)], code: 2)
+    script_once("pack", [:sleep(1s)], code: 75)
+    script("pack", [:sleep(1h)])
+    result = simulate(only: [], () => run_command("build.json"))
+    expect result.exit_code == 1 and tries_of("pack") == 1 + result.stderr.lines().size
+    expect result.stdout.ends_with("stopped\nThe build FAILED.\n")
+      or tries_of("pack") == 1 and result.stdout.ends_with("exit code 75\nThe build FAILED.\n")
   })
 }
