@@ -30,6 +30,13 @@ pub type Meters { plan: Plan, meters: List<Meter>, start: MonotonicTime }
   claim every meter in @meters { meter.splits_at(@plan.separator.byte) }
   claim every method { @plan == old @plan }
 
+  // Nothing that a reader could have had is ever taken back or changed, even by a retry.
+  claim every method {
+    every id in 0..@meters.size {
+      (old self).released(id).stream.is_prefix_of(@released(id).stream)
+    }
+  }
+
 // All that a stage's counts and its state depend on.
 spec data Reading { fed: List<u8>, is_closed: Bool, printed: List<u8>, ending: Ending? }
 
@@ -92,7 +99,15 @@ fn Meters.printed(edit self, id: Size, bytes: [u8]) {
   output_changed.wake_all()
 }
 
-fn Meters.restarted(edit self, id: Size) { @meters[id].restarted(@plan.stages[id], @elapsed()) }
+fn Meters.restarted(edit self, id: Size) {
+  spec is_closed = (old @plan).stages[id].inputs.is_empty()
+  claim @is_update_of(old self, id, Reading { fed: [], is_closed, printed: [], ending: none })
+
+  // What's forgotten was never released to a reader.
+  claim (old self).released(id).stream.is_empty()
+
+  @meters[id].restarted(@plan.stages[id], @elapsed())
+}
 
 fn Meters.ended(edit self, id: Size, ending: Ending) {
   spec was = (old self).reading(id)
@@ -114,6 +129,14 @@ fn Meters.supplies(self, id: Size) -> List<Tally> {
 
 // As much of this stage's output as its readers may have.
 fn Meters.released(self, id: Size) -> Tally {
+  // A stage that has succeeded, or is on its last try, has all of its output released.
+  claim if @meters[id].ending is some(:exited(0))
+      or @meters[id].earlier_tries >= @plan.stages[id].retries {
+    identical(result, @meters[id].output)
+  } else {
+    result.stream.is_empty() and not result.is_complete
+  }
+
   meter = @meters[id]
   if meter.is_held_back(@plan.stages[id]) { Tally(@plan.separator.byte) } else { meter.output }
 }

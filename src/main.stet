@@ -23,6 +23,7 @@ import ./plan { Plan }
 import ./publisher { Publisher }
 import ./report { Report }
 import ./runner
+import ./session
 import ./spool { Spool }
 import ./status { Status }
 import ./timings { Timings }
@@ -34,8 +35,11 @@ claim never uses Board.fed except [feeder.write]
 claim never uses Board.input_closed except [feeder.feed]
 claim never uses Holder.release except [feeder.feed]
 claim never uses Board.printed except [runner.read_output]
+claim never uses Board.restarted except [runner.run_stage]
 claim never uses Board.ended except [runner.run]
+claim never uses session.start except [runner.run_stage]
 claim never uses Spool.add except [runner.read_output]
+claim never uses Spool.clear except [runner.run_stage]
 claim never uses Spool.save_as except [runner.run_try]
 
 // Runs a build, counts the records that pass between its stages, and forecasts when it will finish.

@@ -63,6 +63,8 @@ pub fn Meter.is_held_back(self, stage: Stage) -> Bool {
 pub fn Meter.restarted(edit self, stage: Stage, now: Duration) {
   require @ending is none and @is_held_back(stage)
 
+  claim @earlier_tries == old @earlier_tries + 1
+
   self = Meter { ..Meter(@output.separator), earlier_tries: @earlier_tries + 1 }
   if stage.inputs.is_empty() { @input_closed(now) }
 }

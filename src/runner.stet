@@ -28,6 +28,7 @@ fn wait_for_turn() {
 pub fn run(plan: Plan, spools: [Spool]) {
   with Turns = Semaphore.new(1) {
     tasks.each_index(plan.stages.size, id => {
+      claim before run_stage(_, which, _) { which == id and run_stage never called }
       claim before Board.ended(which, recorded) {
         which == id and (recorded is not :exited(0) or run_stage(id: id) returned :exited(0))
       }
@@ -43,16 +44,48 @@ pub fn run(plan: Plan, spools: [Spool]) {
 
 // Returns how the stage's last try ended.
 fn run_stage(plan: Plan, id: Size, spools: [Spool]) -> Ending {
+  // A stage is never run more than its retries allow, or again after it has succeeded.
+  claim start.calls.size <= plan.stages[id].retries + 1
+  claim before start(_, _) { run_try never returned :exited(0) }
+
+  // Only the command's own failure is retried, and only while the stage is still wanted.
+  claim before run_try(_, which, all, _) {
+    which == id and identical(all, spools) and (run_try never called or may_retry(id))
+  }
+
+  claim before run_try(_, _, _, _) { is_wanted.calls.size == run_try.calls.size }
+
+  // Each retry starts with an empty spool and a new meter.
+  claim before Spool.clear(emptied) { identical(emptied, spools[id]) and last_try_failed() }
+  claim before Board.restarted(which) { which == id and may_retry(id) }
+  claim before run_try(_, _, _, _) {
+    Spool.clear.calls.size == Board.restarted.calls.size == run_try.calls.size
+      and Spool.clear never failed
+  }
+
+  // It ends as its last try did, and gives up early only if it isn't wanted.
+  claim if succeeds { last run_try returned ending and result == ending }
+  claim if succeeds {
+    not last_try_failed()
+      or run_try.calls.size == plan.stages[id].retries + 1
+      or last is_wanted(id) returned false
+  }
+
   stage = plan.stages[id]
   wait_for_turn()
   var ending = run_try(plan, id, spools, notice: none)
   for retry in 0..stage.retries {
+    invariant last run_try returned latest and latest == ending
+    invariant run_try.calls.size == start.calls.size == retry + 1
+    invariant Spool.clear.calls.size == Board.restarted.calls.size == is_wanted.calls.size == retry
+    invariant Spool.clear never failed
+
     failure = retried_failure(ending) else break
     spools[id].clear()
 
     // This is the last wait before the try starts, so the test below it is up to date.
     wait_for_turn()
-    if tasks.is_canceled() or Board.must_stop(id) { break }
+    if not is_wanted(id) { break }
 
     Board.restarted(id)
     next = "try {retry + 2} of {stage.retries + 1}"
@@ -61,6 +94,19 @@ fn run_stage(plan: Plan, id: Size, spools: [Spool]) -> Ending {
   }
 
   ending
+}
+
+spec fn last_try_failed() -> Bool {
+  last run_try returned ending and ending is :exited(_) | :killed(_) and ending is not :exited(0)
+}
+
+spec fn may_retry(id: Size) -> Bool { last_try_failed() and last is_wanted(id) returned true }
+
+// Only a signal cancels a stage's task.
+fn is_wanted(id: Size) -> Bool {
+  claim if result { last Board.must_stop(id) returned false }
+
+  not tasks.is_canceled() and not Board.must_stop(id)
 }
 
 // Words a failure of the command itself, which is the only kind that's retried.

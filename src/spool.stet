@@ -20,7 +20,12 @@ pub fn Spool.add(self, bytes: [u8]) {
   @file.add(bytes)
 }
 
-pub fn Spool.clear(self) { @file.resize(0) }
+pub fn Spool.clear(self) {
+  claim before io.File.resize(file, size) { identical(file, @file) and size == 0 }
+  claim if succeeds { io.File.resize returned _ }
+
+  @file.resize(0)
+}
 
 // Returns the bytes from `start` to `end`, or just the first chunk of them.
 pub fn Spool.read_chunk(self, start: Size, end: Size) -> List<u8> {
