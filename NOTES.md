@@ -1,10 +1,11 @@
 # Notes
 
 ## Open questions
-- **What should a stage's readers get from a try that prints and then fails?** Here, nothing. Records
-  can't be taken back, so passing them on would repeat or splice them (rule 3). The price is that a
-  stage with `retries` doesn't overlap with its readers: they wait until a try has succeeded, or the
-  last one has begun. The other choice is to relay at once, and not retry a stage that has printed.
+- **What should a stage's readers get from a try that prints, fails and is retried?** Here, nothing.
+  Records can't be taken back, so passing them on would repeat or splice them (rule 3). The price is
+  that a stage with `retries` doesn't overlap with its readers: they wait until a try has succeeded,
+  or the last one has begun. The other choice is to relay at once, and never retry a stage that has
+  printed.
 
 ## Rules that must always hold
 1. The build is never shown as ready until every required stage has exited successfully.
