@@ -76,3 +76,86 @@ README.md or NOTES.md allows each of these. All were tried, and could hurt a use
 - **Unread messages hold up the build,** and after 10 s askers are told that it's lost.
 - **An empty history file, as from `touch` or `mktemp`, counts as damaged,** so no run is ever added.
   A status file that's cut short refuses later builds until someone removes it.
+
+## 2027-01-07, second review, at cccc244
+The code is the same as above, and those bugs weren't tried again. Tried on the built program: 240
+generated builds of 2 to 5 stages, each run twice, whose ends were all within 2.5 s of every window;
+20 builds made by hand to mislead the forecast; how stages are stopped, under `timeout` and `setsid`,
+with and without a terminal; asks and relaying while a 12 GB output is saved; signals during a save
+and while 500 stages start; what a stage inherits; outputs that are folders, pipes or hard links; 11
+values of TZ; a build file from a pipe; a low limit on open files; and wide and dense builds. No
+wrong count, false READY or panic turned up.
+
+### Bugs, worst first
+**1. A stage that has gone far beyond its history stays "in time", with a second or two left, for as
+long as it prints a trickle.** Run this three times with `N=8`, which takes 4 s. Then run it with
+`N=120` and `--every 5s --by $(date -d '+30 sec' +%T)`. The dots stand for a tool's progress marks.
+
+    {"stages": [
+      {"name": "scan", "run": "seq 3"},
+      {"name": "upload", "from": ["scan"],
+       "run": "cat >/dev/null; for i in $(seq $N); do printf .; sleep 0.5; done; echo ok"}
+    ]}
+
+- Right: unknown from about 6 s. NOTES.md sets a run aside once "the stage's time or output goes
+  about 15% beyond it", and then "the forecast becomes unknown". Without `printf .`, it does.
+- Seen: `in 0s to 1s` in every table from 5 s to 58 s, with Out at 0, and `in time` until the
+  deadline had passed. The build took 60 s, which is 15 times its history.
+
+Whole records do it too. Run this three times with `SLOW=0`, which takes 2 s, and then with
+`SLOW=90` and the same options:
+
+    {"stages": [{"name": "fetch",
+      "run": "for i in $(seq 2000); do echo $i; [ $i -gt $SLOW ] || sleep 0.5; done; sleep 2"}]}
+
+- Right: unknown, or a late time that follows today's pace of 2 records a second.
+- Seen: never more than 3 s left, for 42 s. At 26 s, with 53 of 2,000 records out, it was `in 1s to
+  3s` and `in time`. The build took 47 s.
+
+**2. A build that's exactly like its earlier runs is called "in time" when it's late.** Run this
+three times, which takes 24 s each, and then with `--every 4s --by $(date -d '+20 sec' +%T)`:
+
+    {"stages": [
+      {"name": "scan", "run": "echo level1; sleep 10"},
+      {"name": "cook", "from": ["scan"], "run": "while read l; do sleep 9; seq 15; done"},
+      {"name": "upload", "from": ["cook"], "run": "while read f; do sleep 1; done"}
+    ]}
+
+- Right: a window around 24 s, or else unknown, and 15 to come for upload. README.md excuses only
+  "work that neither history nor today has shown yet", and every run has shown all of this.
+- Seen: `in 12s to 18s` at the start. At 4 s and 8 s, upload had In 0 and **To come 0**, and at 8 s
+  the forecast was `in 0s to 5s`, with 16 s to go. It was `in time` until cook printed, and then
+  `too late`. The windows are the same if cook is `read rev; sleep 10; seq 15`, and scan sleeps 12 s.
+
+**3. A stage that's being stopped loses its messages, and hangs in its cleanup if it prints more than
+a pipe holds.** First run `mkdir scratch; (cd scratch; touch $(seq 5000)); touch licence.lock`.
+
+    {"stages": [
+      {"name": "cook",
+       "run": "trap 'rm -rv scratch; rm licence.lock; exit 1' TERM; sleep 60 & wait"},
+      {"name": "sign", "run": "sleep 1; exit 3"}
+    ]}
+
+- Right: cook cleans up, and the run ends after about 1 s. NOTES.md gives a stage 5 s between SIGTERM
+  and SIGKILL, and the same line under `timeout 1`, piped to `wc`, cleans up in 0.1 s.
+- Seen: the run took 6 s. licence.lock and 1,942 scratch files were left, and nothing said so. SIGINT
+  to the runner does the same, and a cleanup that prints as much on standard error hangs too.
+- With `trap 'echo licence not released >&2; exit 1' TERM`, that line is never shown, though NOTES.md
+  says that a stage's standard error is passed on.
+
+### For the owner to decide
+The documents allow each of these, or don't speak of it. All were tried, and could hurt a user.
+- **An earlier run can replace a later run's output.** Of two overlapping runs, the later one finished
+  first. The earlier then saved its old content over that output, and an ask still exited with 0.
+- **A stage that used to keep up with a slow supplier is taken to need no time.** With the supplier
+  cached today, the forecast was `0s to 1s` with 14 s to go, and had recovered by 2.5 s. This is like
+  bug 1 of the last review, with no `retries`.
+- **A merge doesn't notice that its mix has changed.** With 20 slow records from one input where
+  history had 2, and the same total, it said `0s to 1s` with 18 s to go.
+- **A pause of the runner goes into history as the stages' work.** After one run that was suspended
+  for 20 s, a 3 s build was forecast at 17 s to 53 s, and too late for a deadline 8 s away.
+- **An output that can't be saved is found out only after its stage has done all its work,** which is
+  then lost. That's so for a folder, for outputs `o` and `o/p`, and for an `out` that's a link to
+  another place. For the link, the message tells the user to edit package.stet.
+- **Stages go on being started after the build has failed.** When the first of 501 failed at once, all
+  500 others still ran their first command.
