@@ -312,3 +312,15 @@ test "a last record that may yet come is given all of its time" {
   window = window_at(today, history_of([today]), 159m + 30s)
   expect window.early.after <= 90s <= window.late.after
 }
+
+test "a record that's in hand while its supplier lingers still has its work and its yield to come" {
+  today = Rehearsal([
+    Actor { count: 1, lingers: 10s },
+    Actor { inputs: [0], pace: 9s, yields: (15, 1), habit: :takes_first },
+    Actor { inputs: [1], pace: 1s, yields: (0, 1), habit: :takes_first },
+  ])
+
+  expect today.ends[2] == 24s
+  expect_good_forecasts(today, [today], first_tenth: 0, percent: 40)
+  expect forecast_at(today, history_of([today]), each(0s, 4s, 8s)).stages[2].to_come == (15, 15)
+}

@@ -15,9 +15,17 @@ pub data Actor {
   yields: (Size, Size) = (1, 1),  // It prints this many records for that many.
   discards_from: Size? = none,    // From this record on, it prints nothing.
   hoards_for: Duration? = none,   // It prints only this long after its input has ended.
+  lingers: Duration = 0s,         // It exits this long after all that.
+  habit: Habit = :works_first,
   is_required: Bool = true,
   retries: Retries = 0,  // With any, its readers wait for its end. Its first try succeeds.
 }
+
+// The order in which a stage takes a record from its pipe, works on it and prints what it yields.
+pub type Habit =
+  | works_first   // Work, print, take. So all of its work is seen, as time that the pipe is full.
+  | takes_first   // Take, work, print, as `while read` does.
+  | prints_first  // Take, print, work.
 
 type Action = feed | read | close | print(Size) | exit
 data Event { at: Duration, stage: Size, action: Action }
@@ -56,30 +64,40 @@ fn Rehearsal.add(edit self, actor: Actor) {
     @events.push(Event { at, stage, action: :print(actor.heading) })
   }
 
+  var taken = 0s
   for index, arrival in arrivals {
-    at = max(at, arrival)
-    if not actor.inputs.is_empty() { @events.push(Event { at, stage, action: :feed }) }
     is_heavy =
       actor.heavy_from is some(first) and first <= index < (actor.heavy_until else arrivals.size)
-    at = max(at, actor.start_up)
-    at += if is_heavy { actor.pace * 10 } else { actor.pace }
+    begins = max(max(at, arrival), actor.start_up)
+    at = begins + if is_heavy { actor.pace * 10 } else { actor.pace }
 
     (printed, read) = actor.yields
     if index < (actor.discards_from else arrivals.size) {
       held += (index + 1) * printed / read - index * printed / read
     }
 
+    var steps: List<(Duration, Action)> = [(max(taken, arrival), :feed)]
+    taken = if actor.habit is :works_first { at } else { begins }
+    if actor.habit is not :works_first { steps.push((taken, :read)) }
     if actor.hoards_for is none and held > 0 {
-      @events.push(Event { at, stage, action: :print(replace(edit held, 0)) })
+      count = replace(edit held, 0)
+      steps.push((if actor.habit is :prints_first { begins } else { at }, :print(count)))
     }
 
-    if not actor.inputs.is_empty() { @events.push(Event { at, stage, action: :read }) }
+    if actor.habit is :works_first { steps.push((taken, :read)) }
+    for (time, action) in steps {
+      if action is :print(_) or not actor.inputs.is_empty() {
+        @events.push(Event { at: time, stage, action })
+      }
+    }
   }
 
-  for input in actor.inputs { at = max(at, @ends[input]) }
-  @events.push(Event { at, stage, action: :close })
-  at = max(at, actor.start_up) + (actor.hoards_for else 0s)
+  var closed = taken
+  for input in actor.inputs { closed = max(closed, @ends[input]) }
+  @events.push(Event { at: closed, stage, action: :close })
+  at = max(max(at, closed), actor.start_up) + (actor.hoards_for else 0s)
   if held > 0 { @events.push(Event { at, stage, action: :print(held) }) }
+  at += actor.lingers
   @events.push(Event { at, stage, action: :exit })
   @ends.push(at)
 }
