@@ -1,4 +1,4 @@
-import ./rehearsal { Actor, Rehearsal, history_of }
+import ./rehearsal { Actor, Habit, Rehearsal, history_of }
 
 // scan feeds textures, which discards and multiplies, and audio. Both feed pack, which hoards, and
 // upload follows that.
@@ -323,4 +323,56 @@ test "a record that's in hand while its supplier lingers still has its work and 
   expect today.ends[2] == 24s
   expect_good_forecasts(today, [today], first_tenth: 0, percent: 40)
   expect forecast_at(today, history_of([today]), each(0s, 4s, 8s)).stages[2].to_come == (15, 15)
+}
+
+// A stage that does its work whenever it likes, as real commands do.
+data Worker { habit: Habit, pace: Count, printed: Count, lingers: Count, hoards: Count? }
+
+// scan lists a few levels, cook makes files of them, and upload takes those.
+data Chain { levels: Few, scan: Worker, cook: Worker, upload: Worker }
+
+fn Worker.actor(self, inputs: List<Size>) -> Actor {
+  Actor {
+    inputs,
+    habit: @habit,
+    pace: 1s * @pace,
+    yields: (@printed + 1, 1),
+    lingers: 1s * @lingers,
+    hoards_for: @hoards.map(seconds => 1s * seconds),
+  }
+}
+
+fn Chain.actors(self) -> List<Actor> {
+  [
+    Actor { ..@scan.actor([]), count: @levels + 1, yields: (1, 1) },
+    @cook.actor([0]),
+    @upload.actor([1]),
+  ]
+}
+
+// All through the build, each stage ends by its late time, and gets no more records than were said
+// to be to come.
+fn expect_nothing_left_out(today: Rehearsal, earlier: Rehearsal) {
+  (runs, finally) = (history_of([earlier]), today.meters_at(forever))
+  for twentieth in 0..20 {
+    now = (today.ends.max() else panic("no stages")) * twentieth / 20
+    meters = today.meters_at(now)
+    for id, stage in forecast_at(today, runs, now).stages {
+      if stage.outlook is :expected(window) { expect today.ends[id] - now <= window.late.after }
+      if stage.to_come is some((_, most)) {
+        expect finally[id].input.records() - meters[id].input.records() <= most
+      }
+    }
+  }
+}
+
+test "a repeated build has nothing left out, whenever its stages do their work" (chain: Chain) {
+  today = Rehearsal(chain.actors())
+  expect_nothing_left_out(today, today)
+  end = today.ends.max() else panic("no stages")
+  if end == 0s { return }
+  for tenth in 0..10 {
+    now = end * tenth / 10
+    expect window_at(today, history_of([today]), now).early.after <= end - now
+  }
 }
