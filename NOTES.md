@@ -69,6 +69,8 @@
 - A stage's start-up time is how long its first record waited to be read, so it leaves out any part
   that passed before that record came. On a day with no input, the late time counts it from the end
   of the input, and the early time leaves it out. It may print as much as that run did meanwhile.
+- What a stage printed between reading its last batch and the end of its input is expected as long
+  after that read as it came then.
 - An earlier run is set aside if a batch takes over twice as long as it suggests plus 5 s, or if,
   once the input has ended, the stage's time or output goes about 15% beyond it. With no run left,
   the forecast becomes unknown, unless the stage is just finishing its last record or two.

@@ -2,6 +2,7 @@
 // appear and when it will exit. Times are seconds from now.
 import ./lean { Lean }
 import ./model { Model }
+import ./tail { Tail }
 
 // Some records that a stage will have printed by a certain time.
 pub data Parcel { at: F64, records: F64 }
@@ -42,6 +43,14 @@ fn Cursor.wait_for_record(edit self, arrivals: [Arrival], count: F64, delay: F64
   }
 }
 
+// Plays work that needs no more input, and returns what it prints.
+fn Cursor.finish(edit self, work: Tail) -> List<Parcel> {
+  start = @time + work.silence
+  @time = start + work.printing + work.linger
+  records = work.records / F64(work.offsets.size)
+  work.offsets.map(offset => Parcel { at: start + offset, records })
+}
+
 // The stage has read `read` records of `inputs`, and has printed `printed`.
 pub fn play(model: Model, inputs: [read Flow], read: F64, printed: F64, lean: Lean) -> Flow {
   arrivals = merge_arrivals(inputs, read)
@@ -56,29 +65,25 @@ pub fn play(model: Model, inputs: [read Flow], read: F64, printed: F64, lean: Le
   lead = lean.pick(0.001, 1) * min(per_slice, 1)
   for slice, seconds in model.seconds {
     done = F64(slice) * per_slice
+    ready = cursor.time
     cursor.wait_for_record(arrivals, done + lead, 0)
     if slice == 0 { cursor.time += model.warmup }
     start = cursor.time
     cursor.time += seconds
     cursor.wait_for_record(arrivals, done + per_slice, lean.pick(0, seconds / max(per_slice, 1)))
-    parcels.push(Parcel { at: lean.pick(start, cursor.time), records: model.printed[slice] })
+
+    // What's been printed by one read may be the yield of the read before it.
+    soonest = if read + done > 0 { ready } else { start }
+    parcels.push(Parcel { at: lean.pick(soonest, cursor.time), records: model.printed[slice] })
   }
 
+  parcels.append(cursor.finish(model.last_batch))
   if model.reads_all {
     for at, input in inputs { cursor.wait_until(input.ends, at) }
   }
 
-  tail = model.tail
-  cursor.time += tail.silence
-  for offset in tail.offsets {
-    parcels.push(Parcel {
-      at: cursor.time + offset,
-      records: tail.records / F64(tail.offsets.size),
-    })
-  }
-
-  ends = cursor.time + tail.printing + tail.linger
-  Flow { printed, parcels, ends, held_up_by: cursor.held_up_by }
+  parcels.append(cursor.finish(model.tail))
+  Flow { printed, parcels, ends: cursor.time, held_up_by: cursor.held_up_by }
 }
 
 // Lists the unread input in order of arrival, starting with what's waiting already.

@@ -1,5 +1,3 @@
-import ./tail { Tail }
-
 // A stage that takes `seconds` to read 64 records, and prints one for each.
 fn relay(seconds: F64) -> Model {
   Model {

@@ -376,3 +376,12 @@ test "a repeated build has nothing left out, whenever its stages do their work" 
     expect window_at(today, history_of([today]), now).early.after <= end - now
   }
 }
+
+test "the early time stops waiting for a last record's yield that hasn't come" {
+  cook = Actor { inputs: [0], pace: 9s, yields: (50, 1), habit: :takes_first }
+  (scan, upload) = (Actor { count: 1, lingers: 100s }, Actor { inputs: [1], pace: 1s })
+  runs = history_of([Rehearsal([scan, cook, upload])])
+  today = Rehearsal([scan, Actor { ..cook, yields: (0, 1) }, upload])
+  expect forecast_at(today, runs, 90s).stages[2].to_come == (0, 50)
+  expect window_at(today, runs, 90s).early.after <= 10s
+}

@@ -988,3 +988,30 @@ test "a retry that races the build's failure has its line only if it starts" {
       or tries_of("pack") == 1 and result.stdout.ends_with("exit code 75\nThe build FAILED.\n")
   })
 }
+
+// Each stage reads from the one before it.
+fn with_chain(names: [Text], scene: fn()) {
+  stages = List.filled_by(names.size, id => {
+    plan.Stage { name: names[id], command: names[id], inputs: if id > 0 { [id - 1] } else { [] } }
+  })
+
+  with_build(build_file(stages), scene)
+}
+
+// Takes each of `count` records, works on it, and then prints `output`.
+fn for_each_record(count: Size, work: Duration, output: Str) -> List<exec.ScriptStep> {
+  each_one: List<exec.ScriptStep> = [:read_until("\n"), :sleep(work), :stdout(output)]
+  List.filled(count, each_one).flat_map(steps => steps)
+}
+
+test "work that's done while a supplier lingers is expected, whether or not its stage then exits" {
+  with_chain(["scan", "cook", "upload"], () => {
+    script("scan", [:stdout("level1\n"), :sleep(10s)])
+    script("cook", for_each_record(1, 9s, "file\n".repeat(15)) + each([], [:read_to_end]))
+    script("upload", for_each_record(15, 1s, "") + [:read_to_end])
+    expect run_command("build.json").stdout.contains("It finished at 09:00:24")
+    log = run_command("build.json --by 09:00:44 --every 4s").stdout
+    expect log.count("upload   0    0       15  running") == 3
+    expect not log.contains("in time") and not log.contains("unknown")
+  })
+}

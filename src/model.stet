@@ -18,8 +18,9 @@ pub type Doubt = no_evidence | stalled | overdue | too_far_off
 pub data Model {
   to_read: F64,
   warmup: F64,
-  seconds: List<F64>,  // What each slice takes.
-  printed: List<F64>,  // What each slice yields.
+  seconds: List<F64>,          // What each slice takes.
+  printed: List<F64>,          // What each slice yields.
+  last_batch: Tail = Tail {},  // What follows the last read, without waiting for the input to end.
   tail: Tail,
   reads_all: Bool,
   is_behind: Bool = false,  // The batch in its pipe has taken far longer than this model allows.
@@ -85,6 +86,14 @@ fn tail_like(run: Timings, today: Situation) -> Tail {
   tail.like_run(run, scale_from(run, today), today.meter, today.now, today.lean)
 }
 
+// Once the input has ended, this is part of the tail.
+fn last_batch_like(run: Timings, to_read: F64, today: Situation) -> Tail {
+  watch = today.meter.watch
+  if watch.input_end is not none { return Tail {} }
+  spent = if to_read > 0 { 0.0 } else { watch.time_since_read(today.now) }
+  tail.last_batch(run, scale_from(run, today), spent, today.lean)
+}
+
 fn like_run(run: Timings, today: Situation) -> Model {
   mark = today.meter.watch.mark
   total = total_read(run, today)
@@ -113,6 +122,7 @@ fn like_run(run: Timings, today: Situation) -> Model {
     warmup: if mark.read == 0 and to_read > 0 { run.warmup * today.lean.margin } else { 0 },
     seconds: seconds.map(each => each * today.lean.margin),
     printed,
+    last_batch: last_batch_like(run, to_read, today),
     tail: tail_like(run, today),
     reads_all: run.read_all,
   }
@@ -207,15 +217,18 @@ fn Model.seconds_for(self, records: F64) -> F64 {
 // Takes off the records that have been printed since the last mark.
 fn Model.credit_output(edit self, meter: Meter) {
   beyond = take_from_front(edit @printed, F64(meter.output.records() - meter.watch.mark.printed))
-  @tail.records = max(@tail.records - beyond, 0)
+  in_last_batch = min(beyond, @last_batch.records)
+  @last_batch.records -= in_last_batch
+  @tail.records = max(@tail.records - (beyond - in_last_batch), 0)
 }
 
 // Makes the output whole records, since half of one would be given half the time downstream.
 fn Model.round_output(edit self, lean: Lean) {
-  total = @printed.sum() + @tail.records
+  total = @printed.sum() + @last_batch.records + @tail.records
   whole = lean.pick((total + 1e-6).floor(), (total - 1e-6).ceil())
   if total <= 0 or (whole - total).abs() <= 1e-6 { return }
   for edit each in @printed { each *= whole / total }
+  @last_batch.records *= whole / total
   @tail.records *= whole / total
 }
 

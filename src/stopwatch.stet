@@ -1,7 +1,11 @@
 // Times one stage. Every `now` is the time since the build began.
-import ./timings { Burst, Mark, Timings }
+import ./timings { Burst, Lull, Mark, Timings }
 
 const max_points = 64
+
+// A read is noticed a little late, so output that comes this soon after it might as well have come
+// before. Seconds.
+const prompt = 0.1
 
 // A few of the points along a rising count, spread over all of it. A large jump is always kept.
 type Trail<T> { points: List<(Size, T)> = [], spacing: Size = 1 }
@@ -22,6 +26,8 @@ fn Trail.keep_if_spaced(edit self, count: Size, take point: T) {
 pub type Stopwatch {
   pub readonly mark: Mark = Mark {},           // As of the last batch that the stage has read.
   pub readonly batch_since: Duration? = none,  // When the batch that's in its pipe was written.
+  pub readonly read_at: Duration? = none,      // When it last emptied its pipe.
+  pub readonly lull: Lull = Lull {},           // Since then. It has its seconds once it's over.
   pub readonly batches_with_output: Size = 0,
   pub readonly longest_pause: Duration = 0s,
   pub readonly longest_wait: Duration = 0s,  // The longest that a batch has taken.
@@ -49,11 +55,14 @@ pub fn Stopwatch.batch_read(edit self, read: Size, printed: Size, now: Duration)
   if printed > @mark.printed { @batches_with_output += 1 }
   @mark = Mark { read, seconds, printed }
   @marks.add(read, @mark)
+  @read_at = now
+  @lull = Lull {}
 }
 
 // Only the first call counts.
 pub fn Stopwatch.input_closed(edit self, read: Size, printed: Size, now: Duration) {
   if @input_end is not none { return }
+  @lull.seconds = @time_since_read(now)
   @mark = Mark { ..@mark, read, printed }
   @input_end = now
 }
@@ -62,12 +71,29 @@ pub fn Stopwatch.input_closed(edit self, read: Size, printed: Size, now: Duratio
 pub fn Stopwatch.printed(edit self, printed: Size, now: Duration) {
   @longest_pause = max(@longest_pause, @pause(now))
   @last_output = now
-  if @input_end is none { return }
+  if @input_end is none {
+    @printed_in_lull(printed, now)
+    return
+  }
 
   since = @tail_output_since else now
   @tail_output_since = since
   in_tail = printed - @mark.printed
   @bursts.add(in_tail, Burst { printed: in_tail, seconds: (now - since).float_seconds() })
+}
+
+fn Stopwatch.printed_in_lull(edit self, printed: Size, now: Duration) {
+  if @batch_since is not none or @read_at is none { return }
+  after = @time_since_read(now)
+  @lull = Lull {
+    printed: printed - @mark.printed,
+    first_output: if @lull.printed == 0 { after } else { @lull.first_output },
+    last_output: after,
+  }
+}
+
+pub fn Stopwatch.time_since_read(self, now: Duration) -> F64 {
+  (now - (@read_at else now)).float_seconds()
 }
 
 // How long the stage has been leaving input unread, and printing nothing.
@@ -93,6 +119,7 @@ pub fn Stopwatch.timings(take self, read: Size, printed: Size, now: Duration) ->
     warmup: @warmup.float_seconds(),
     marks: @marks.points.map(point => point.1),
     input: @mark,
+    last_lull: if @lull.last_output > prompt { @lull } else { Lull { seconds: @lull.seconds } },
     read_all,
     longest_pause: @longest_pause.float_seconds(),
     silence: (first - input_end).float_seconds(),

@@ -16,6 +16,7 @@ test "time spent waiting for another stage isn't counted as work" {
     warmup: 3,
     marks: [Mark { read: 1 }, last],
     input: last,
+    last_lull: Lull { seconds: 95 },
     longest_pause: 4,
     silence: 7,
     printing: 2,

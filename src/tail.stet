@@ -1,4 +1,5 @@
-// Estimates what's left of a stage's tail, which is all that it does after its input has ended.
+// Estimates what's left of a stage's tail, which is all that it does after its input has ended,
+// and of its work on its last batch, which may come before that.
 import ./lean { Lean, telling_share }
 import ./meter { Meter }
 import ./timings { Timings }
@@ -41,13 +42,48 @@ pub fn plain(
   }
 }
 
-// `scale` is today's input over that of the earlier run.
+// What's left of the work on the stage's last batch, which that run did before its input ended.
+// `spent` seconds have gone into it. `scale` is today's input over that of the earlier run.
+pub fn last_batch(run: Timings, scale: F64, spent: F64, lean: Lean) -> Tail {
+  if scale == 0 { return Tail {} }
+
+  lull = run.last_lull
+  growth = lean.pick(1, scale)
+  stretch = growth * lean.margin
+  silence = max(lull.first_output * stretch - spent, 0)
+  printing = max(lull.last_output * stretch - spent, 0) - silence
+
+  // It was at work until its last output, or until it exited if it didn't wait for its input's end.
+  linger = if run.read_all {
+    0.0
+  } else {
+    max(lull.seconds * stretch - spent - silence - printing, 0)
+  }
+
+  // A hoarder's records are all counted in its tail. Those that are long overdue may never come.
+  usual = if run.hoards() { 0.0 } else { F64(lull.printed) * growth }
+  is_overdue = spent > lull.last_output * Lean.late.margin + slack
+  records = if is_overdue { lean.pick(0, usual) } else { usual }
+  Tail { silence, printing, linger, records, offsets: [lean.pick(0, printing)] }
+}
+
+pub fn Tail.seconds(self) -> F64 { @silence + @printing + @linger }
+
+// What's left of the work that follows the end of the input, if it goes as that run's did.
 pub fn like_run(run: Timings, scale: F64, meter: Meter, now: Duration, lean: Lean) -> Tail {
-  // With no input today, the stage starts up during its tail, unless it exits at once. Any of that
-  // run's records may have been a heading, which it prints meanwhile.
+  // If the input has ended sooner than it did then, the tail begins with the last batch.
+  lull = meter.watch.lull
+  unfinished = if meter.watch.input_end is none {
+    Tail {}
+  } else {
+    last_batch(run, scale, lull.seconds, lean)
+  }
+
+  // With no input today, it begins with the start-up, unless the stage exits at once. Any of that
+  // run's records may then have been a heading, which it prints meanwhile.
   is_idle = scale == 0
-  start_up = if is_idle { lean.pick(0, run.warmup) * lean.margin } else { 0.0 }
-  heading = if is_idle { F64(run.records_out) } else { 0.0 }
+  start_up = if is_idle { lean.pick(0, run.warmup) * lean.margin } else { unfinished.seconds() }
+  heading = if is_idle { F64(run.records_out) } else { F64(run.input.printed) * scale }
 
   // One run can't show whether its tail is a fixed cost or grows with the input.
   growth = lean.pick(1, scale)
@@ -55,7 +91,8 @@ pub fn like_run(run: Timings, scale: F64, meter: Meter, now: Duration, lean: Lea
   if not run.hoards() {
     seconds = start_up + (run.silence + run.printing + run.linger) * stretch
     records = F64(run.records_out - run.input.printed) * scale
-    return plain(seconds, records, meter, now, lean, heading)
+      + max(unfinished.records - F64(lull.printed), 0)
+    return plain(seconds, records, meter, now, lean, if is_idle { heading } else { 0 })
   }
 
   // Nor whether a few records, such as a list of archives, would become more.
@@ -67,7 +104,7 @@ pub fn like_run(run: Timings, scale: F64, meter: Meter, now: Duration, lean: Lea
   linger = run.linger * stretch
   usual_printing = run.printing * output_growth * lean.margin
 
-  is_past_heading = time_in_tail(meter, meter.watch.last_output) >= start_up
+  is_past_heading = printed > heading or time_in_tail(meter, meter.watch.last_output) >= start_up
   since = (if is_past_heading { meter.watch.tail_output_since } else { none }) else {
     silence = start_up + run.silence * stretch - time_in_tail(meter, now)
     return Tail {

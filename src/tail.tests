@@ -9,8 +9,6 @@ const sort = Timings {
   records_out: 100,
 }
 
-fn Tail.seconds(self) -> F64 { @silence + @printing + @linger }
-
 fn closed_at(end: Duration) -> Meter {
   var meter = Meter('\n')
   meter.input_closed(end)

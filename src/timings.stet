@@ -10,10 +10,20 @@ pub data Mark { read: Size = 0, seconds: Seconds = 0, printed: Size = 0 }
 // A point in the tail: this many of its records had come, this long after its first output.
 pub data Burst { printed: Size, seconds: Seconds }
 
+// From when a stage has read a batch until it's given the next, or its input ends. Its pipe is
+// empty meanwhile, but it may be working on that batch.
+pub data Lull {
+  seconds: Seconds = 0,
+  printed: Size = 0,
+  first_output: Seconds = 0,  // These two are 0 if it printed nothing.
+  last_output: Seconds = 0,
+} where first_output <= last_output
+
 pub data Timings {
   warmup: Seconds = 0,         // How long the first record waited to be read.
   marks: List<Mark> = [],      // In order. Real work is uneven, so one average wouldn't do.
   input: Mark = Mark {},       // The mark at the end of the input.
+  last_lull: Lull = Lull {},   // The one that led up to that mark.
   read_all: Bool = true,       // False if it exited before its input ended.
   longest_pause: Seconds = 0,  // The longest that it left input unread and printed nothing.
   silence: Seconds = 0,        // The tail, up to its first output.
@@ -23,6 +33,7 @@ pub data Timings {
   records_out: Size = 0,
 }
   where input.printed <= records_out
+    and last_lull.printed <= input.printed - (marks.last()?.printed else 0)
     and is_rising(marks, input)
     and bursts.all(burst => burst.seconds <= printing)
 
@@ -42,12 +53,13 @@ pub fn Timings.hoards(self) -> Bool { @input.printed * 2 < @records_out }
 
 pub data Spent { seconds: F64, printed: F64 }
 
-// Where the run stood when it had read this share of its input.
+// Where the run stood when it had just read this share of its input.
 pub fn Timings.at(self, share: F64) -> Spent {
   read = share * F64(@input.read)
   passed = @marks.partition_point(mark => F64(mark.read) <= read)
   from = if passed > 0 { @marks[passed - 1] } else { Mark {} }
-  to = if passed < @marks.size and share < 1 { @marks[passed] } else { @input }
+  last = Mark { ..@input, printed: @input.printed - @last_lull.printed }
+  to = if passed < @marks.size and share < 1 { @marks[passed] } else { last }
   part = if to.read > from.read { (read - F64(from.read)) / F64(to.read - from.read) } else { 1.0 }
   Spent {
     seconds: from.seconds + (to.seconds - from.seconds) * part,
