@@ -385,3 +385,16 @@ test "the early time stops waiting for a last record's yield that hasn't come" {
   expect forecast_at(today, runs, 90s).stages[2].to_come == (0, 50)
   expect window_at(today, runs, 90s).early.after <= 10s
 }
+
+test "a stage that used to keep up with its supplier is given time when it has a backlog" {
+  cook = Actor { count: 30, pace: 500ms }
+  upload = Actor { inputs: [0], pace: 450ms, habit: :takes_first }
+  runs = history_of([Rehearsal([cook, upload])])
+  today = Rehearsal([each(Actor { ..cook, retries: 2 }, Actor { count: 30 }), upload])
+  for tenth in 0..10 {
+    now = today.ends[1] * tenth / 10
+    left = today.ends[1] - now
+    window = window_at(today, runs, now)
+    expect window.early.after <= left <= window.late.after <= left * 3 / 2 + 5s
+  }
+}
