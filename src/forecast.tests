@@ -398,3 +398,62 @@ test "a stage that used to keep up with its supplier is given time when it has a
     expect window.early.after <= left <= window.late.after <= left * 3 / 2 + 5s
   }
 }
+
+// How a supplier differs from the earlier run. Its reader has the same work to do either way.
+type Change = same | has_retries | is_cached
+
+test "no work is left out, however a stage's records come today" (
+  chain: Chain,
+  levels: Count,
+  changes: [Change; 2],
+) {
+  var actors = chain.actors()
+  actors[0].count += levels / 4
+  earlier = Rehearsal(actors)
+  for id, change in changes {
+    edit actor = actors[id]
+    match change {
+      :same => {}
+      :has_retries => actor.retries = 1
+      :is_cached if id == 0 => actor = Actor { count: actor.count }
+      :is_cached => {}
+    }
+  }
+
+  expect_nothing_left_out(Rehearsal(actors), earlier)
+}
+
+// The harm on the other side is a window that's wide on an ordinary day.
+test "a quick reader adds next to nothing to the late time, however its records are spaced" (
+  chain: Chain,
+  has_heading: Bool,
+  percent: Percent,
+) {
+  var actors = copy chain.actors()[..2]
+  actors[0].count += 40
+  for edit actor in actors {
+    actor.heading = if has_heading { 1 } else { 0 }
+  }
+
+  for id in 1..4 { actors.push(Actor { inputs: [id], habit: :takes_first }) }
+  today = Rehearsal(actors)
+  now = today.ends[1] * percent / 100
+  if today.ends[1] == 0s { return }
+  stages = forecast_at(today, history_of([today]), now).stages
+  expect stages[1].outlook is :expected(cook)
+    and stages[4].outlook is :expected(last)
+    and last.late.after <= cook.late.after + today.ends[1] / 10
+}
+
+test "a start-up that was hidden behind a slow supplier is expected once it shows" (
+  tool: Tool,
+  sooner: Count,
+  percent: Percent,
+) {
+  today = day_of(tool, 3)
+  runs = history_of([day_of(Tool { ..tool, listing: max(tool.listing, sooner) }, 3)])
+  now = today.ends[0] + (today.ends[1] - today.ends[0]) * percent / 100
+  if forecast_at(today, runs, now).build is :expected(window) {
+    expect today.ends[1] - now <= window.late.after
+  }
+}
