@@ -23,6 +23,7 @@
     exit code.
 11. A stage is never run more than `retries` + 1 times, or again after it has succeeded.
 12. In a build with no `retries`, each stage runs once, and its output is relayed as it's printed.
+13. The late time leaves out no work that every earlier run did.
 
 ## Other rules
 - The spec's "required child" is the stage's shell, and not each command that it runs.
@@ -66,9 +67,10 @@
   until it ends.
 - If the latest quarter of a stage's records took over twice the time that history gave them, or
   yielded over twice as much, the late time supposes that the rest will be like them.
-- A stage's start-up time is how long its first record waited to be read, so it leaves out any part
-  that passed before that record came. On a day with no input, the late time counts it from the end
-  of the input, and the early time leaves it out. It may print as much as that run did meanwhile.
+- A stage's start-up time is how long its first record waited to be read. While today's first record
+  is waiting, the late time also allows all the time that passed before the latest run read its own.
+  On a day with no input, the late time counts the start-up from the end of the input, and the early
+  time leaves it out. It may print as much as that run did meanwhile.
 - What a stage printed between reading its last batch and the end of its input is expected as long
   after that read as it came then.
 - An earlier run is set aside if a batch takes over twice as long as it suggests plus 5 s, or if,

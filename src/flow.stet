@@ -12,13 +12,14 @@ pub data Flow {
   parcels: List<Parcel> = [],  // Still to be printed.
   ends: F64 = 0,
   held_up_by: Size? = none,  // Which of its inputs decides when it ends.
+  is_delayed: Bool = false,  // Its output, or something that it reads, is being held back.
 }
 
 pub fn Flow.total(self) -> F64 { @printed + @parcels.sum(parcel => parcel.records) }
 
 // How it looks to readers who get nothing until the stage has ended.
 pub fn Flow.held_back(self) -> Flow {
-  Flow { ..self, printed: 0, parcels: [Parcel { at: @ends, records: @total() }] }
+  Flow { ..self, printed: 0, parcels: [Parcel { at: @ends, records: @total() }], is_delayed: true }
 }
 
 // By the time `at`, `count` of the unread records will have come, the last of them from `input`.
@@ -57,7 +58,8 @@ pub fn play(model: Model, inputs: [read Flow], read: F64, printed: F64, lean: Le
 
   // A stage that never has to wait is held up by its own backlog, so its largest input is named.
   var cursor = Cursor { time: 0, held_up_by: inputs.find_max_by(input => input.total()) }
-  var parcels = List<Parcel>()
+  var parcels = List<Parcel>(), unseen = model.unseen
+  is_delayed = inputs.any(input => input.is_delayed)
   per_slice = model.to_read / F64(model.seconds.size)
 
   // Work on a record begins once all of it has come. But estimated counts have fractions, and
@@ -65,25 +67,36 @@ pub fn play(model: Model, inputs: [read Flow], read: F64, printed: F64, lean: Le
   lead = lean.pick(0.001, 1) * min(per_slice, 1)
   for slice, seconds in model.seconds {
     done = F64(slice) * per_slice
-    ready = cursor.time
+    var ready = cursor.time
     cursor.wait_for_record(arrivals, done + lead, 0)
     if slice == 0 { cursor.time += model.warmup }
-    start = cursor.time
+    if read + done == 0 {
+      ready = cursor.time
+      if edit unseen is some(work) { work.wait_for_first(until: ready, is_delayed) }
+    }
+
     cursor.time += seconds
     cursor.wait_for_record(arrivals, done + per_slice, lean.pick(0, seconds / max(per_slice, 1)))
+    if edit unseen is some(work) {
+      cursor.time += work.in_slice(slice, waited: cursor.time - seconds - ready, is_delayed)
+    }
 
     // What's been printed by one read may be the yield of the read before it.
-    soonest = if read + done > 0 { ready } else { start }
-    parcels.push(Parcel { at: lean.pick(soonest, cursor.time), records: model.printed[slice] })
+    parcels.push(Parcel { at: lean.pick(ready, cursor.time), records: model.printed[slice] })
   }
 
-  parcels.append(cursor.finish(model.last_batch))
+  var last_batch = model.last_batch
+  if model.reads_all and edit unseen is some(work) {
+    last_batch.linger = work.beyond_waiting(last_batch.linger)
+  }
+
+  parcels.append(cursor.finish(last_batch))
   if model.reads_all {
     for at, input in inputs { cursor.wait_until(input.ends, at) }
   }
 
   parcels.append(cursor.finish(model.tail))
-  Flow { printed, parcels, ends: cursor.time, held_up_by: cursor.held_up_by }
+  Flow { printed, parcels, ends: cursor.time, held_up_by: cursor.held_up_by, is_delayed }
 }
 
 // Lists the unread input in order of arrival, starting with what's waiting already.

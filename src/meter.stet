@@ -65,7 +65,12 @@ pub fn Meter.restarted(edit self, stage: Stage, now: Duration) {
 
   claim @earlier_tries == old @earlier_tries + 1
 
-  self = Meter { ..Meter(@output.separator), earlier_tries: @earlier_tries + 1 }
+  self = Meter {
+    ..Meter(@output.separator),
+    watch: Stopwatch(now),
+    earlier_tries: @earlier_tries + 1,
+  }
+
   if stage.inputs.is_empty() { @input_closed(now) }
 }
 

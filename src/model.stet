@@ -3,6 +3,7 @@ import ./lean { Lean, Stretch }
 import ./meter { Meter }
 import ./tail { Tail }
 import ./timings { Spent, Timings }
+import ./unseen { Unseen }
 
 // The input that's left is cut into equal slices, of a record each unless that would be too many.
 const max_slices = 64
@@ -21,6 +22,7 @@ pub data Model {
   seconds: List<F64>,          // What each slice takes.
   printed: List<F64>,          // What each slice yields.
   last_batch: Tail = Tail {},  // What follows the last read, without waiting for the input to end.
+  unseen: Unseen? = none,      // Only the late time has any.
   tail: Tail,
   reads_all: Bool,
   is_behind: Bool = false,  // The batch in its pipe has taken far longer than this model allows.
@@ -51,10 +53,11 @@ pub fn choose(runs: [Timings], choice: Size, today: Situation) -> Model {
   if is_stalled(relevant, today) { fail Doubt.stalled }
 
   cautious = Situation { ..today, lean: :late }
-  fitting = relevant.filter(run => not tail_like(run, cautious).is_overdue)
+  latest = relevant.last() else Timings {}
+  fitting = relevant.filter(run => not tail_like(run, latest, cautious).is_overdue)
   for skipped in 0..fitting.size {
     run = fitting[(choice + skipped) % fitting.size]
-    if not like_run(run, cautious).is_behind { return like_run(run, today) }
+    if not like_run(run, latest, cautious).is_behind { return like_run(run, latest, today) }
   }
 
   if not fitting.is_empty() or not has_sample(today.meter) { fail Doubt.overdue }
@@ -82,26 +85,28 @@ fn scale_from(run: Timings, today: Situation) -> F64 {
   if run.input.read > 0 { total_read(run, today) / F64(run.input.read) } else { 1 }
 }
 
-fn tail_like(run: Timings, today: Situation) -> Tail {
-  tail.like_run(run, scale_from(run, today), today.meter, today.now, today.lean)
+fn tail_like(run: Timings, latest: Timings, today: Situation) -> Tail {
+  unseen = latest.last_lull.seconds
+  tail.like_run(run, scale_from(run, today), today.meter, today.now, today.lean, unseen)
 }
 
 // Once the input has ended, this is part of the tail.
-fn last_batch_like(run: Timings, to_read: F64, today: Situation) -> Tail {
+fn last_batch_like(run: Timings, latest: Timings, to_read: F64, today: Situation) -> Tail {
   watch = today.meter.watch
   if watch.input_end is not none { return Tail {} }
-  spent = if to_read > 0 { 0.0 } else { watch.time_since_read(today.now) }
-  tail.last_batch(run, scale_from(run, today), spent, today.lean)
+  spent = if to_read > 0 { 0.0 } else { watch.latest_lull(today.now) }
+  tail.last_batch(run, scale_from(run, today), spent, today.lean, unseen: latest.last_lull.seconds)
 }
 
-fn like_run(run: Timings, today: Situation) -> Model {
+// Follows that run, but with the lulls of the latest one.
+fn like_run(run: Timings, latest: Timings, today: Situation) -> Model {
   mark = today.meter.watch.mark
   total = total_read(run, today)
   scale = scale_from(run, today)
   done = if total > 0 { F64(mark.read) / total } else { 1.0 }
   to_read = total - F64(mark.read)
   slices = slices_for(to_read)
-  ahead = List.filled_by(slices + 1, at => run.at(done + (1 - done) * F64(at) / F64(slices)))
+  ahead = run.ahead(done, slices)
   behind = run.at(if total > 0 { F64(today.meter.watch.recent_mark().read) / total } else { 1.0 })
   (latest_time, latest_output) = latest_stretch(today.meter, to_read, Spent {
     seconds: (ahead[0].seconds - behind.seconds) * scale,
@@ -122,12 +127,16 @@ fn like_run(run: Timings, today: Situation) -> Model {
     warmup: if mark.read == 0 and to_read > 0 { run.warmup * today.lean.margin } else { 0 },
     seconds: seconds.map(each => each * today.lean.margin),
     printed,
-    last_batch: last_batch_like(run, to_read, today),
-    tail: tail_like(run, today),
+    last_batch: last_batch_like(run, latest, to_read, today),
+    tail: tail_like(run, latest, today),
     reads_all: run.read_all,
   }
 
   model.credit_time(today, run.longest_pause)
+  if today.lean is :late and to_read > 0 {
+    model.allow_for(Unseen(latest, seconds, to_read, today.meter.watch, today.now), today.meter)
+  }
+
   if not run.hoards() { model.credit_output(today.meter) }
   model.round_output(today.lean)
   model
@@ -186,6 +195,15 @@ fn spread(usual: [F64], so_far: F64, done: F64, latest: Stretch, lean: Lean) -> 
 }
 
 fn evenly(amount: F64, slices: Size) -> List<F64> { List.filled(slices, amount / F64(slices)) }
+
+// A stage that's leaving its first record unread may need all the time that it had to start up.
+fn Model.allow_for(edit self, take unseen: Unseen, meter: Meter) {
+  if meter.watch.mark.read == 0 and meter.watch.batch_since is not none {
+    @warmup = max(@warmup, unseen.first_read)
+  }
+
+  @unseen = unseen
+}
 
 // Takes off the time that has gone into the batch in the pipe, up to that batch's share of the
 // work.

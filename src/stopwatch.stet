@@ -1,5 +1,5 @@
 // Times one stage. Every `now` is the time since the build began.
-import ./timings { Burst, Lull, Mark, Timings }
+import ./timings { Burst, Lull, Mark, Seconds, Timings }
 
 const max_points = 64
 
@@ -24,6 +24,7 @@ fn Trail.keep_if_spaced(edit self, count: Size, take point: T) {
 }
 
 pub type Stopwatch {
+  pub readonly started: Duration,
   pub readonly mark: Mark = Mark {},           // As of the last batch that the stage has read.
   pub readonly batch_since: Duration? = none,  // When the batch that's in its pipe was written.
   pub readonly read_at: Duration? = none,      // When it last emptied its pipe.
@@ -35,14 +36,23 @@ pub type Stopwatch {
   pub readonly tail_output_since: Duration? = none,
   pub readonly last_output: Duration = 0s,
   warmup: Duration = 0s,
+  first_read: Duration = 0s,
+  longest_lull: Seconds = 0,
   marks: Trail<Mark> = Trail<Mark> {},
   bursts: Trail<Burst> = Trail<Burst> {},
 }
 
-pub fn Stopwatch.new() -> Stopwatch { Stopwatch {} }
+pub fn Stopwatch.new(started: Duration = 0s) -> Stopwatch { Stopwatch { started } }
 
 pub fn Stopwatch.fed(edit self, now: Duration) {
-  if @batch_since is none { @batch_since = now }
+  if @batch_since is not none { return }
+  @end_lull(now)
+  @batch_since = now
+}
+
+fn Stopwatch.end_lull(edit self, now: Duration) {
+  @lull.seconds = @latest_lull(now)
+  @longest_lull = max(@longest_lull, @lull.seconds)
 }
 
 // The stage has emptied its pipe. `read` and `printed` are its totals so far.
@@ -52,8 +62,9 @@ pub fn Stopwatch.batch_read(edit self, read: Size, printed: Size, now: Duration)
   @longest_wait = max(@longest_wait, wait)
   var seconds = @mark.seconds
   if @mark.read == 0 { @warmup += wait } else { seconds += wait.float_seconds() }
+  if @read_at is none { @first_read = now - @started }
   if printed > @mark.printed { @batches_with_output += 1 }
-  @mark = Mark { read, seconds, printed }
+  @mark = Mark { read, seconds, printed, idle: @mark.idle + @lull.seconds }
   @marks.add(read, @mark)
   @read_at = now
   @lull = Lull {}
@@ -62,7 +73,7 @@ pub fn Stopwatch.batch_read(edit self, read: Size, printed: Size, now: Duration)
 // Only the first call counts.
 pub fn Stopwatch.input_closed(edit self, read: Size, printed: Size, now: Duration) {
   if @input_end is not none { return }
-  @lull.seconds = @time_since_read(now)
+  @end_lull(now)
   @mark = Mark { ..@mark, read, printed }
   @input_end = now
 }
@@ -84,7 +95,7 @@ pub fn Stopwatch.printed(edit self, printed: Size, now: Duration) {
 
 fn Stopwatch.printed_in_lull(edit self, printed: Size, now: Duration) {
   if @batch_since is not none or @read_at is none { return }
-  after = @time_since_read(now)
+  after = @latest_lull(now)
   @lull = Lull {
     printed: printed - @mark.printed,
     first_output: if @lull.printed == 0 { after } else { @lull.first_output },
@@ -92,7 +103,9 @@ fn Stopwatch.printed_in_lull(edit self, printed: Size, now: Duration) {
   }
 }
 
-pub fn Stopwatch.time_since_read(self, now: Duration) -> F64 {
+// How long the pipe has stood empty since the last read, while more input could come.
+pub fn Stopwatch.latest_lull(self, now: Duration) -> F64 {
+  if @batch_since is not none or @input_end is not none { return @lull.seconds }
   (now - (@read_at else now)).float_seconds()
 }
 
@@ -117,9 +130,11 @@ pub fn Stopwatch.timings(take self, read: Size, printed: Size, now: Duration) ->
   // allow(slow-guard): the lists are short, and this runs once for each stage.
   Timings {
     warmup: @warmup.float_seconds(),
+    first_read: @first_read.float_seconds(),
     marks: @marks.points.map(point => point.1),
     input: @mark,
     last_lull: if @lull.last_output > prompt { @lull } else { Lull { seconds: @lull.seconds } },
+    longest_lull: @longest_lull,
     read_all,
     longest_pause: @longest_pause.float_seconds(),
     silence: (first - input_end).float_seconds(),

@@ -1,4 +1,4 @@
-test "time spent waiting for another stage isn't counted as work" {
+test "time spent waiting for another stage is kept apart from work" {
   var watch = Stopwatch()
   watch.fed(10s)
   watch.batch_read(1, 0, 13s)
@@ -11,12 +11,14 @@ test "time spent waiting for another stage isn't counted as work" {
   watch.printed(2, 207s)
   watch.printed(8, 209s)
 
-  last = Mark { read: 3, seconds: 5, printed: 1 }
+  last = Mark { read: 3, seconds: 5, printed: 1, idle: 87 }
   expect watch.timings(3, 8, 210s) == Timings {
     warmup: 3,
+    first_read: 13,
     marks: [Mark { read: 1 }, last],
     input: last,
     last_lull: Lull { seconds: 95 },
+    longest_lull: 95,
     longest_pause: 4,
     silence: 7,
     printing: 2,

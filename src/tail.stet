@@ -43,8 +43,9 @@ pub fn plain(
 }
 
 // What's left of the work on the stage's last batch, which that run did before its input ended.
-// `spent` seconds have gone into it. `scale` is today's input over that of the earlier run.
-pub fn last_batch(run: Timings, scale: F64, spent: F64, lean: Lean) -> Tail {
+// `spent` seconds have gone into it. `scale` is today's input over that of the earlier run, and
+// `unseen` is the longest that the work may take without showing.
+pub fn last_batch(run: Timings, scale: F64, spent: F64, lean: Lean, unseen: F64) -> Tail {
   if scale == 0 { return Tail {} }
 
   lull = run.last_lull
@@ -53,12 +54,9 @@ pub fn last_batch(run: Timings, scale: F64, spent: F64, lean: Lean) -> Tail {
   silence = max(lull.first_output * stretch - spent, 0)
   printing = max(lull.last_output * stretch - spent, 0) - silence
 
-  // It was at work until its last output, or until it exited if it didn't wait for its input's end.
-  linger = if run.read_all {
-    0.0
-  } else {
-    max(lull.seconds * stretch - spent - silence - printing, 0)
-  }
+  // If it exited without waiting for more input, it was at work for the whole lull.
+  busy = if run.read_all { lean.pick(0, unseen) } else { lull.seconds * stretch }
+  linger = max(busy - spent - silence - printing, 0)
 
   // A hoarder's records are all counted in its tail. Those that are long overdue may never come.
   usual = if run.hoards() { 0.0 } else { F64(lull.printed) * growth }
@@ -70,13 +68,20 @@ pub fn last_batch(run: Timings, scale: F64, spent: F64, lean: Lean) -> Tail {
 pub fn Tail.seconds(self) -> F64 { @silence + @printing + @linger }
 
 // What's left of the work that follows the end of the input, if it goes as that run's did.
-pub fn like_run(run: Timings, scale: F64, meter: Meter, now: Duration, lean: Lean) -> Tail {
+pub fn like_run(
+  run: Timings,
+  scale: F64,
+  meter: Meter,
+  now: Duration,
+  lean: Lean,
+  unseen: F64 = 0,
+) -> Tail {
   // If the input has ended sooner than it did then, the tail begins with the last batch.
   lull = meter.watch.lull
   unfinished = if meter.watch.input_end is none {
     Tail {}
   } else {
-    last_batch(run, scale, lull.seconds, lean)
+    last_batch(run, scale, lull.seconds, lean, unseen)
   }
 
   // With no input today, it begins with the start-up, unless the stage exits at once. Any of that

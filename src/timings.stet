@@ -4,8 +4,8 @@
 pub type Seconds = F64 where 0 <= it <= 1e12
 
 // A point in the reading: after this many records, this much time had been spent, and this many
-// records had been printed. The time leaves out the warm-up, and any waiting for other stages.
-pub data Mark { read: Size = 0, seconds: Seconds = 0, printed: Size = 0 }
+// records had been printed. The time leaves out the warm-up, and the lulls, which are in `idle`.
+pub data Mark { read: Size = 0, seconds: Seconds = 0, printed: Size = 0, idle: Seconds = 0 }
 
 // A point in the tail: this many of its records had come, this long after its first output.
 pub data Burst { printed: Size, seconds: Seconds }
@@ -20,10 +20,12 @@ pub data Lull {
 } where first_output <= last_output
 
 pub data Timings {
-  warmup: Seconds = 0,         // How long the first record waited to be read.
-  marks: List<Mark> = [],      // In order. Real work is uneven, so one average wouldn't do.
-  input: Mark = Mark {},       // The mark at the end of the input.
-  last_lull: Lull = Lull {},   // The one that led up to that mark.
+  warmup: Seconds = 0,        // How long the first record waited to be read.
+  first_read: Seconds = 0,    // How long after the stage's start it was read.
+  marks: List<Mark> = [],     // In order. Real work is uneven, so one average wouldn't do.
+  input: Mark = Mark {},      // The mark at the end of the input.
+  last_lull: Lull = Lull {},  // The one that led up to that mark.
+  longest_lull: Seconds = 0,
   read_all: Bool = true,       // False if it exited before its input ended.
   longest_pause: Seconds = 0,  // The longest that it left input unread and printed nothing.
   silence: Seconds = 0,        // The tail, up to its first output.
@@ -40,9 +42,8 @@ pub data Timings {
 fn is_rising(marks: [Mark], last: Mark) -> Bool {
   for at, mark in marks {
     next = marks.get(at + 1) else last
-    if mark.read > next.read or mark.seconds > next.seconds or mark.printed > next.printed {
-      return false
-    }
+    if mark.read > next.read or mark.printed > next.printed { return false }
+    if mark.seconds > next.seconds or mark.idle > next.idle { return false }
   }
 
   true
@@ -51,7 +52,7 @@ fn is_rising(marks: [Mark], last: Mark) -> Bool {
 // Whether it printed most of its records only once its input had ended.
 pub fn Timings.hoards(self) -> Bool { @input.printed * 2 < @records_out }
 
-pub data Spent { seconds: F64, printed: F64 }
+pub data Spent { seconds: F64, printed: F64, idle: F64 = 0 }
 
 // Where the run stood when it had just read this share of its input.
 pub fn Timings.at(self, share: F64) -> Spent {
@@ -64,7 +65,13 @@ pub fn Timings.at(self, share: F64) -> Spent {
   Spent {
     seconds: from.seconds + (to.seconds - from.seconds) * part,
     printed: F64(from.printed) + F64(to.printed - from.printed) * part,
+    idle: from.idle + (to.idle - from.idle) * part,
   }
+}
+
+// Where it stood at the share `done`, and after each of that many equal slices of the rest.
+pub fn Timings.ahead(self, done: F64, slices: Size) -> List<Spent> {
+  List.filled_by(slices + 1, at => @at(1 - (1 - done) * F64(slices - at) / F64(slices)))
 }
 
 // How far into the tail's printing more than this share of its records had come.
