@@ -185,3 +185,36 @@ test "a day that repeats one earlier run is forecast, whatever the other runs we
     }
   }
 }
+
+// A stage with no inputs, which has printed each of these at its time.
+fn after_printing(pieces: [(Duration, Text)]) -> Meter {
+  var meter = Meter('\n')
+  meter.input_closed(0s)
+  for (at, piece) in pieces { meter.printed(piece, at) }
+  meter
+}
+
+fn run_of(take meter: Meter, end: Duration) -> Timings {
+  meter.ended(:exited(0), end)
+  meter.timings() else panic("it succeeded")
+}
+
+// `piece` twice a second, from `start` on.
+fn trickle(piece: Str, count: Size, start: Duration = 0s) -> List<(Duration, Text)> {
+  List.filled_by(count, at => (start + 500ms * at, copy piece))
+}
+
+test "progress dots don't keep a stage from being overdue" {
+  usual = run_of(after_printing(trickle(".", 8) + [(4s, "ok\n")]), end: 4s)
+  _ = model_of([usual], after_printing(trickle(".", 8)), 0, 3.9s, :late)
+  dots = each(15, 120)
+  today = after_printing(trickle(".", dots))
+  expect model_of([usual], today, 0, 500ms * dots, :late) fails Doubt.overdue
+}
+
+test "nor does a trickle of whole records" {
+  usual = run_of(after_printing([(0s, "a\n".repeat(2000))]), end: 2s)
+  records = each(8, 90)
+  today = after_printing(trickle("a\n", records))
+  expect model_of([usual], today, 0, 500ms * records, :late) fails Doubt.overdue
+}
