@@ -218,3 +218,54 @@ test "nor does a trickle of whole records" {
   today = after_printing(trickle("a\n", records))
   expect model_of([usual], today, 0, 500ms * records, :late) fails Doubt.overdue
 }
+
+type Brief = Int where 0 <= it <= 20
+
+// A stage usually takes `seconds` over 2,000 records, and then lingers. Today it slows to a trickle
+// after `share` hundredths of the first 1,800, which goes on for `more` steps once it's overdue.
+data Slowdown { seconds: Brief, lingers: Count, share: Count, more: Count }
+
+fn Slowdown.pace(self) -> Duration { 1s * @seconds / 2000 }
+
+fn Slowdown.quick(self) -> Size { @share * 18 }
+
+fn Slowdown.slow(self) -> Size {
+  plainly_overdue = 1.5s * @seconds + 4s
+  (plainly_overdue - @pace() * @quick()) / 500ms + @more
+}
+
+// The stage is unknown, or its late time is at least `seconds`.
+fn expect_no_sooner(usual: Timings, today: Meter, total_in: F64, now: Duration, seconds: F64) {
+  model = model_of([usual], today, total_in, now, :late) catch _ { return }
+  expect model.seconds.sum() + model.tail.seconds() >= seconds
+}
+
+test "an overdue stage that prints a trickle is unknown, or is expected to go on at that pace" (
+  day: Slowdown,
+  has_dots: Bool,
+) {
+  pieces: List<(Duration, Text)> = List.filled_by(2000, at => (day.pace() * at, "a\n"))
+  usual = run_of(after_printing(pieces), end: 1s * (day.seconds + day.lingers))
+  start = day.pace() * day.quick()
+  slow = trickle(if has_dots { "." } else { "a\n" }, day.slow(), start)
+  today = after_printing(pieces[..day.quick()] + slow)
+  left = if has_dots { F64.infinity() } else { F64(2000 - day.quick() - day.slow()) / 2 }
+  expect_no_sooner(usual, today, 0, start + 500ms * day.slow(), left)
+}
+
+test "so is one that reads a trickle" (day: Slowdown) {
+  var usual = after_reading(1999, day.pace(), 1)
+  usual.batch_read(1s * day.seconds)
+  usual.input_closed(1s * day.seconds)
+
+  var today = after_reading(day.quick(), day.pace(), 1), now = day.pace() * day.quick()
+  for _ in 0..day.slow() {
+    now += 500ms
+    today.printed("b\n", now)
+    today.batch_read(now)
+    today.fed("a\n", now)
+  }
+
+  left = F64(2000 - day.quick() - day.slow()) / 2
+  expect_no_sooner(run_of(usual, end: 1s * day.seconds), today, 2000, now, left)
+}
