@@ -76,6 +76,10 @@
 - An earlier run is set aside if a batch takes over twice as long as it suggests plus 5 s, or if,
   once the input has ended, the stage's time or output goes about 15% beyond it. With no run left,
   the forecast becomes unknown, unless the stage is just finishing its last record or two.
+- But a stage that's still printing whole records, and has printed 5% of them, is forecast from its
+  rate. Progress dots don't count. Once a stage has outlasted its usual time for printing or for
+  reading, the late time supposes that the rest will be no faster than the last tenth or so of that
+  time, or the last second or two.
 - `--by 14:00` means today, even if 14:00 has passed. A date alone means the start of that day.
 - A run starts when it takes over its status file, after all that could refuse it. That decides
   which run started last, whatever the clocks say. The earlier one quietly stops publishing.

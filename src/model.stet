@@ -114,7 +114,9 @@ fn like_run(run: Timings, latest: Timings, today: Situation) -> Model {
   })
 
   usual_time = ahead.map(point => point.seconds * scale)
-  seconds = spread(usual_time, mark.seconds, done, latest_time, today.lean)
+  var seconds = spread(usual_time, mark.seconds, done, latest_time, today.lean)
+  at_least = to_read * overdue_pace(usual_time[slices], today)
+  if at_least > seconds.sum() { seconds = evenly(at_least, slices) }
   printed = if run.hoards() {
     evenly(0, slices)
   } else {
@@ -140,6 +142,14 @@ fn like_run(run: Timings, latest: Timings, today: Situation) -> Model {
   if not run.hoards() { model.credit_output(today.meter) }
   model.round_output(today.lean)
   model
+}
+
+// Once the reading has outlasted its `usual` time, the cautious view is that the rest of the
+// records will go no faster than the latest ones did.
+fn overdue_pace(usual: F64, today: Situation) -> F64 {
+  watch = today.meter.watch
+  if watch.mark.seconds <= usual * Lean.late.margin + tail.slack { return 0 }
+  today.lean.pick(0, watch.reading_pace.seconds_each() else 0)
 }
 
 fn like_today(today: Situation) -> Model {

@@ -1,4 +1,5 @@
 // Times one stage. Every `now` is the time since the build began.
+import ./pace { Pace }
 import ./timings { Burst, Lull, Mark, Seconds, Timings }
 
 const max_points = 64
@@ -35,6 +36,8 @@ pub type Stopwatch {
   pub readonly input_end: Duration? = none,
   pub readonly tail_output_since: Duration? = none,
   pub readonly last_output: Duration = 0s,
+  pub readonly reading_pace: Pace = Pace(),
+  pub readonly tail_pace: Pace = Pace(),
   warmup: Duration = 0s,
   first_read: Duration = 0s,
   longest_lull: Seconds = 0,
@@ -66,6 +69,7 @@ pub fn Stopwatch.batch_read(edit self, read: Size, printed: Size, now: Duration)
   if printed > @mark.printed { @batches_with_output += 1 }
   @mark = Mark { read, seconds, printed, idle: @mark.idle + @lull.seconds }
   @marks.add(read, @mark)
+  @reading_pace.add(read, seconds)
   @read_at = now
   @lull = Lull {}
 }
@@ -90,7 +94,9 @@ pub fn Stopwatch.printed(edit self, printed: Size, now: Duration) {
   since = @tail_output_since else now
   @tail_output_since = since
   in_tail = printed - @mark.printed
-  @bursts.add(in_tail, Burst { printed: in_tail, seconds: (now - since).float_seconds() })
+  seconds = (now - since).float_seconds()
+  @bursts.add(in_tail, Burst { printed: in_tail, seconds })
+  @tail_pace.add(in_tail, seconds)
 }
 
 fn Stopwatch.printed_in_lull(edit self, printed: Size, now: Duration) {

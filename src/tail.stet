@@ -5,7 +5,7 @@ import ./meter { Meter }
 import ./timings { Timings }
 
 // Seconds by which a stage may overrun without its history being doubted.
-const slack = 1.0
+pub const slack = 1.0
 
 // The records that are left are cut into this many equal parts.
 const parts = 64
@@ -125,7 +125,11 @@ pub fn like_run(
   spent = (meter.watch.last_output - since).float_seconds()
   quiet = (now - meter.watch.last_output).float_seconds()
   in_tail = printed - F64(meter.watch.mark.printed)
-  span = printing_left(usual_printing, spent, in_tail, records, lean)
+
+  // Once the usual time has passed, only a rate says how long is left, and a trickle shows none.
+  latest_pace = meter.watch.tail_pace.seconds_each()
+  has_no_rate = latest_pace is none or not is_telling(in_tail, records)
+  span = printing_left(usual_printing, spent, in_tail, records, latest_pace else 0, lean)
   printing = span - quiet
   done = if records > 0 { in_tail / (in_tail + records) } else { 1.0 }
   Tail {
@@ -133,15 +137,30 @@ pub fn like_run(
     linger: max(linger + min(printing, 0), 0),
     records,
     offsets: spacing(run, done, lean).map(share => max(share * span - quiet, 0)),
-    is_overdue: has_too_many or printing + linger < -slack,
+    is_overdue: has_too_many
+      or printing + linger < -slack
+      or has_no_rate and spent > usual_printing + slack,
   }
 }
 
+fn is_telling(printed: F64, to_print: F64) -> Bool {
+  printed > (printed + to_print) * telling_share
+}
+
 // Output often comes in bursts, so today's rate replaces the usual time only once that has passed.
-fn printing_left(usual: F64, spent: F64, printed: F64, to_print: F64, lean: Lean) -> F64 {
-  if printed <= (printed + to_print) * telling_share { return max(usual - spent, 0) }
+// The cautious reading is then that the rest will come no faster than the latest records did.
+fn printing_left(
+  usual: F64,
+  spent: F64,
+  printed: F64,
+  to_print: F64,
+  latest_pace: F64,
+  lean: Lean,
+) -> F64 {
+  if not is_telling(printed, to_print) { return max(usual - spent, 0) }
   at_todays_rate = spent * to_print / printed * lean.margin
-  if spent > usual { at_todays_rate } else { lean.pick(at_todays_rate, usual - spent) }
+  if spent <= usual { return lean.pick(at_todays_rate, usual - spent) }
+  lean.pick(at_todays_rate, max(at_todays_rate, to_print * latest_pace * lean.margin))
 }
 
 // For each part of the records after the share `done`, returns the share of the printing time that
