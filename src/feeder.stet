@@ -5,7 +5,7 @@ import tasks
 import ./board { Board }
 import ./holder { Holder }
 import ./merge { Merge }
-import ./pacing
+import ./pacing { Pacer }
 import ./plan { Plan }
 import ./records
 import ./spool { Spool }
@@ -60,7 +60,7 @@ pub fn feed(plan: Plan, id: Size, spools: [Spool], pipe: Pipe) {
 
   inputs = plan.stages[id].inputs
   separator = plan.separator.byte
-  var merge = Merge(inputs.size, separator), limit: Size = 1, sent = 0
+  var merge = Merge(inputs.size, separator), pacer = Pacer()
   loop {
     _ = board.output_changed.wait_until(() => merge.next(Board.supplies(id)) is not :wait)
     if not tasks.yield_now() { return }
@@ -68,12 +68,10 @@ pub fn feed(plan: Plan, id: Size, spools: [Spool], pipe: Pipe) {
       :wait => {}
       :send(piece) => {
         chunk = spools[inputs[piece.stream]].read_chunk(piece.start, piece.end)
-        batch = records.first_records(chunk, separator, limit)
+        batch = records.first_records(chunk, separator, pacer.limit)
         wait = send(pipe, id, batch) else return
         merge.advance(piece, batch)
-        count = batch.count(byte => byte == separator)
-        sent += count
-        limit = pacing.next_limit(limit, count, wait, sent)
+        pacer.batch_read(batch.count(byte => byte == separator), wait)
       }
       :finish => {
         Board.input_closed(id)

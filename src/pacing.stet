@@ -6,9 +6,24 @@
 // leave the stage waiting for the feeder more often.
 const target = 200ms
 
+pub type Pacer {
+  pub readonly limit: Size = 1,  // The most records to send next.
+  sent: Size = 0,
+}
+  // The feeder never stops sending.
+  claim @limit >= 1
+
+pub fn Pacer.new() -> Pacer { Pacer {} }
+
+// A batch of `records` has taken `wait` to be read.
+pub fn Pacer.batch_read(edit self, records: Size, wait: Duration) {
+  @sent += records
+  @limit = next_limit(@limit, records, wait, @sent)
+}
+
 // Returns the most records to send next, after a batch of `records` took `wait` to be read. `sent`
 // counts all that the stage has had.
-pub fn next_limit(limit: Size, records: Size, wait: Duration, sent: Size) -> Size {
+fn next_limit(limit: Size, records: Size, wait: Duration, sent: Size) -> Size {
   // The feeder never stops sending.
   claim if limit >= 1 { result >= 1 }
 

@@ -19,4 +19,11 @@ def test_two_hundred_records_take_a_few_reads():
     assert len(read("reads")) <= 50, len(read("reads"))
 
 
+def test_so_do_records_from_many_stages():
+    cooks = [stage(f"cook{n}", f"echo {n}") for n in range(100)]
+    run([*cooks, stage("upload", UPLOAD, *(cook["name"] for cook in cooks), output="sent")])
+    assert sorted(map(int, read("sent").split())) == list(range(100))
+    assert len(read("reads")) <= 50, len(read("reads"))
+
+
 run_cases(globals())
