@@ -61,6 +61,7 @@ pub fn feed(plan: Plan, id: Size, spools: [Spool], pipe: Pipe) {
   inputs = plan.stages[id].inputs
   separator = plan.separator.byte
   var merge = Merge(inputs.size, separator), pacer = Pacer()
+  var unread: Size = 0, start = Clock.monotonic()  // The records in the pipe, and since when.
   loop {
     _ = board.output_changed.wait_until(() => merge.next(Board.supplies(id)) is not :wait)
     if not tasks.yield_now() { return }
@@ -68,10 +69,22 @@ pub fn feed(plan: Plan, id: Size, spools: [Spool], pipe: Pipe) {
       :wait => {}
       :send(piece) => {
         chunk = spools[inputs[piece.stream]].read_chunk(piece.start, piece.end)
-        batch = records.first_records(chunk, separator, pacer.limit)
-        wait = send(pipe, id, batch) else return
+        batch = records.first_records(chunk, separator, pacer.limit - unread)
+        if unread == 0 { start = Clock.monotonic() }
+        if not write(pipe, id, batch) { return }
         merge.advance(piece, batch)
-        pacer.batch_read(batch.count(byte => byte == separator), wait)
+        unread += batch.count(byte => byte == separator)
+
+        // A whole chunk is more than the pipe holds, so writing it has already waited for the
+        // stage. Otherwise, other streams may have records to make up the limit.
+        if batch.size < spool.chunk_bytes {
+          if unread < pacer.limit and merge.next(Board.supplies(id)) is :send(_) { continue }
+          if not wait_until_read(pipe, start) { return }
+        }
+
+        Board.batch_read(id)
+        supplied = Board.supplies(id).sum(supply => supply.records())
+        pacer.batch_read(replace(edit unread, 0), Clock.monotonic() - start, supplied)
       }
       :finish => {
         Board.input_closed(id)
@@ -87,18 +100,13 @@ pub fn feed(plan: Plan, id: Size, spools: [Spool], pipe: Pipe) {
   }
 }
 
-// Returns how long the stage took to read the batch, or none if the task is canceled first.
-fn send(pipe: Pipe, id: Size, batch: [u8]) -> Duration? {
-  start = Clock.monotonic()
-  if not write(pipe, id, batch) { return none }
-
-  // A whole chunk is more than the pipe holds, so writing it has already waited for the stage.
-  while batch.size < spool.chunk_bytes and Net.peek(pipe.reading_end) is :has_input {
-    if tasks.sleep(pacing.pause_after(Clock.monotonic() - start)) is not :woke { return none }
+// The pipe has had something in it since `start`. Returns false if the task is canceled first.
+fn wait_until_read(pipe: Pipe, start: MonotonicTime) -> Bool {
+  while Net.peek(pipe.reading_end) is :has_input {
+    if tasks.sleep(pacing.pause_after(Clock.monotonic() - start)) is not :woke { return false }
   }
 
-  Board.batch_read(id)
-  Clock.monotonic() - start
+  true
 }
 
 // Meters each part as the pipe accepts it. Returns false if the task is canceled first.

@@ -19,12 +19,13 @@ fn Reader.varied(self, cost: Duration, edit rng: random.Rng) -> Duration {
 // Feeds it records that are all waiting from the start.
 fn Reader.feed(self, edit pacer: Pacer, count: Size, seed: u64 = 0) -> Fed {
   var rng = random.new(seed), fed = Fed { batches: [], took: 0s }, in_hand = 0s, left = count
+  supplied = pacer.sent + count
   while left > 0 {
     batch = min(pacer.limit, left)
     var work = @varied(@per_read, edit rng)
     for _ in 0..batch { work += @varied(@per_record, edit rng) }
     last = if @gulps { work } else { work / batch }
-    pacer.batch_read(batch, wait: replace(edit in_hand, last) + work - last)
+    pacer.batch_read(batch, wait: replace(edit in_hand, last) + work - last, supplied)
     fed.batches.push(batch)
     fed.took += work
     left -= batch
@@ -81,4 +82,11 @@ test "a slow stage that pays by the record is never given more than two" (
   reader = Reader { per_record: 150ms + 1ms * cost, gulps }
   batches = reader.fed(count / 10 + 1).batches
   expect batches.all(batch => batch <= 2) and batches.last() == 1
+}
+
+test "batches shrink again once the records are slow, even if the input has run short" {
+  var pacer = Pacer()
+  _ = Reader { per_read: 150ms }.feed(edit pacer, 5000)
+  pacer.batch_read(100, wait: 100s, supplied: 5100)
+  expect pacer.limit == 1
 }
