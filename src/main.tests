@@ -1015,3 +1015,28 @@ test "work that's done while a supplier lingers is expected, whether or not its 
     expect not log.contains("in time") and not log.contains("unknown")
   })
 }
+
+test "whatever the order, stages that are being stopped lose no message and add no record" {
+  with_build(build_file(["a", "b", "sign"].map(name => plan.Stage { name, command: name })), () => {
+    steps: List<exec.ScriptStep> = [
+      :stderr("stop"),
+      :sleep(3s),
+      :stdout("x\n"),
+      :stderr("ped\nbye"),
+    ]
+    for name in ["a", "b"] {
+      Exec.register("/bin/sh", Script { steps, ignores_signals: true }, [name])
+    }
+
+    script("sign", [:sleep(1s)], code: 3)
+    result = simulate(only: [], () => run_command("build.json"))
+    expect result.stderr.lines().sorted() == ["a: bye", "a: stopped", "b: bye", "b: stopped"]
+    expect result.exit_code == 1 and result.stdout.ends_with("""
+      a       -    0        -  stopped
+      b       -    0        -  stopped
+      sign    -    0        -  failed with exit code 3
+      The build FAILED.
+
+      """)
+  })
+}
