@@ -24,6 +24,7 @@
 11. A stage is never run more than `retries` + 1 times, or again after it has succeeded.
 12. In a build with no `retries`, each stage runs once, and its output is relayed as it's printed.
 13. The late time leaves out no work that every earlier run did.
+14. A stage that's being stopped gets its 5 s, whatever it prints.
 
 ## Other rules
 - The spec's "required child" is the stage's shell, and not each command that it runs.
@@ -51,7 +52,7 @@
 - `retries` has to be written as a plain integer, so `2.0`, `"2"` and `null` are refused.
 - A stage has no terminal, so opening /dev/tty fails at once, as when it asks for a password. Its
   shell decides whether that fails the stage.
-- A stage's standard error is passed on by lines, after its name.
+- A stage's standard error is passed on by lines, after its name, until the stage has ended.
 - The build is shown as ready while optional stages still run, and the program waits for them.
 - An output's folders are made as needed, and a link can't lead it out of the current folder.
   Its own name can't be a link. Either mistake fails the stage when it comes to be saved.

@@ -6,16 +6,20 @@ import net { Net }
 import system { Env }
 import tasks
 import unicode
-import unix { Terminal }
+import unix { Stderr, Terminal }
 import ./board { Board }
 
 const redraw_interval = 250ms
 const turn_ended = tasks.Notify.new()
 
-pub shared port Screen = Drawing { replace_height, take_turn, end_turn }
+pub shared port Screen = Drawing { replace_height, take_turn, end_turn, errors, keep_errors }
 
 // `height` is how many lines of the terminal, just above the cursor, hold the table.
-pub data Drawing { height: Size = 0, is_in_use: Bool = false }
+pub data Drawing { height: Size = 0, is_in_use: Bool = false, error_stream: net.ConnId? = none }
+
+fn Drawing.errors(self) -> net.ConnId? { @error_stream }
+
+fn Drawing.keep_errors(edit self, errors: net.ConnId) { @error_stream = errors }
 
 fn Drawing.replace_height(edit self, height: Size) -> Size { replace(edit @height, height) }
 
@@ -74,13 +78,34 @@ pub fn show_message(message: Str) {
   })
 }
 
-// Like `show_message`, but only this task waits for the reader. Each call uses up a descriptor.
+// Like `show_message`, but only this task waits for the reader.
 pub fn show_without_blocking(message: Str) {
-  :ok(errors) = Exec.standard_stream(:error) else return show_message(message)
+  errors = error_stream() else return show_message(message)
+  var printed = Captured {}
+  with Stderr = edit printed { io.print_error(message) }
   in_turn(() => {
     erase()
-    _ = Net.write(errors, "{message}\n")
+    _ = Net.write(errors, printed.bytes)
   })
+}
+
+// It's opened just once, since each time uses up a descriptor.
+fn error_stream() -> net.ConnId? {
+  if Screen.errors() is none and Exec.standard_stream(:error) is :ok(errors) {
+    Screen.keep_errors(errors)
+  }
+
+  Screen.errors()
+}
+
+// Collects what a print would write, so that it's escaped in the same way.
+type Captured { bytes: List<u8> = [] }
+
+Captured is Stderr {
+  fn write(edit self, bytes: [u8]) -> Stderr.write {
+    @bytes.extend(bytes)
+    :done
+  }
 }
 
 pub fn erase() { replace_table([]) }

@@ -141,7 +141,7 @@ fn run_try(plan: Plan, id: Size, spools: [Spool], notice: Text?) -> Ending {
   }
 
   claim before Board.must_stop(which) { which == id }
-  claim before relay(_, _, _, _, _, from, _) {
+  claim before relay(_, _, _, _, _, from, _, _) {
     any start returned launched { identical(from, launched.output) }
   }
 
@@ -154,16 +154,17 @@ fn run_try(plan: Plan, id: Size, spools: [Spool], notice: Text?) -> Ending {
 
   // This is behind the stages that have yet to start, so relaying can't delay them.
   wait_for_turn()
+  var message = List<u8>()
   is_relayed = tasks.cancel_when(
-    () => relay(plan, id, spools, pipe, child, output, errors),
+    () => relay(plan, id, spools, pipe, child, output, errors, edit message),
     () => { _ = board.stage_ended.wait_until(() => Board.must_stop(id)) },
   ) catch e {
-    _ = exec.stop(child, :term, grace)
+    stop(stage, child, output, errors, message)
     fail e
   }
 
   if not is_relayed {
-    _ = exec.stop(child, :term, grace)
+    stop(stage, child, output, errors, message)
     return :stopped
   }
 
@@ -216,6 +217,7 @@ fn start(stage: Stage, pipe: Pipe) -> Launched {
 }
 
 // Returns true once the child has exited and all of its output is read, or false if it's canceled.
+// `message` is then the start of a line of its standard error, which has yet to be shown.
 fn relay(
   plan: Plan,
   id: Size,
@@ -224,6 +226,7 @@ fn relay(
   child: exec.Child,
   output: net.Conn,
   errors: net.Conn,
+  edit message: List<u8>,
 ) -> Bool {
   claim before read_output(which, from, into, is_kept) {
     which == id
@@ -238,7 +241,12 @@ fn relay(
 
   claim if succeeds and result { read_output returned true }
 
-  (has_exited, is_read, _, _) = tasks.all(
+  (_, has_exited, is_read, _) = tasks.all(
+    () => show_errors(
+      errors,
+      edit message,
+      lines => display.show_message(named(plan.stages[id], lines)),
+    ),
     () => {
       // A stage may exit before it has read everything, as head does.
       tasks.cancel_when(
@@ -248,11 +256,51 @@ fn relay(
       Exec.wait_without_reaping(child) is :exited
     },
     () => read_output(id, output, spools[id], plan.keeps_output(id)),
-    () => show_errors(plan.stages[id], errors),
     () => session.hang_up(child),
   )
 
   has_exited and is_read
+}
+
+// Gives the child its time to exit, even in a canceled task. A cleanup would hang if its pipes were
+// left to fill, so its messages are still passed on, and its output is dropped.
+fn stop(
+  stage: Stage,
+  child: exec.Child,
+  output: net.Conn,
+  errors: net.Conn,
+  take message: List<u8>,
+) {
+  tasks.uncanceled(forever, () => {
+    tasks.cancel_when(
+      () => {
+        _ = tasks.all(
+          () => show_last_errors(stage, errors, edit message),
+          () => drop_output(output),
+        )
+      },
+      () => { _ = exec.stop(child, :term, grace) },
+    )
+
+    // The pipe ends with what's in it now, unless it's held by a process that couldn't be killed.
+    tasks.limit_waits(1s, () => show_last_errors(stage, errors, edit message))
+    if not message.is_empty() { display.show_without_blocking(named(stage, message)) }
+  })
+}
+
+// If nobody reads these, the other stages still have to be stopped, and this one killed in time.
+fn show_last_errors(stage: Stage, errors: net.Conn, edit line: List<u8>) {
+  show_errors(errors, edit line, lines => {
+    display.show_without_blocking(named(stage, lines))
+    _ = tasks.sleep(0s)  // Or a flood would keep the others from their turns.
+  })
+}
+
+fn drop_output(output: net.Conn) {
+  var bytes = List<u8>()
+  while Net.read(output, edit bytes, spool.chunk_bytes) is :ok(_) and tasks.yield_now() {
+    bytes.clear()
+  }
 }
 
 // Returns true at the end of the child's output, or false if the task is canceled first.
@@ -297,21 +345,27 @@ spec fn was_just_read(bytes: [u8]) -> Bool {
 spec fn good_reads() -> Int { Net.read.calls.count(call => call.result is some(:ok(_))) }
 
 // Passes on the child's standard error a line at a time, so that it doesn't run through the table.
-fn show_errors(stage: Stage, errors: net.Conn) {
-  var line = List<u8>()
-  while Net.read(errors, edit line, spool.chunk_bytes) is :ok(_) {
+// If the task is canceled, `line` keeps what has come of the next one.
+fn show_errors(errors: net.Conn, edit line: List<u8>, show: fn([u8])) {
+  loop {
+    match Net.read(errors, edit line, spool.chunk_bytes) {
+      :ok(_) => {}
+      :closed | :malformed => break
+      :canceled | :timed_out => return
+    }
+
     if line.find_last('\n') is some(at) {
       rest = line.split_off(at + 1)
-      show_lines(stage, replace(edit line, rest))
+      show(replace(edit line, rest))
     } else if line.size >= spool.chunk_bytes {
-      show_lines(stage, replace(edit line, []))
+      show(replace(edit line, []))
     }
   }
 
-  if not line.is_empty() { show_lines(stage, line) }
+  if not line.is_empty() { show(replace(edit line, [])) }
 }
 
-fn show_lines(stage: Stage, bytes: [u8]) {
-  text = bytes.utf8_lossy()
-  display.show_message(text.lines().map(line => "{stage.name}: {line}").join("\n"))
+fn named(stage: Stage, lines: [u8]) -> Text {
+  text = lines.utf8_lossy()
+  text.lines().map(line => "{stage.name}: {line}").join("\n")
 }
