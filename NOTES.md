@@ -1,11 +1,7 @@
 # Notes
 
 ## Open questions
-- **What should a stage's readers get from a try that prints, fails and is retried?** Here, nothing.
-  Records can't be taken back, so passing them on would repeat or splice them (rule 3). The price is
-  that a stage with `retries` doesn't overlap with its readers: they wait until a try has succeeded,
-  or the last one has begun. The other choice is to relay at once, and never retry a stage that has
-  printed.
+None.
 
 ## Rules that must always hold
 1. The build is never shown as ready until every required stage has exited successfully.
@@ -25,6 +21,8 @@
 12. In a build with no `retries`, each stage runs once, and its output is relayed as it's printed.
 13. The late time leaves out no work that every earlier run did.
 14. A stage that's being stopped gets its 5 s, whatever it prints.
+15. A stage's readers get nothing from a try that fails and is retried. So they wait until a try has
+    succeeded, or the last one has begun.
 
 ## Other rules
 - The spec's "required child" is the stage's shell, and not each command that it runs.
