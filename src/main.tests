@@ -1040,3 +1040,25 @@ test "whatever the order, stages that are being stopped lose no message and add 
       """)
   })
 }
+
+// A script takes its input as it comes, and queues it, as `cat | slowtool` does.
+test "a reader that used to keep up isn't promised in time when its supplier gets retries" {
+  output = each("", "a\n")
+  with_pair(scan_retries: 0, () => {
+    one: List<exec.ScriptStep> = [:sleep(500ms), :stdout("a\n")]
+    script("scan", List.filled(30, one).flat_map(steps => steps))
+    script("pack", for_each_record(30, 450ms, output) + [:read_to_end])
+    expect run_command("build.json").stdout.contains("It finished at 09:00:15")
+    expect not run_command("build.json --by 09:00:37 --every 1s").stdout.contains("at risk")
+
+    write_file("build.json", build_file([
+      plan.Stage { name: "scan", command: "scan", retries: 2 },
+      plan.Stage { name: "pack", command: "pack", inputs: [0] },
+    ]))
+    log = run_command("build.json --by 09:00:53 --every 1s").stdout
+    expect log.contains("after 28s") and not log.contains("in time")
+
+    // Output that far exceeds its usual last step's makes it unknown.
+    expect log.contains("unknown") == (output != "")
+  })
+}

@@ -86,8 +86,9 @@ fn scale_from(run: Timings, today: Situation) -> F64 {
 }
 
 fn tail_like(run: Timings, latest: Timings, today: Situation) -> Tail {
-  unseen = latest.last_lull.seconds
-  tail.like_run(run, scale_from(run, today), today.meter, today.now, today.lean, unseen)
+  queued = unseen.queued(latest, scale_from(latest, today), today.meter.watch)
+  in_hand = latest.last_lull.seconds + queued
+  tail.like_run(run, scale_from(run, today), today.meter, today.now, today.lean, unseen: in_hand)
 }
 
 // Once the input has ended, this is part of the tail.

@@ -62,3 +62,15 @@ pub fn Unseen.beyond_waiting(edit self, lulls: F64) -> F64 {
   @spare -= done
   lulls - done
 }
+
+// A stage that has taken all of its input sooner than that run did may only have queued it, as
+// `cat | slowtool` does. Returns the most work that can be waiting, for the records whose yield
+// hasn't come. A hoarder's input always goes quickly, so it's taken to have none.
+pub fn queued(run: Timings, scale: F64, watch: Stopwatch) -> F64 {
+  if watch.input_end is none or run.hoards() { return 0 }
+  (then, share) = (run.input, min(scale, 1))
+  sooner = (then.seconds + then.idle) * share - (watch.mark.seconds + watch.mark.idle)
+  usual_yield = F64(then.printed) * share
+  to_yield = if usual_yield > 0 { max(1 - F64(watch.mark.printed) / usual_yield, 0) } else { 1.0 }
+  sooner.clamp(0, then.idle * share) * to_yield
+}
