@@ -1062,3 +1062,27 @@ test "a reader that used to keep up isn't promised in time when its supplier get
     expect log.contains("unknown") == (output != "")
   })
 }
+
+test "a history that was saved before lulls were timed is still used, and added to" {
+  with_pair(scan_retries: 0, () => {
+    write_file(
+      "whenready-history.json",
+      `
+        {"entries":[
+          {"name":"scan","command":"scan","runs":[{"warmup":0,"marks":[],
+            "input":{"read":0,"seconds":0,"printed":0},"read_all":true,"longest_pause":0,"silence":0,
+            "printing":0,"bursts":[{"printed":1,"seconds":0}],"linger":0,"records_out":1}]},
+          {"name":"pack","command":"pack","runs":[{"warmup":0,
+            "marks":[{"read":1,"seconds":0,"printed":0}],"input":{"read":1,"seconds":0,"printed":0},
+            "read_all":true,"longest_pause":0,"silence":100,"printing":0,"bursts":[],"linger":0,
+            "records_out":0}]}
+        ]}
+        `,
+    )
+    script("scan", [:stdout("a\n")])
+    script("pack", [:read_to_end, :sleep(100s)])
+    result = run_command("build.json")
+    expect result.stderr == "" and result.stdout.contains(", in 1m25s to 1m55s.")
+    expect saved_runs() == [("scan", 2), ("pack", 2)]
+  })
+}
