@@ -1,7 +1,11 @@
 # Notes
 
 ## Open questions
-None.
+- **How wide may a window get to keep rule 13?** History can't tell waiting from work, so keeping it
+  widens some windows that would have been right. Here a quick reader's is widened when its supplier
+  is faster than last time. But a start-up that may have been hidden isn't counted before the first
+  record comes, nor is work that a hoarder may have queued, since then no forecast of a build with a
+  hoarder would improve on a quick day. README.md lists what can be missed.
 
 ## Rules that must always hold
 1. The build is never shown as ready until every required stage has exited successfully.
@@ -19,7 +23,7 @@ None.
     exit code.
 11. A stage is never run more than `retries` + 1 times, or again after it has succeeded.
 12. In a build with no `retries`, each stage runs once, and its output is relayed as it's printed.
-13. The late time leaves out no work that every earlier run did.
+13. The late time leaves out no work that every earlier run did, within README.md's limits.
 14. A stage that's being stopped gets its 5 s, whatever it prints.
 15. A stage's readers get nothing from a try that fails and is retried. So they wait until a try has
     succeeded, or the last one has begun.
