@@ -1,35 +1,25 @@
 # Notes
 
-## Open questions
-- **How wide may a window get to keep rule 13?** History can't tell waiting from work, so keeping it
-  widens some windows that would have been right. Here a quick reader's is widened when its supplier
-  is faster than last time. But a start-up that may have been hidden isn't counted before the first
-  record comes, nor is work that a hoarder may have queued, since then no forecast of a build with a
-  hoarder would improve on a quick day. README.md lists what can be missed.
-
 ## Rules that must always hold
-1. The build is never shown as ready until every required stage has exited successfully.
+1. The build is never shown as ready until every required stage has exited successfully. A build
+   that runs to its end exits with 0 exactly when it's ready, whoever is watching.
 2. The counts that I see are the records that were really relayed.
-3. Every stage gets exactly what the stages before it printed. Nothing is lost, added, reordered
-   or spliced into another record. For a stage that's retried, that's what its final try printed.
+3. Every stage gets exactly what the stages before it printed in their final tries. Nothing is lost,
+   added, reordered or spliced into another record, and nothing comes from a try that fails and is
+   retried. So a stage's readers wait until a try has succeeded, or the last one has begun.
 4. A stage is never told that its input is complete when it isn't, even if the runner is killed.
-5. If there's nothing to go on for a stage that I'm waiting for, the forecast says unknown.
+5. While I'm waiting for a stage that has no history, I'm never told "in time". If there's nothing
+   to go on for a stage that I'm waiting for, the forecast says unknown.
 6. The early time is never after the late time.
-7. I'm never told "in time" while I'm waiting for a stage that has no history.
-8. A build that runs to its end exits with 0 exactly when it's ready, whoever is watching.
-9. An answer is one whole, true status of the latest run. I'm never told ready because of an earlier
+7. The late time leaves out no work that every earlier run did, within README.md's limits.
+8. An answer is one whole, true status of the latest run. I'm never told ready because of an earlier
    run, or given a forecast by a lost one.
-10. Once a build has started, publishing and asking never hold up a stage, or change its data or
-    exit code.
-11. A stage is never run more than `retries` + 1 times, or again after it has succeeded.
-12. In a build with no `retries`, each stage runs once, and its output is relayed as it's printed.
-13. The late time leaves out no work that every earlier run did, within README.md's limits.
-14. A stage that's being stopped gets its 5 s, whatever it prints.
-15. A stage's readers get nothing from a try that fails and is retried. So they wait until a try has
-    succeeded, or the last one has begun.
+9. Once a build has started, publishing and asking never hold up a stage, or change its data or
+   exit code.
+10. A stage is never run more than `retries` + 1 times, or again after it has succeeded.
+11. A stage that's being stopped gets its 5 s, whatever it prints.
 
 ## Other rules
-- The spec's "required child" is the stage's shell, and not each command that it runs.
 - Rule 4 covers only the stages that feed one directly. A stage that has succeeded stays done, as
   `head` does if its own supplier fails later. That stops its readers only if it fails the build.
 - An optional stage that's unknown, or has no history, doesn't change the build's forecast.
@@ -39,21 +29,16 @@
   two inputs of a stage end that way, it fails, since joining or ending them would change the data.
 - A stage may exit with 0 before it has read everything. The stages that feed it still run to their
   end.
-- When a required stage fails, every stage is stopped. When an optional one fails, only those after
-  it are. Stopping is SIGTERM to all of a stage's processes, and SIGKILL 5 s later.
-- If the runner is killed, every stage gets SIGKILL at once, and no process is left 10 s later.
-  For that, a stage starts with the descriptors 10, 11 and 12 open, and should leave them alone.
+- Stopping is SIGTERM to all of a stage's processes, and not just its shell, and then SIGKILL.
+- If the runner is killed, no process is left 10 s later. For that, a stage starts with the
+  descriptors 10, 11 and 12 open, and should leave them alone.
 - A stage fails if it leaves processes running 5 s after its command exits, since their work may be
   unfinished. So a compiler's cache server has to be started before the build.
-- Each try gets the stage's whole input from the start. In, Out and the forecast are for the latest
-  try alone, so the counts go back to 0. The forecast supposes that this try will succeed.
 - Output that's held back for a possible retry counts in Out, and in its readers' To come.
 - A retry waits until the failed try's processes are gone, which takes up to 5 s if it left some.
-- No retry starts once the build has failed, a signal has come, or a stage that feeds it has failed.
-  The stage then keeps the ending and the counts of the try that it had, and there's no retry line.
+- A stage whose retry is called off keeps the ending and the counts of the try that it had, and
+  there's no retry line.
 - `retries` has to be written as a plain integer, so `2.0`, `"2"` and `null` are refused.
-- A stage has no terminal, so opening /dev/tty fails at once, as when it asks for a password. Its
-  shell decides whether that fails the stage.
 - A stage's standard error is passed on by lines, after its name, until the stage has ended.
 - The build is shown as ready while optional stages still run, and the program waits for them.
 - An output's folders are made as needed, and a link can't lead it out of the current folder.
