@@ -392,7 +392,7 @@ test "a damaged history doesn't stop the build, and isn't overwritten" {
     result = run_command("build.json")
     expect result.exit_code == 0 and result.stderr.contains("this run wasn't added")
     expect result.stderr.contains("so there's no history")
-    expect read_file("whenready-history.json") == "oops"
+    expect read_file("whenready-history.json") == "oops" and read_file("out/pack") == "game"
   })
 }
 
@@ -1084,5 +1084,135 @@ test "a history that was saved before lulls were timed is still used, and added 
     result = run_command("build.json")
     expect result.stderr == "" and result.stdout.contains(", in 1m25s to 1m55s.")
     expect saved_runs() == [("scan", 2), ("pack", 2)]
+  })
+}
+
+// scan took 110 s to list 20 records, and cook 40 s to read them. cook's pipe also stood empty for
+// `idle` seconds, a second at a time.
+fn history_with_lulls(idle: Int) -> Text {
+  saved = `
+    {"entries": [
+      {"name": "scan", "command": "scan", "runs": [{"warmup": 0, "first_read": 0, "marks": [],
+        "input": {"read": 0, "seconds": 0, "printed": 0, "idle": 0},
+        "last_lull": {"seconds": 0, "printed": 0, "first_output": 0, "last_output": 0},
+        "longest_lull": 0, "read_all": true, "longest_pause": 0, "silence": 110, "printing": 0,
+        "bursts": [{"printed": 20, "seconds": 0}], "linger": 0, "records_out": 20}]},
+      {"name": "cook", "command": "cook", "runs": [{"warmup": 0, "first_read": 110,
+        "marks": [{"read": 20, "seconds": 40, "printed": 20, "idle": IDLE}],
+        "input": {"read": 20, "seconds": 40, "printed": 20, "idle": IDLE},
+        "last_lull": {"seconds": 0, "printed": 0, "first_output": 0, "last_output": 0},
+        "longest_lull": LONGEST, "read_all": true, "longest_pause": 2, "silence": 0, "printing": 0,
+        "bursts": [], "linger": 0, "records_out": 20}]}
+    ]}
+    `
+  saved.replace("IDLE", "{idle}").replace("LONGEST", "{min(idle, 1)}")
+}
+
+test "a saved history gives each stage its window, and a held-back reader's lulls count as work" {
+  (retries, idle, late) = each((0, 0, "3m00s"), (1, 16, "3m18s"))
+  stages = [
+    plan.Stage { name: "scan", command: "scan", retries },
+    plan.Stage { name: "cook", command: "cook", inputs: [0] },
+    plan.Stage { name: "sign", command: "sign" },
+  ]
+
+  with_build(build_file(stages), () => {
+    write_file("past", history_with_lulls(idle))
+    script("scan", [:sleep(1m)])
+    script("cook", [:read_to_end])
+    script("sign", [:sleep(1s)], code: 3)
+    expect run_command("build.json --history past") == CommandResult {
+      exit_code: 1,
+      stdout: """
+        Stage  In  Out  To come  State
+        scan    -    0        -  running, 1m33s to 2m07s left
+        cook    0    0    17-23  running, 2m02s to {late} left
+        sign    -    0        -  running, time left unknown
+        Forecast: unknown, since sign has no history and no measurable progress.
+
+        Stage  In  Out  To come  State
+        scan    -    0        -  stopped
+        cook    0    0        -  stopped
+        sign    -    0        -  failed with exit code 3
+        The build FAILED.
+
+        """,
+    }
+  })
+}
+
+test "a status that was saved long ago is still read, and its run is lost" {
+  with_build("", () => {
+    saved = `
+      {"whenready_run":{"build":"b.json","started":"2020-01-01T09:00:00.000Z",
+        "deadline":"2020-01-01T14:00:00.000Z","rank":1577869200000000},
+       "status":{"taken":"2020-01-01T09:00:30.000Z","rows":[
+        {"name":"scan","is_required":true,"records_out":4,"state":{"ended":{"exited":0}}},
+        {"name":"cook","is_required":true,"records_in":2,"records_out":1,
+         "state":{"running":{"to_come":[2,2]}}}],
+        "summary":{"unknown":"cook has no history and no measurable progress"}}}
+      `
+    write_file("today.status", saved)
+    line = `
+      {"state":"lost","build":"b.json","started":1577869200,"finished":null,"early":null,
+      "late":null,"needed_by":1577887200,"answer":"too late","early_branch":null,
+      "late_branch":null,"no_history":null,"stages":[
+      {"name":"scan","optional":false,"in":null,"out":4,"state":"done"},
+      {"name":"cook","optional":false,"in":2,"out":1,"state":"unknown"}]}
+      `
+    expect asked("--json") == CommandResult { exit_code: 4, stdout: line.replace("\n", "") + "\n" }
+  })
+}
+
+test "records that end at a NUL are counted, whatever newlines they hold" {
+  stages = `
+    {"separator": "nul", "stages": [
+      {"name": "scan", "run": "scan"},
+      {"name": "ship", "run": "ship", "from": ["scan"]}
+    ]}
+    `
+  with_build(stages, () => {
+    assets = "a\nb\n\u{0}c\u{0}d"
+    script("scan", [:sleep(1s), :stdout(assets)])
+    script("ship", [:read_to_end, :stdout(assets)], code: 5)
+    result = run_command("build.json")
+    expect result.exit_code == 1 and input_of("ship") == assets
+    expect result.stdout.ends_with("""
+      scan    -    3        -  done
+      ship    3    2        -  failed with exit code 5
+      The build FAILED.
+
+      """)
+  })
+}
+
+test "a stage fails if two of its inputs end in the middle of a record" {
+  stages = [
+    plan.Stage { name: "art", command: "art" },
+    plan.Stage { name: "audio", command: "audio" },
+    plan.Stage { name: "pack", command: "pack", inputs: [0, 1] },
+  ]
+
+  with_build(build_file(stages), () => {
+    script("art", [:sleep(1s), :stdout("a")])
+    script("audio", [:sleep(1s), :stdout("b")])
+    script("pack", [:read_to_end])
+    result = run_command("build.json")
+    expect result.exit_code == 1 and result.stdout.ends_with("""
+      art     -    1        -  done
+      audio   -    1        -  done
+      pack    0    0        -  failed: the outputs of art and audio both end without a newline
+      The build FAILED.
+
+      """)
+  })
+}
+
+test "a build whose output would replace the history is refused" {
+  with_build(`{"stages": [{"name": "scan", "run": "scan", "output": "past"}]}`, () => {
+    expect run_command("build.json --history past") == CommandResult {
+      exit_code: 2,
+      stderr: "whenready: stage scan: its output would replace the history\n",
+    }
   })
 }
