@@ -47,7 +47,7 @@ const max_stretches = 4 / telling_share
 
 // Scaling history keeps its shape, which misleads if that run skipped work that today does. So when
 // the latest records took far more than theirs did, the cautious reading is that the rest will too.
-pub fn Lean.allow_for(self, latest: Stretch, rest: F64) -> F64 {
+pub fn Lean.extrapolate(self, latest: Stretch, rest: F64) -> F64 {
   is_telling = latest.to_go <= max_stretches or latest.today >= rest * telling_share
   if not is_telling or latest.today <= latest.usual * 2 { return rest }
   @pick(rest, max(rest, latest.today * latest.to_go))
@@ -68,7 +68,7 @@ test "what history never saw goes on at today's rate" {
 
 test "only a stretch that's far beyond history, and isn't tiny, moves the late estimate" {
   latest = Stretch { today: 30, usual: 10, to_go: 4 }
-  expect Lean.late.allow_for(latest, 50) == 120 and Lean.early.allow_for(latest, 50) == 50
-  expect Lean.late.allow_for(Stretch { ..latest, usual: 15 }, 50) == 50
-  expect Lean.late.allow_for(Stretch { today: 1, to_go: 400 }, 50) == 50
+  expect Lean.late.extrapolate(latest, 50) == 120 and Lean.early.extrapolate(latest, 50) == 50
+  expect Lean.late.extrapolate(Stretch { ..latest, usual: 15 }, 50) == 50
+  expect Lean.late.extrapolate(Stretch { today: 1, to_go: 400 }, 50) == 50
 }

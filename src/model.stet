@@ -88,7 +88,14 @@ fn scale_from(run: Timings, today: Situation) -> F64 {
 fn tail_like(run: Timings, latest: Timings, today: Situation) -> Tail {
   queued = unseen.queued(latest, scale_from(latest, today), today.meter.watch)
   in_hand = latest.last_lull.seconds + queued
-  tail.like_run(run, scale_from(run, today), today.meter, today.now, today.lean, unseen: in_hand)
+  tail.from_history(
+    run,
+    scale_from(run, today),
+    today.meter,
+    today.now,
+    today.lean,
+    unseen: in_hand,
+  )
 }
 
 // Once the input has ended, this is part of the tail.
@@ -150,7 +157,7 @@ fn like_run(run: Timings, latest: Timings, today: Situation) -> Model {
 fn overdue_pace(usual: F64, today: Situation) -> F64 {
   watch = today.meter.watch
   if watch.mark.seconds <= usual * Lean.late.margin + tail.slack { return 0 }
-  today.lean.pick(0, watch.reading_pace.seconds_each() else 0)
+  today.lean.pick(0, watch.reading_rate.seconds_each() else 0)
 }
 
 fn like_today(today: Situation) -> Model {
@@ -168,8 +175,8 @@ fn like_today(today: Situation) -> Model {
   var model = Model {
     to_read,
     warmup: 0,
-    seconds: evenly(today.lean.allow_for(latest_time, to_read * pace), slices),
-    printed: evenly(today.lean.allow_for(latest_output, to_read * yield_per_record), slices),
+    seconds: evenly(today.lean.extrapolate(latest_time, to_read * pace), slices),
+    printed: evenly(today.lean.extrapolate(latest_output, to_read * yield_per_record), slices),
     tail: tail.plain(
       in_hand * pace,
       in_hand * yield_per_record,
@@ -199,7 +206,7 @@ fn latest_stretch(meter: Meter, to_read: F64, usual: Spent) -> (Stretch, Stretch
 // what history says the amount would be now, and after each slice.
 fn spread(usual: [F64], so_far: F64, done: F64, latest: Stretch, lean: Lean) -> List<F64> {
   slices = usual.size - 1
-  rest = lean.allow_for(latest, lean.rest(usual[0], usual[slices], so_far, done))
+  rest = lean.extrapolate(latest, lean.rest(usual[0], usual[slices], so_far, done))
   usual_rest = usual[slices] - usual[0]
   if usual_rest <= 0 { return evenly(rest, slices) }
   List.filled_by(slices, at => rest * (usual[at + 1] - usual[at]) / usual_rest)

@@ -1,5 +1,5 @@
 // Times one stage. Every `now` is the time since the build began.
-import ./pace { Pace }
+import ./recent_rate { RecentRate }
 import ./timings { Burst, Lull, Mark, Seconds, Timings }
 
 const max_points = 64
@@ -36,8 +36,8 @@ pub type Stopwatch {
   pub readonly input_end: Duration? = none,
   pub readonly tail_output_since: Duration? = none,
   pub readonly last_output: Duration = 0s,
-  pub readonly reading_pace: Pace = Pace(),
-  pub readonly tail_pace: Pace = Pace(),
+  pub readonly reading_rate: RecentRate = RecentRate(),
+  pub readonly tail_rate: RecentRate = RecentRate(),
   warmup: Duration = 0s,
   first_read: Duration = 0s,
   longest_lull: Seconds = 0,
@@ -69,7 +69,7 @@ pub fn Stopwatch.batch_read(edit self, read: Size, printed: Size, now: Duration)
   if printed > @mark.printed { @batches_with_output += 1 }
   @mark = Mark { read, seconds, printed, idle: @mark.idle + @lull.seconds }
   @marks.add(read, @mark)
-  @reading_pace.add(read, seconds)
+  @reading_rate.add(read, seconds)
   @read_at = now
   @lull = Lull {}
 }
@@ -96,7 +96,7 @@ pub fn Stopwatch.printed(edit self, printed: Size, now: Duration) {
   in_tail = printed - @mark.printed
   seconds = (now - since).float_seconds()
   @bursts.add(in_tail, Burst { printed: in_tail, seconds })
-  @tail_pace.add(in_tail, seconds)
+  @tail_rate.add(in_tail, seconds)
 }
 
 fn Stopwatch.printed_in_lull(edit self, printed: Size, now: Duration) {

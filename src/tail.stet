@@ -50,12 +50,12 @@ pub fn last_batch(run: Timings, scale: F64, spent: F64, lean: Lean, unseen: F64)
 
   lull = run.last_lull
   growth = lean.pick(1, scale)
-  stretch = growth * lean.margin
-  silence = max(lull.first_output * stretch - spent, 0)
-  printing = max(lull.last_output * stretch - spent, 0) - silence
+  time_factor = growth * lean.margin
+  silence = max(lull.first_output * time_factor - spent, 0)
+  printing = max(lull.last_output * time_factor - spent, 0) - silence
 
   // If it exited without waiting for more input, it was at work for the whole lull.
-  busy = if run.read_all { lean.pick(0, unseen) } else { lull.seconds * stretch }
+  busy = if run.read_all { lean.pick(0, unseen) } else { lull.seconds * time_factor }
   linger = max(busy - spent - silence - printing, 0)
 
   // A hoarder's records are all counted in its tail. Those that are long overdue may never come.
@@ -68,7 +68,7 @@ pub fn last_batch(run: Timings, scale: F64, spent: F64, lean: Lean, unseen: F64)
 pub fn Tail.seconds(self) -> F64 { @silence + @printing + @linger }
 
 // What's left of the work that follows the end of the input, if it goes as that run's did.
-pub fn like_run(
+pub fn from_history(
   run: Timings,
   scale: F64,
   meter: Meter,
@@ -92,9 +92,9 @@ pub fn like_run(
 
   // One run can't show whether its tail is a fixed cost or grows with the input.
   growth = lean.pick(1, scale)
-  stretch = growth * lean.margin
+  time_factor = growth * lean.margin
   if not run.hoards() {
-    seconds = start_up + (run.silence + run.printing + run.linger) * stretch
+    seconds = start_up + (run.silence + run.printing + run.linger) * time_factor
     records = F64(run.records_out - run.input.printed) * scale
       + max(unfinished.records - F64(lull.printed), 0)
     return plain(seconds, records, meter, now, lean, if is_idle { heading } else { 0 })
@@ -106,12 +106,12 @@ pub fn like_run(
   printed = F64(meter.output.records())
   records = max(total - printed, 0)
   has_too_many = printed > max(total, heading)
-  linger = run.linger * stretch
+  linger = run.linger * time_factor
   usual_printing = run.printing * output_growth * lean.margin
 
   is_past_heading = printed > heading or time_in_tail(meter, meter.watch.last_output) >= start_up
   since = (if is_past_heading { meter.watch.tail_output_since } else { none }) else {
-    silence = start_up + run.silence * stretch - time_in_tail(meter, now)
+    silence = start_up + run.silence * time_factor - time_in_tail(meter, now)
     return Tail {
       silence: max(silence, 0),
       printing: usual_printing,
@@ -127,7 +127,7 @@ pub fn like_run(
   in_tail = printed - F64(meter.watch.mark.printed)
 
   // Once the usual time has passed, only a rate says how long is left, and a trickle shows none.
-  latest_pace = meter.watch.tail_pace.seconds_each()
+  latest_pace = meter.watch.tail_rate.seconds_each()
   has_no_rate = latest_pace is none or not is_telling(in_tail, records)
   span = printing_left(usual_printing, spent, in_tail, records, latest_pace else 0, lean)
   printing = span - quiet

@@ -16,38 +16,38 @@ fn closed_at(end: Duration) -> Meter {
 }
 
 test "a hoarder's tail doesn't begin until its input ends" {
-  waiting = like_run(sort, 1, Meter('\n'), 1h, :late)
+  waiting = from_history(sort, 1, Meter('\n'), 1h, :late)
   expect waiting.silence.round() == 69 and not waiting.is_overdue
-  expect like_run(sort, 1, closed_at(1h), 1h + 40s, :late).silence.round() == 29
+  expect from_history(sort, 1, closed_at(1h), 1h + 40s, :late).silence.round() == 29
 }
 
 test "twice the input means twice the output, and up to twice the silence" {
-  early = like_run(sort, 2, Meter('\n'), 0s, :early)
-  late = like_run(sort, 2, Meter('\n'), 0s, :late)
+  early = from_history(sort, 2, Meter('\n'), 0s, :early)
+  late = from_history(sort, 2, Meter('\n'), 0s, :late)
   expect early.records < 200 < late.records and early.records > 150
   expect early.silence < 60 and late.silence > 120
 }
 
 test "a stage is overdue if it's silent for too long, or prints too much" {
   var meter = closed_at(0s)
-  expect not like_run(sort, 1, meter, 69s, :late).is_overdue
-  expect like_run(sort, 1, meter, 71s, :late).is_overdue
+  expect not from_history(sort, 1, meter, 69s, :late).is_overdue
+  expect from_history(sort, 1, meter, 71s, :late).is_overdue
   meter.printed("a\n".repeat(100), 60s)
-  expect not like_run(sort, 1, meter, 61s, :late).is_overdue
-  expect like_run(sort, 1, meter, 200s, :late).is_overdue
+  expect not from_history(sort, 1, meter, 61s, :late).is_overdue
+  expect from_history(sort, 1, meter, 200s, :late).is_overdue
   meter.printed("a\n".repeat(20), 61s)
-  expect like_run(sort, 1, meter, 61s, :late).is_overdue
+  expect from_history(sort, 1, meter, 61s, :late).is_overdue
 }
 
 test "a burst of output doesn't make the rest look instant" {
   var meter = closed_at(0s)
   meter.printed("a\n".repeat(90), 60s)
-  expect like_run(sort, 1, meter, 65s, :late).seconds() >= 25
+  expect from_history(sort, 1, meter, 65s, :late).seconds() >= 25
 }
 
 test "slow printing is forecast at today's rate" {
   var meter = closed_at(0s)
   for second in 60..110 { meter.printed("a\n", 1s * second) }
-  expect 30 < like_run(sort, 1, meter, 110s, :early).seconds() < 60
-  expect 60 < like_run(sort, 1, meter, 110s, :late).seconds() < 100
+  expect 30 < from_history(sort, 1, meter, 110s, :early).seconds() < 60
+  expect 60 < from_history(sort, 1, meter, 110s, :late).seconds() < 100
 }

@@ -3,27 +3,27 @@
 
 data Point { count: Size = 0, seconds: F64 = 0 }
 
-pub type Pace { from: Point = Point {}, next: Point = Point {}, latest: Point = Point {} }
+pub type RecentRate { from: Point = Point {}, next: Point = Point {}, latest: Point = Point {} }
 
-pub fn Pace.new() -> Pace { Pace {} }
+pub fn RecentRate.new() -> RecentRate { RecentRate {} }
 
 // Both of these are totals so far.
-pub fn Pace.add(edit self, count: Size, seconds: F64) {
+pub fn RecentRate.add(edit self, count: Size, seconds: F64) {
   @latest = Point { count, seconds }
   if seconds - @next.seconds >= max(seconds / 10, 1) { @from = replace(edit @next, @latest) }
 }
 
 // This is none if the count hasn't risen.
-pub fn Pace.seconds_each(self) -> F64? {
+pub fn RecentRate.seconds_each(self) -> F64? {
   if @latest.count <= @from.count { return none }
   (@latest.seconds - @from.seconds) / F64(@latest.count - @from.count)
 }
 
 test "a burst is soon forgotten" {
-  var pace = Pace()
-  pace.add(1000, 0)
-  for second in 1..=2 { pace.add(1000 + second, F64(second)) }
-  expect pace.seconds_each() == 1
-  pace.add(1002, 3)
-  expect pace.seconds_each() is none
+  var rate = RecentRate()
+  rate.add(1000, 0)
+  for second in 1..=2 { rate.add(1000 + second, F64(second)) }
+  expect rate.seconds_each() == 1
+  rate.add(1002, 3)
+  expect rate.seconds_each() is none
 }
