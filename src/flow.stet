@@ -2,7 +2,7 @@
 // appear and when it will exit. Times are seconds from now.
 import ./lean { Lean }
 import ./model { Model }
-import ./tail { Tail }
+import ./work { Work }
 
 // Some records that a stage will have printed by a certain time.
 pub data Parcel { at: F64, records: F64 }
@@ -45,7 +45,7 @@ fn Cursor.wait_for_record(edit self, arrivals: [Arrival], count: F64, delay: F64
 }
 
 // Plays work that needs no more input, and returns what it prints.
-fn Cursor.finish(edit self, work: Tail) -> List<Parcel> {
+fn Cursor.finish(edit self, work: Work) -> List<Parcel> {
   start = @time + work.silence
   @time = start + work.printing + work.linger
   records = work.records / F64(work.offsets.size)
@@ -95,7 +95,7 @@ pub fn play(model: Model, inputs: [read Flow], read: F64, printed: F64, lean: Le
     for at, input in inputs { cursor.wait_until(input.ends, at) }
   }
 
-  parcels.append(cursor.finish(model.tail))
+  parcels.append(cursor.finish(model.tail.work))
   Flow { printed, parcels, ends: cursor.time, held_up_by: cursor.held_up_by, is_delayed }
 }
 

@@ -1,3 +1,5 @@
+import ./tail { Tail }
+
 // A stage that takes `seconds` to read 64 records, and prints one for each.
 fn relay(seconds: F64) -> Model {
   Model {
@@ -26,7 +28,7 @@ test "nothing overlaps with a stage that hoards" {
   hoarder = Model {
     ..relay(0),
     printed: List.filled(64, 0.0),
-    tail: Tail { silence: 100, records: 64 },
+    tail: Tail { work: Work { silence: 100, records: 64 } },
   }
 
   sorted = play(hoarder, [source(64, 0, 64)], 0, 0, :late)

@@ -5,8 +5,9 @@ part proofs/forecast
 import ./flow { Flow }
 import ./lean { Lean }
 import ./meter { Meter }
-import ./model { Doubt, Situation }
+import ./model { Doubt }
 import ./plan { Stage }
+import ./situation { Situation }
 import ./timings { Timings }
 
 // The stage that can't be forecast, which may be upstream of the one that was asked about.

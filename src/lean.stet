@@ -9,6 +9,9 @@ pub table Lean | margin: F64 | sample_margin: F64 {
 // Less than this share of some work says too little about the rest of it.
 pub const telling_share = 0.05
 
+// Seconds by which a stage may overrun without its history being doubted.
+pub const slack = 1.0
+
 // Chooses between two amounts that the evidence allows.
 pub fn Lean.pick(self, a: F64, b: F64) -> F64 {
   match self {

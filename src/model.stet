@@ -1,9 +1,12 @@
 // Describes the work that one stage has left, without regard to when its input will come.
-import ./lean { Lean, Stretch }
+import ./last_batch
+import ./lean { Lean, Stretch, slack }
 import ./meter { Meter }
+import ./situation { Situation }
 import ./tail { Tail }
 import ./timings { Spent, Timings }
 import ./unseen { Unseen }
+import ./work { Work }
 
 // The input that's left is cut into equal slices, of a record each unless that would be too many.
 const max_slices = 64
@@ -21,15 +24,12 @@ pub data Model {
   warmup: F64,
   seconds: List<F64>,          // What each slice takes.
   printed: List<F64>,          // What each slice yields.
-  last_batch: Tail = Tail {},  // What follows the last read, without waiting for the input to end.
+  last_batch: Work = Work {},  // What follows the last read, without waiting for the input to end.
   unseen: Unseen? = none,      // Only the late time has any.
   tail: Tail,
   reads_all: Bool,
   is_behind: Bool = false,  // The batch in its pipe has taken far longer than this model allows.
 }
-
-// One stage as it stands, supposing that `total_in` records reach it in all.
-pub data Situation { meter: read Meter, total_in: F64, now: Duration, lean: Lean }
 
 pub fn has_sample(meter: Meter) -> Bool {
   watch = meter.watch
@@ -54,7 +54,7 @@ pub fn choose(runs: [Timings], choice: Size, today: Situation) -> Model {
 
   cautious = Situation { ..today, lean: :late }
   latest = relevant.last() else Timings {}
-  fitting = relevant.filter(run => not tail_like(run, latest, cautious).is_overdue)
+  fitting = relevant.filter(run => not tail.from_history(run, latest, cautious).is_overdue)
   for skipped in 0..fitting.size {
     run = fitting[(choice + skipped) % fitting.size]
     if not like_run(run, latest, cautious).is_behind { return like_run(run, latest, today) }
@@ -75,44 +75,13 @@ fn is_stalled(runs: [Timings], today: Situation) -> Bool {
   is_far_beyond(today.meter.watch.pause(today.now).float_seconds(), longest)
 }
 
-// How many records the stage will read in all, if it stops where that run did.
-fn total_read(run: Timings, today: Situation) -> F64 {
-  if run.read_all or today.meter.watch.mark.read > run.input.read { return today.total_in }
-  min(today.total_in, F64(max(run.input.read, today.meter.input.records())))
-}
-
-fn scale_from(run: Timings, today: Situation) -> F64 {
-  if run.input.read > 0 { total_read(run, today) / F64(run.input.read) } else { 1 }
-}
-
-fn tail_like(run: Timings, latest: Timings, today: Situation) -> Tail {
-  queued = unseen.queued(latest, scale_from(latest, today), today.meter.watch)
-  in_hand = latest.last_lull.seconds + queued
-  tail.from_history(
-    run,
-    scale_from(run, today),
-    today.meter,
-    today.now,
-    today.lean,
-    unseen: in_hand,
-  )
-}
-
-// Once the input has ended, this is part of the tail.
-fn last_batch_like(run: Timings, latest: Timings, to_read: F64, today: Situation) -> Tail {
-  watch = today.meter.watch
-  if watch.input_end is not none { return Tail {} }
-  spent = if to_read > 0 { 0.0 } else { watch.latest_lull(today.now) }
-  tail.last_batch(run, scale_from(run, today), spent, today.lean, unseen: latest.last_lull.seconds)
-}
-
 // Follows that run, but with the lulls of the latest one.
 fn like_run(run: Timings, latest: Timings, today: Situation) -> Model {
   mark = today.meter.watch.mark
-  total = total_read(run, today)
-  scale = scale_from(run, today)
+  total = today.total_read(run)
+  scale = today.scale_from(run)
   done = if total > 0 { F64(mark.read) / total } else { 1.0 }
-  to_read = total - F64(mark.read)
+  to_read = today.to_read(run)
   slices = slices_for(to_read)
   ahead = run.ahead(done, slices)
   behind = run.at(if total > 0 { F64(today.meter.watch.recent_mark().read) / total } else { 1.0 })
@@ -137,8 +106,14 @@ fn like_run(run: Timings, latest: Timings, today: Situation) -> Model {
     warmup: if mark.read == 0 and to_read > 0 { run.warmup * today.lean.margin } else { 0 },
     seconds: seconds.map(each => each * today.lean.margin),
     printed,
-    last_batch: last_batch_like(run, latest, to_read, today),
-    tail: tail_like(run, latest, today),
+
+    // Once the input has ended, what's left of this is part of the tail.
+    last_batch: if today.has_input_ended() {
+      Work {}
+    } else {
+      last_batch.work_left(run, latest, today)
+    },
+    tail: tail.from_history(run, latest, today),
     reads_all: run.read_all,
   }
 
@@ -156,7 +131,7 @@ fn like_run(run: Timings, latest: Timings, today: Situation) -> Model {
 // records will go no faster than the latest ones did.
 fn overdue_pace(usual: F64, today: Situation) -> F64 {
   watch = today.meter.watch
-  if watch.mark.seconds <= usual * Lean.late.margin + tail.slack { return 0 }
+  if watch.mark.seconds <= usual * Lean.late.margin + slack { return 0 }
   today.lean.pick(0, watch.reading_rate.seconds_each() else 0)
 }
 
@@ -177,13 +152,7 @@ fn like_today(today: Situation) -> Model {
     warmup: 0,
     seconds: evenly(today.lean.extrapolate(latest_time, to_read * pace), slices),
     printed: evenly(today.lean.extrapolate(latest_output, to_read * yield_per_record), slices),
-    tail: tail.plain(
-      in_hand * pace,
-      in_hand * yield_per_record,
-      today.meter,
-      today.now,
-      today.lean,
-    ),
+    tail: tail.plain(in_hand * pace, in_hand * yield_per_record, today),
     reads_all: true,
   }
 
@@ -255,17 +224,17 @@ fn Model.credit_output(edit self, meter: Meter) {
   beyond = take_from_front(edit @printed, F64(meter.output.records() - meter.watch.mark.printed))
   in_last_batch = min(beyond, @last_batch.records)
   @last_batch.records -= in_last_batch
-  @tail.records = max(@tail.records - (beyond - in_last_batch), 0)
+  @tail.work.records = max(@tail.work.records - (beyond - in_last_batch), 0)
 }
 
 // Makes the output whole records, since half of one would be given half the time downstream.
 fn Model.round_output(edit self, lean: Lean) {
-  total = @printed.sum() + @last_batch.records + @tail.records
+  total = @printed.sum() + @last_batch.records + @tail.work.records
   whole = lean.pick((total + 1e-6).floor(), (total - 1e-6).ceil())
   if total <= 0 or (whole - total).abs() <= 1e-6 { return }
   for edit each in @printed { each *= whole / total }
   @last_batch.records *= whole / total
-  @tail.records *= whole / total
+  @tail.work.records *= whole / total
 }
 
 // Returns the part of `amount` that there wasn't enough to take.

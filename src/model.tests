@@ -73,7 +73,7 @@ test "a run that today has outlasted gives way to a longer one, if there is one"
   var meter = Meter('\n')
   meter.input_closed(0s)
   runs = [Timings { silence: 10 }, Timings { silence: 100 }]
-  expect model_of(runs, meter, 0, 50s, :early).tail.printing.round() == 35
+  expect model_of(runs, meter, 0, 50s, :early).tail.work.printing.round() == 35
   expect model_of(runs, meter, 0, 200s, each(Lean.all)) fails Doubt.overdue
 }
 
@@ -237,7 +237,7 @@ fn Slowdown.slow(self) -> Size {
 // The stage is unknown, or its late time is at least `seconds`.
 fn expect_no_sooner(usual: Timings, today: Meter, total_in: F64, now: Duration, seconds: F64) {
   model = model_of([usual], today, total_in, now, :late) catch _ { return }
-  expect model.seconds.sum() + model.tail.seconds() >= seconds
+  expect model.seconds.sum() + model.tail.work.seconds() >= seconds
 }
 
 test "an overdue stage that prints a trickle is unknown, or is expected to go on at that pace" (

@@ -1,145 +1,149 @@
-// Estimates what's left of a stage's tail, which is all that it does after its input has ended,
-// and of its work on its last batch, which may come before that.
-import ./lean { Lean, telling_share }
+// Estimates what's left of a stage's tail, which is all that it does after its input has ended.
+import ./last_batch
+import ./lean { Lean, slack, telling_share }
 import ./meter { Meter }
+import ./situation { Situation }
 import ./timings { Timings }
-
-// Seconds by which a stage may overrun without its history being doubted.
-pub const slack = 1.0
+import ./work { Work }
 
 // The records that are left are cut into this many equal parts.
 const parts = 64
 
-// The seconds left in each phase, and the records that it has yet to print.
 pub data Tail {
-  silence: F64 = 0,
-  printing: F64 = 0,
-  linger: F64 = 0,
-  records: F64 = 0,
-  offsets: List<F64> = [0],  // How long after the silence each equal part of them comes.
+  work: Work = Work {},
   is_overdue: Bool = false,  // Today has already gone beyond this estimate.
 }
 
-// A tail that's taken as a whole, for a stage that prints as it reads, or never prints. Up to
-// `heading` records in all are no surprise, even if fewer are expected.
-pub fn plain(
-  seconds: F64,
-  records: F64,
-  meter: Meter,
-  now: Duration,
-  lean: Lean,
-  heading: F64 = 0,
-) -> Tail {
-  left = seconds - time_in_tail(meter, now)
+// What's left of the tail, if it goes as that run's did. `latest` is the stage's latest run.
+pub fn from_history(run: Timings, latest: Timings, today: Situation) -> Tail {
+  lead_in = LeadIn(run, latest, today)
+  if not run.hoards() { return after_streaming(run, lead_in, today) }
+
+  hoard = Hoard(run, lead_in, today)
+  match hoard.printing_since(today.meter) {
+    none => hoard.while_silent(run, today)
+    some(since) => hoard.while_printing(run, since, today)
+  }
+}
+
+// What an earlier run had done by the end of its input, and today's tail has to begin with.
+data LeadIn { seconds: F64 = 0, records: F64 = 0 }
+
+fn LeadIn.new(run: Timings, latest: Timings, today: Situation) -> LeadIn {
+  // With no input today, that's the start-up, unless the stage exits at once.
+  if today.scale_from(run) == 0 {
+    return LeadIn { seconds: today.lean.pick(0, run.warmup) * today.lean.margin }
+  }
+
+  // If the input has ended sooner than it did then, it's the rest of the last batch.
+  if not today.has_input_ended() { return LeadIn {} }
+  unfinished = last_batch.work_left(run, latest, today)
+  printed = F64(today.meter.watch.lull.printed)
+  LeadIn { seconds: unfinished.seconds(), records: max(unfinished.records - printed, 0) }
+}
+
+// With no input today, any of that run's records may turn out to have been a heading.
+fn possible_heading(run: Timings, today: Situation) -> F64 {
+  if today.scale_from(run) == 0 { F64(run.records_out) } else { 0 }
+}
+
+// The tail of a stage that printed most of its records as it read, or printed none.
+fn after_streaming(run: Timings, lead_in: LeadIn, today: Situation) -> Tail {
+  time_factor = today.growth_from(run) * today.lean.margin
+  seconds = (run.silence + run.printing + run.linger) * time_factor
+  records = F64(run.records_out - run.input.printed) * today.scale_from(run)
+  plain(lead_in.seconds + seconds, lead_in.records + records, today, possible_heading(run, today))
+}
+
+// A tail that's taken as a whole, and not phase by phase. Up to `heading` records in all are no
+// surprise, even if fewer are expected.
+pub fn plain(seconds: F64, records: F64, today: Situation, heading: F64 = 0) -> Tail {
+  meter = today.meter
+  left = seconds - time_in_tail(meter, today.now)
   printing = max(left, 0)
-  total = max(((F64(meter.watch.mark.printed) + records) * lean.margin).ceil(), heading)
-  has_too_many = meter.watch.input_end is not none and F64(meter.output.records()) > total
+  total = max(((F64(meter.watch.mark.printed) + records) * today.lean.margin).ceil(), heading)
+  has_too_many = today.has_input_ended() and F64(meter.output.records()) > total
   Tail {
-    printing,
-    records,
-    offsets: [lean.pick(0, printing)],
+    work: Work { printing, records, offsets: [today.lean.pick(0, printing)] },
     is_overdue: has_too_many or left < -slack,
   }
 }
 
-// What's left of the work on the stage's last batch, which that run did before its input ended.
-// `spent` seconds have gone into it. `scale` is today's input over that of the earlier run, and
-// `unseen` is the longest that the work may take without showing.
-pub fn last_batch(run: Timings, scale: F64, spent: F64, lean: Lean, unseen: F64) -> Tail {
-  if scale == 0 { return Tail {} }
-
-  lull = run.last_lull
-  growth = lean.pick(1, scale)
-  time_factor = growth * lean.margin
-  silence = max(lull.first_output * time_factor - spent, 0)
-  printing = max(lull.last_output * time_factor - spent, 0) - silence
-
-  // If it exited without waiting for more input, it was at work for the whole lull.
-  busy = if run.read_all { lean.pick(0, unseen) } else { lull.seconds * time_factor }
-  linger = max(busy - spent - silence - printing, 0)
-
-  // A hoarder's records are all counted in its tail. Those that are long overdue may never come.
-  usual = if run.hoards() { 0.0 } else { F64(lull.printed) * growth }
-  is_overdue = spent > lull.last_output * Lean.late.margin + slack
-  records = if is_overdue { lean.pick(0, usual) } else { usual }
-  Tail { silence, printing, linger, records, offsets: [lean.pick(0, printing)] }
+// A hoarder's tail, scaled to today's input. The times are whole phases, in seconds.
+data Hoard {
+  lead_in: F64,
+  silence: F64,
+  printing: F64,
+  linger: F64,
+  heading: F64,  // How many records it may print before it begins on the hoard.
+  to_print: F64,
+  has_too_many: Bool,  // It has already printed more than that run allows for.
 }
 
-pub fn Tail.seconds(self) -> F64 { @silence + @printing + @linger }
+fn Hoard.new(run: Timings, lead_in: LeadIn, today: Situation) -> Hoard {
+  (scale, growth, margin) = (today.scale_from(run), today.growth_from(run), today.lean.margin)
+  time_factor = growth * margin
 
-// What's left of the work that follows the end of the input, if it goes as that run's did.
-pub fn from_history(
-  run: Timings,
-  scale: F64,
-  meter: Meter,
-  now: Duration,
-  lean: Lean,
-  unseen: F64 = 0,
-) -> Tail {
-  // If the input has ended sooner than it did then, the tail begins with the last batch.
-  lull = meter.watch.lull
-  unfinished = if meter.watch.input_end is none {
-    Tail {}
-  } else {
-    last_batch(run, scale, lull.seconds, lean, unseen)
+  // A few records, such as a list of archives, may not become more when the input does.
+  has_few_records = run.records_out * 2 < run.input.read
+  output_factor = (if has_few_records { growth } else { scale }) * margin
+  total = (F64(run.records_out) * output_factor).round()
+  heading = max(F64(run.input.printed) * scale, possible_heading(run, today))
+  printed = F64(today.meter.output.records())
+  Hoard {
+    lead_in: lead_in.seconds,
+    silence: run.silence * time_factor,
+    printing: run.printing * output_factor * margin,
+    linger: run.linger * time_factor,
+    heading,
+    to_print: max(total - printed, 0),
+    has_too_many: printed > max(total, heading),
   }
+}
 
-  // With no input today, it begins with the start-up, unless the stage exits at once. Any of that
-  // run's records may then have been a heading, which it prints meanwhile.
-  is_idle = scale == 0
-  start_up = if is_idle { lean.pick(0, run.warmup) * lean.margin } else { unfinished.seconds() }
-  heading = if is_idle { F64(run.records_out) } else { F64(run.input.printed) * scale }
+// When its silence ended, if it has. A heading that's printed during the lead-in doesn't end it.
+fn Hoard.printing_since(self, meter: Meter) -> Duration? {
+  is_past_heading = F64(meter.output.records()) > @heading
+    or time_in_tail(meter, meter.watch.last_output) >= @lead_in
+  if is_past_heading { meter.watch.tail_output_since } else { none }
+}
 
-  // One run can't show whether its tail is a fixed cost or grows with the input.
-  growth = lean.pick(1, scale)
-  time_factor = growth * lean.margin
-  if not run.hoards() {
-    seconds = start_up + (run.silence + run.printing + run.linger) * time_factor
-    records = F64(run.records_out - run.input.printed) * scale
-      + max(unfinished.records - F64(lull.printed), 0)
-    return plain(seconds, records, meter, now, lean, if is_idle { heading } else { 0 })
-  }
-
-  // Nor whether a few records, such as a list of archives, would become more.
-  output_growth = (if run.records_out * 2 >= run.input.read { scale } else { growth }) * lean.margin
-  total = (F64(run.records_out) * output_growth).round()
-  printed = F64(meter.output.records())
-  records = max(total - printed, 0)
-  has_too_many = printed > max(total, heading)
-  linger = run.linger * time_factor
-  usual_printing = run.printing * output_growth * lean.margin
-
-  is_past_heading = printed > heading or time_in_tail(meter, meter.watch.last_output) >= start_up
-  since = (if is_past_heading { meter.watch.tail_output_since } else { none }) else {
-    silence = start_up + run.silence * time_factor - time_in_tail(meter, now)
-    return Tail {
+fn Hoard.while_silent(self, run: Timings, today: Situation) -> Tail {
+  silence = @lead_in + @silence - time_in_tail(today.meter, today.now)
+  Tail {
+    work: Work {
       silence: max(silence, 0),
-      printing: usual_printing,
-      linger,
-      records,
-      offsets: spacing(run, 0, lean).map(share => share * usual_printing),
-      is_overdue: has_too_many or silence < -slack,
-    }
+      printing: @printing,
+      linger: @linger,
+      records: @to_print,
+      offsets: spacing(run, 0, today.lean).map(share => share * @printing),
+    },
+    is_overdue: @has_too_many or silence < -slack,
   }
+}
 
-  spent = (meter.watch.last_output - since).float_seconds()
-  quiet = (now - meter.watch.last_output).float_seconds()
-  in_tail = printed - F64(meter.watch.mark.printed)
+fn Hoard.while_printing(self, run: Timings, since: Duration, today: Situation) -> Tail {
+  watch = today.meter.watch
+  spent = (watch.last_output - since).float_seconds()
+  quiet = (today.now - watch.last_output).float_seconds()
+  in_tail = F64(today.meter.output.records()) - F64(watch.mark.printed)
 
   // Once the usual time has passed, only a rate says how long is left, and a trickle shows none.
-  latest_pace = meter.watch.tail_rate.seconds_each()
-  has_no_rate = latest_pace is none or not is_telling(in_tail, records)
-  span = printing_left(usual_printing, spent, in_tail, records, latest_pace else 0, lean)
+  latest_pace = watch.tail_rate.seconds_each()
+  has_no_rate = latest_pace is none or not is_telling(in_tail, @to_print)
+  span = printing_left(@printing, spent, in_tail, @to_print, latest_pace else 0, today.lean)
   printing = span - quiet
-  done = if records > 0 { in_tail / (in_tail + records) } else { 1.0 }
+  done = if @to_print > 0 { in_tail / (in_tail + @to_print) } else { 1.0 }
   Tail {
-    printing: max(printing, 0),
-    linger: max(linger + min(printing, 0), 0),
-    records,
-    offsets: spacing(run, done, lean).map(share => max(share * span - quiet, 0)),
-    is_overdue: has_too_many
-      or printing + linger < -slack
-      or has_no_rate and spent > usual_printing + slack,
+    work: Work {
+      printing: max(printing, 0),
+      linger: max(@linger + min(printing, 0), 0),
+      records: @to_print,
+      offsets: spacing(run, done, today.lean).map(share => max(share * span - quiet, 0)),
+    },
+    is_overdue: @has_too_many
+      or printing + @linger < -slack
+      or has_no_rate and spent > @printing + slack,
   }
 }
 

@@ -1,6 +1,7 @@
 // While a stage's pipe is empty, nothing shows whether it's waiting or still working. So the late
 // time takes the latest run's lulls for work, which the stage can do while it waits today. One run
 // will do, since it did all the work that every run does.
+import ./situation { Situation }
 import ./stopwatch { Stopwatch }
 import ./timings { Timings }
 
@@ -63,14 +64,20 @@ pub fn Unseen.beyond_waiting(edit self, lulls: F64) -> F64 {
   lulls - done
 }
 
+// The longest that a stage may go on working after its last read, with nothing to show for it.
+pub fn after_last_read(latest: Timings, today: Situation) -> F64 {
+  latest.last_lull.seconds + queued(latest, today)
+}
+
 // A stage that has taken all of its input sooner than that run did may only have queued it, as
 // `cat | slowtool` does. Returns the most work that can be waiting, for the records whose yield
 // hasn't come. A hoarder's input always goes quickly, so it's taken to have none.
-pub fn queued(run: Timings, scale: F64, watch: Stopwatch) -> F64 {
-  if watch.input_end is none or run.hoards() { return 0 }
-  (then, share) = (run.input, min(scale, 1))
-  sooner = (then.seconds + then.idle) * share - (watch.mark.seconds + watch.mark.idle)
+fn queued(run: Timings, today: Situation) -> F64 {
+  if not today.has_input_ended() or run.hoards() { return 0 }
+  (then, mark) = (run.input, today.meter.watch.mark)
+  share = min(today.scale_from(run), 1)
+  sooner = (then.seconds + then.idle) * share - (mark.seconds + mark.idle)
   usual_yield = F64(then.printed) * share
-  to_yield = if usual_yield > 0 { max(1 - F64(watch.mark.printed) / usual_yield, 0) } else { 1.0 }
+  to_yield = if usual_yield > 0 { max(1 - F64(mark.printed) / usual_yield, 0) } else { 1.0 }
   sooner.clamp(0, then.idle * share) * to_yield
 }
