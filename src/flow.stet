@@ -1,6 +1,7 @@
 // Plays one stage's model forward against the arrival of its input, to find when its output will
 // appear and when it will exit. Times are seconds from now.
 import ./lean { Lean }
+import ./lulls { HiddenWork, Wait }
 import ./model { Model }
 import ./work { Work }
 
@@ -22,82 +23,109 @@ pub fn Flow.held_back(self) -> Flow {
   Flow { ..self, printed: 0, parcels: [Parcel { at: @ends, records: @total() }], is_delayed: true }
 }
 
-// By the time `at`, `count` of the unread records will have come, the last of them from `input`.
-data Arrival { count: F64, at: F64, input: Size? }
+// The stage has read `read` records of `inputs`, and has printed `printed`.
+pub fn play(model: Model, inputs: [read Flow], read: F64, printed: F64, lean: Lean) -> Flow {
+  var stage = Playback {
+    model,
+    lean,
+    arrivals: merge_arrivals(inputs, read),
+    is_delayed: inputs.any(input => input.is_delayed),
+    has_read: read > 0,
+    hidden: model.hidden,
 
-// How far the stage has been played, and the last input that it had to wait for.
-data Cursor { time: F64, held_up_by: Size? }
+    // A stage that never has to wait is held up by its own backlog, so its largest input is named.
+    held_up_by: inputs.find_max_by(input => input.total()),
+  }
 
-fn Cursor.wait_until(edit self, time: F64, input: Size?) {
+  for slice in 0..model.seconds.size { stage.read_slice(slice) }
+  stage.finish_last_batch()
+  if model.reads_all {
+    for at, input in inputs { stage.wait_until(input.ends, at) }
+  }
+
+  stage.finish_tail()
+  Playback { parcels, time, held_up_by, is_delayed, .. } = take stage
+  Flow { printed, parcels, ends: time, held_up_by, is_delayed }
+}
+
+// A stage that has been played as far as `time`.
+data Playback {
+  model: read Model,
+  lean: Lean,
+  arrivals: List<Arrival>,
+  is_delayed: Bool,  // Something that it reads is being held back.
+  has_read: Bool,    // It had read a record before the playback began.
+  hidden: HiddenWork?,
+  held_up_by: Size?,  // The last input that it had to wait for.
+  time: F64 = 0,
+  parcels: List<Parcel> = [],
+}
+
+fn Playback.read_slice(edit self, slice: Size) {
+  seconds = @model.seconds[slice]
+  records = @model.to_read / F64(@model.seconds.size)
+  done = F64(slice) * records
+  var ready = @time
+
+  // Work on a record begins once all of it has come. But estimated counts have fractions, and
+  // waiting for one of those to be made up could be too late for the early time.
+  @wait_for_record(done + @lean.pick(0.001, 1) * min(records, 1), 0)
+  if slice == 0 {
+    @time += @model.warmup
+    if not @has_read { ready = @time }  // Until its first record, it has nothing to work on.
+  }
+
+  @time += seconds
+  @wait_for_record(done + records, @lean.pick(0, seconds / max(records, 1)))
+  wait = Wait { ready, seconds: @time - seconds - ready, is_held_back: @is_delayed }
+  if edit @hidden is some(hidden) { @time += hidden.in_slice(slice, wait) }
+
+  // What's been printed by one read may be the yield of the read before it.
+  @parcels.push(Parcel { at: @lean.pick(ready, @time), records: @model.printed[slice] })
+}
+
+// If the stage goes on to wait for more input, then its lingering is only a lull, like the others.
+fn Playback.finish_last_batch(edit self) {
+  linger = @model.last_batch.linger
+  @print_output(@model.last_batch)
+  if @model.reads_all and edit @hidden is some(hidden) {
+    @time += hidden.beyond_waiting(linger)
+  } else {
+    @time += linger
+  }
+}
+
+fn Playback.finish_tail(edit self) {
+  @print_output(@model.tail.work)
+  @time += @model.tail.work.linger
+}
+
+// Plays the work as far as its last output.
+fn Playback.print_output(edit self, work: Work) {
+  start = @time + work.silence
+  records = work.records / F64(work.offsets.size)
+  for offset in work.offsets { @parcels.push(Parcel { at: start + offset, records }) }
+  @time = start + work.printing
+}
+
+// Waits until `delay` after `count` records have come.
+fn Playback.wait_for_record(edit self, count: F64, delay: F64) {
+  // A rounding error mustn't reach into the next parcel.
+  enough = count * (1 - 1e-9)
+  if @arrivals.get(@arrivals.partition_point(arrival => arrival.count < enough)) is some(arrival) {
+    @wait_until(arrival.at + delay, arrival.input)
+  }
+}
+
+fn Playback.wait_until(edit self, time: F64, input: Size?) {
   if time > @time {
     @time = time
     @held_up_by = input
   }
 }
 
-// Waits until `delay` after `count` records have come.
-fn Cursor.wait_for_record(edit self, arrivals: [Arrival], count: F64, delay: F64) {
-  // A rounding error mustn't reach into the next parcel.
-  enough = count * (1 - 1e-9)
-  if arrivals.get(arrivals.partition_point(arrival => arrival.count < enough)) is some(arrival) {
-    @wait_until(arrival.at + delay, arrival.input)
-  }
-}
-
-// Plays work that needs no more input, and returns what it prints.
-fn Cursor.finish(edit self, work: Work) -> List<Parcel> {
-  start = @time + work.silence
-  @time = start + work.printing + work.linger
-  records = work.records / F64(work.offsets.size)
-  work.offsets.map(offset => Parcel { at: start + offset, records })
-}
-
-// The stage has read `read` records of `inputs`, and has printed `printed`.
-pub fn play(model: Model, inputs: [read Flow], read: F64, printed: F64, lean: Lean) -> Flow {
-  arrivals = merge_arrivals(inputs, read)
-
-  // A stage that never has to wait is held up by its own backlog, so its largest input is named.
-  var cursor = Cursor { time: 0, held_up_by: inputs.find_max_by(input => input.total()) }
-  var parcels = List<Parcel>(), unseen = model.unseen
-  is_delayed = inputs.any(input => input.is_delayed)
-  per_slice = model.to_read / F64(model.seconds.size)
-
-  // Work on a record begins once all of it has come. But estimated counts have fractions, and
-  // waiting for one of those to be made up could be too late for the early time.
-  lead = lean.pick(0.001, 1) * min(per_slice, 1)
-  for slice, seconds in model.seconds {
-    done = F64(slice) * per_slice
-    var ready = cursor.time
-    cursor.wait_for_record(arrivals, done + lead, 0)
-    if slice == 0 { cursor.time += model.warmup }
-    if read + done == 0 {
-      ready = cursor.time
-      if edit unseen is some(work) { work.wait_for_first(until: ready, is_delayed) }
-    }
-
-    cursor.time += seconds
-    cursor.wait_for_record(arrivals, done + per_slice, lean.pick(0, seconds / max(per_slice, 1)))
-    if edit unseen is some(work) {
-      cursor.time += work.in_slice(slice, waited: cursor.time - seconds - ready, is_delayed)
-    }
-
-    // What's been printed by one read may be the yield of the read before it.
-    parcels.push(Parcel { at: lean.pick(ready, cursor.time), records: model.printed[slice] })
-  }
-
-  var last_batch = model.last_batch
-  if model.reads_all and edit unseen is some(work) {
-    last_batch.linger = work.beyond_waiting(last_batch.linger)
-  }
-
-  parcels.append(cursor.finish(last_batch))
-  if model.reads_all {
-    for at, input in inputs { cursor.wait_until(input.ends, at) }
-  }
-
-  parcels.append(cursor.finish(model.tail.work))
-  Flow { printed, parcels, ends: cursor.time, held_up_by: cursor.held_up_by, is_delayed }
-}
+// By the time `at`, `count` of the unread records will have come, the last of them from `input`.
+data Arrival { count: F64, at: F64, input: Size? }
 
 // Lists the unread input in order of arrival, starting with what's waiting already.
 fn merge_arrivals(inputs: [read Flow], read: F64) -> List<Arrival> {

@@ -1,8 +1,8 @@
 // Estimates a stage's work on its last batch, which it can do while it waits for its input to end.
 import ./lean { Lean, slack }
+import ./lulls
 import ./situation { Situation }
 import ./timings { Timings }
-import ./unseen
 import ./work { Work }
 
 // What's left of that work, if it goes as in the last lull of `run`. The `latest` run says how long
@@ -19,7 +19,7 @@ pub fn work_left(run: Timings, latest: Timings, today: Situation) -> Work {
 
   // If it exited without waiting for more input, it was at work for the whole lull.
   busy = if run.read_all {
-    lean.pick(0, unseen.after_last_read(latest, today))
+    lean.pick(0, lulls.after_last_read(latest, today))
   } else {
     lull.seconds * time_factor
   }

@@ -1,11 +1,11 @@
 // Describes the work that one stage has left, without regard to when its input will come.
 import ./last_batch
 import ./lean { Lean, Stretch, slack }
+import ./lulls { HiddenWork }
 import ./meter { Meter }
 import ./situation { Situation }
 import ./tail { Tail }
 import ./timings { Spent, Timings }
-import ./unseen { Unseen }
 import ./work { Work }
 
 // The input that's left is cut into equal slices, of a record each unless that would be too many.
@@ -24,8 +24,8 @@ pub data Model {
   warmup: F64,
   seconds: List<F64>,          // What each slice takes.
   printed: List<F64>,          // What each slice yields.
+  hidden: HiddenWork? = none,  // What each slice may take besides. Only the late time has any.
   last_batch: Work = Work {},  // What follows the last read, without waiting for the input to end.
-  unseen: Unseen? = none,      // Only the late time has any.
   tail: Tail,
   reads_all: Bool,
   is_behind: Bool = false,  // The batch in its pipe has taken far longer than this model allows.
@@ -57,7 +57,9 @@ pub fn choose(runs: [Timings], choice: Size, today: Situation) -> Model {
   fitting = relevant.filter(run => not tail.from_history(run, latest, cautious).is_overdue)
   for skipped in 0..fitting.size {
     run = fitting[(choice + skipped) % fitting.size]
-    if not like_run(run, latest, cautious).is_behind { return like_run(run, latest, today) }
+    late = like_run(run, latest, cautious)
+    if late.is_behind { continue }
+    return if today.lean is :late { late } else { like_run(run, latest, today) }
   }
 
   if not fitting.is_empty() or not has_sample(today.meter) { fail Doubt.overdue }
@@ -101,27 +103,22 @@ fn like_run(run: Timings, latest: Timings, today: Situation) -> Model {
     spread(usual_output, F64(mark.printed), done, latest_output, today.lean)
   }
 
+  // Once the input has ended, what's left of the last batch is part of the tail.
+  batch = if today.has_input_ended() { Work {} } else { last_batch.work_left(run, latest, today) }
+  counts_lulls = today.lean is :late and to_read > 0
   var model = Model {
     to_read,
     warmup: if mark.read == 0 and to_read > 0 { run.warmup * today.lean.margin } else { 0 },
     seconds: seconds.map(each => each * today.lean.margin),
     printed,
-
-    // Once the input has ended, what's left of this is part of the tail.
-    last_batch: if today.has_input_ended() {
-      Work {}
-    } else {
-      last_batch.work_left(run, latest, today)
-    },
+    hidden: if counts_lulls { HiddenWork(latest, seconds, to_read, today) } else { none },
+    last_batch: batch,
     tail: tail.from_history(run, latest, today),
     reads_all: run.read_all,
   }
 
   model.credit_time(today, run.longest_pause)
-  if today.lean is :late and to_read > 0 {
-    model.allow_for(Unseen(latest, seconds, to_read, today.meter.watch, today.now), today.meter)
-  }
-
+  if counts_lulls { model.extend_warmup(latest, today) }
   if not run.hoards() { model.credit_output(today.meter) }
   model.round_output(today.lean)
   model
@@ -183,15 +180,6 @@ fn spread(usual: [F64], so_far: F64, done: F64, latest: Stretch, lean: Lean) -> 
 
 fn evenly(amount: F64, slices: Size) -> List<F64> { List.filled(slices, amount / F64(slices)) }
 
-// A stage that's leaving its first record unread may need all the time that it had to start up.
-fn Model.allow_for(edit self, take unseen: Unseen, meter: Meter) {
-  if meter.watch.mark.read == 0 and meter.watch.batch_since is not none {
-    @warmup = max(@warmup, unseen.first_read)
-  }
-
-  @unseen = unseen
-}
-
 // Takes off the time that has gone into the batch in the pipe, up to that batch's share of the
 // work.
 fn Model.credit_time(edit self, today: Situation, usual_pause: F64) {
@@ -208,6 +196,15 @@ fn Model.credit_time(edit self, today: Situation, usual_pause: F64) {
   // A batch may also have had to wait for the one before it.
   longest = max(usual_pause, watch.longest_wait.float_seconds())
   @is_behind = is_far_beyond(waited, max(expected, longest))
+}
+
+// A stage that's leaving its first record unread may need all the time that it had to start up.
+// That counts from now, so this has to follow `credit_time`.
+fn Model.extend_warmup(edit self, latest: Timings, today: Situation) {
+  watch = today.meter.watch
+  if watch.mark.read == 0 and watch.batch_since is not none {
+    @warmup = max(@warmup, lulls.until_first_read(latest, today))
+  }
 }
 
 // How long the next `records` will take.
