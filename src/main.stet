@@ -20,6 +20,7 @@ import ./holder { Holder }
 import ./meter { Meter }
 import ./outputs
 import ./plan { Plan }
+import ./process
 import ./publisher { Publisher }
 import ./report { Report }
 import ./runner
@@ -158,7 +159,7 @@ fn run_build(
   }
 
   with Board = board.Meters(build), Screen = display.Drawing {} {
-    (_, signal) = sockets.until_signal([:int, :term, :hup], runner.grace * 3, () => {
+    (_, signal) = sockets.until_signal([:int, :term, :hup], process.grace * 3, () => {
       // This comes after all else that can refuse the run, and no signal can cut it short.
       publishing = status_path.map(path => start_publishing(job, path))
       Board.begin()

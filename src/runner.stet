@@ -7,19 +7,17 @@ import tasks
 import ./board { Board }
 import ./display
 import ./feeder { Pipe }
-import ./holder
 import ./meter { Ending }
 import ./plan { Plan, Stage }
+import ./process { Process }
 import ./session
 import ./spool { Spool }
-
-// How long a stage's processes have to exit, after its command has or after SIGTERM.
-pub const grace = 5s
 
 shared port Turns = Semaphore
 
 // Starting a process blocks every task, and a thousand take seconds. So the stages queue up, and
-// other tasks, such as the one that publishes the status, get to run between them.
+// other tasks, such as the one that publishes the status, get to run between them. That has to
+// happen every time, so it takes `sleep(0s)`, and not `yield_now`, which may go straight on.
 fn wait_for_turn() {
   semaphore.with_permit(Turns, () => { _ = tasks.sleep(0s) }) catch _ {}
 }
@@ -45,8 +43,8 @@ pub fn run(plan: Plan, spools: [Spool]) {
 // Returns how the stage's last try ended.
 fn run_stage(plan: Plan, id: Size, spools: [Spool]) -> Ending {
   // A stage is never run more than its retries allow, or again after it has succeeded.
-  claim start.calls.size <= plan.stages[id].retries + 1
-  claim before start(_, _) { run_try never returned :exited(0) }
+  claim process.start.calls.size <= plan.stages[id].retries + 1
+  claim before process.start(_, _) { run_try never returned :exited(0) }
 
   // Only the command's own failure is retried, and only while the stage is still wanted.
   claim before run_try(_, which, all, _) {
@@ -76,7 +74,7 @@ fn run_stage(plan: Plan, id: Size, spools: [Spool]) -> Ending {
   var ending = run_try(plan, id, spools, notice: none)
   for retry in 0..stage.retries {
     invariant last run_try returned latest and latest == ending
-    invariant run_try.calls.size == start.calls.size == retry + 1
+    invariant run_try.calls.size == process.start.calls.size == retry + 1
     invariant Spool.clear.calls.size == Board.restarted.calls.size == is_wanted.calls.size == retry
     invariant Spool.clear never failed
 
@@ -141,35 +139,34 @@ fn run_try(plan: Plan, id: Size, spools: [Spool], notice: Text?) -> Ending {
   }
 
   claim before Board.must_stop(which) { which == id }
-  claim before relay(_, _, _, _, _, from, _, _) {
-    any start returned launched { identical(from, launched.output) }
+  claim before relay(_, _, _, _, given) {
+    any process.start returned started { identical(given.output, started.output) }
   }
 
   stage = plan.stages[id]
 
   // The pipe has to outlast the child, or a stage that's being stopped would see its input end.
   pipe = Pipe()
-  Launched { child, output, errors } = start(stage, pipe)
+  var running = process.start(stage, pipe)
   if notice is some(line) { display.show_message(line) }
 
   // This is behind the stages that have yet to start, so relaying can't delay them.
   wait_for_turn()
-  var message = List<u8>()
   is_relayed = tasks.cancel_when(
-    () => relay(plan, id, spools, pipe, child, output, errors, edit message),
+    () => relay(plan, id, spools, pipe, edit running),
     () => { _ = board.stage_ended.wait_until(() => Board.must_stop(id)) },
   ) catch e {
-    stop(stage, child, output, errors, message)
+    running.stop()
     fail e
   }
 
   if not is_relayed {
-    stop(stage, child, output, errors, message)
+    running.stop()
     return :stopped
   }
 
-  was_cut_short = Exec.killed_leftovers(child)
-  match exec.wait_for_end(child) {
+  was_cut_short = Exec.killed_leftovers(running.child)
+  match exec.wait_for_end(running.child) {
     :exited(0) => {}
     :exited(code) => return :exited(code)
     :killed(signal) => return :killed(signal)
@@ -184,53 +181,11 @@ fn run_try(plan: Plan, id: Size, spools: [Spool], notice: Text?) -> Ending {
   :exited(0)
 }
 
-data Launched { child: exec.Child, output: net.Conn, errors: net.Conn }
-
-fn start(stage: Stage, pipe: Pipe) -> Launched {
-  // The output that's returned is the other end of the child's own.
-  claim if succeeds {
-    any holder.new_pipe returned ends {
-      identical(result.output, ends.0) and every exec.start(_, given) returned _ {
-        given.output is :conn(to) and to == ends.1.id()
-      }
-    }
-  }
-
-  (output, its_output) = holder.new_pipe()
-  (errors, its_errors) = holder.new_pipe()
-  options = exec.Start {
-    output: :conn(its_output.id()),
-    error: :conn(its_errors.id()),
-
-    // These stay open until the whole tree is gone, even if this program is killed. So its input
-    // can't end, and SIGPIPE can't cut short one part of a pipeline while the next goes on.
-    extra_fds: [pipe.holder.lifeline.id(), output.id(), errors.id()],
-    group: :tree(grace),
-    input_permit: exec.any_input(),
-  }
-
-  match session.start(stage.command, pipe.reading_end, options) {
-    :started(child) => Launched { child, output, errors }
-    :not_runnable => fail error.other("it couldn't be started")
-    :failed(cause) => fail error.other("it couldn't be started: {cause}")
-  }
-}
-
 // Returns true once the child has exited and all of its output is read, or false if it's canceled.
-// `message` is then the start of a line of its standard error, which has yet to be shown.
-fn relay(
-  plan: Plan,
-  id: Size,
-  spools: [Spool],
-  pipe: Pipe,
-  child: exec.Child,
-  output: net.Conn,
-  errors: net.Conn,
-  edit message: List<u8>,
-) -> Bool {
+fn relay(plan: Plan, id: Size, spools: [Spool], pipe: Pipe, edit running: Process) -> Bool {
   claim before read_output(which, from, into, is_kept) {
     which == id
-      and identical(from, output)
+      and identical(from, (old running).output)
       and identical(into, spools[id])
       and is_kept == plan.keeps_output(id)
   }
@@ -242,65 +197,20 @@ fn relay(
   claim if succeeds and result { read_output returned true }
 
   (_, has_exited, is_read, _) = tasks.all(
-    () => show_errors(
-      errors,
-      edit message,
-      lines => display.show_message(named(plan.stages[id], lines)),
-    ),
+    () => running.messages.pass_on(),
     () => {
       // A stage may exit before it has read everything, as head does.
       tasks.cancel_when(
         () => feeder.feed(plan, id, spools, pipe),
-        () => { _ = Exec.wait_without_reaping(child) },
+        () => { _ = Exec.wait_without_reaping(running.child) },
       )
-      Exec.wait_without_reaping(child) is :exited
+      Exec.wait_without_reaping(running.child) is :exited
     },
-    () => read_output(id, output, spools[id], plan.keeps_output(id)),
-    () => session.hang_up(child),
+    () => read_output(id, running.output, spools[id], plan.keeps_output(id)),
+    () => session.hang_up(running.child),
   )
 
   has_exited and is_read
-}
-
-// Gives the child its time to exit, even in a canceled task. A cleanup would hang if its pipes were
-// left to fill, so its messages are still passed on, and its output is dropped.
-fn stop(
-  stage: Stage,
-  child: exec.Child,
-  output: net.Conn,
-  errors: net.Conn,
-  take message: List<u8>,
-) {
-  tasks.uncanceled(forever, () => {
-    tasks.cancel_when(
-      () => {
-        _ = tasks.all(
-          () => show_last_errors(stage, errors, edit message),
-          () => drop_output(output),
-        )
-      },
-      () => { _ = exec.stop(child, :term, grace) },
-    )
-
-    // The pipe ends with what's in it now, unless it's held by a process that couldn't be killed.
-    tasks.limit_waits(1s, () => show_last_errors(stage, errors, edit message))
-    if not message.is_empty() { display.show_without_blocking(named(stage, message)) }
-  })
-}
-
-// If nobody reads these, the other stages still have to be stopped, and this one killed in time.
-fn show_last_errors(stage: Stage, errors: net.Conn, edit line: List<u8>) {
-  show_errors(errors, edit line, lines => {
-    display.show_without_blocking(named(stage, lines))
-    _ = tasks.sleep(0s)  // Or a flood would keep the others from their turns.
-  })
-}
-
-fn drop_output(output: net.Conn) {
-  var bytes = List<u8>()
-  while Net.read(output, edit bytes, spool.chunk_bytes) is :ok(_) and tasks.yield_now() {
-    bytes.clear()
-  }
 }
 
 // Returns true at the end of the child's output, or false if the task is canceled first.
@@ -343,29 +253,3 @@ spec fn was_just_read(bytes: [u8]) -> Bool {
 }
 
 spec fn good_reads() -> Int { Net.read.calls.count(call => call.result is some(:ok(_))) }
-
-// Passes on the child's standard error a line at a time, so that it doesn't run through the table.
-// If the task is canceled, `line` keeps what has come of the next one.
-fn show_errors(errors: net.Conn, edit line: List<u8>, show: fn([u8])) {
-  loop {
-    match Net.read(errors, edit line, spool.chunk_bytes) {
-      :ok(_) => {}
-      :closed | :malformed => break
-      :canceled | :timed_out => return
-    }
-
-    if line.find_last('\n') is some(at) {
-      rest = line.split_off(at + 1)
-      show(replace(edit line, rest))
-    } else if line.size >= spool.chunk_bytes {
-      show(replace(edit line, []))
-    }
-  }
-
-  if not line.is_empty() { show(replace(edit line, [])) }
-}
-
-fn named(stage: Stage, lines: [u8]) -> Text {
-  text = lines.utf8_lossy()
-  text.lines().map(line => "{stage.name}: {line}").join("\n")
-}
