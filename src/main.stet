@@ -22,6 +22,7 @@ import ./outputs
 import ./plan { Plan }
 import ./process
 import ./publisher { Publisher }
+import ./relay
 import ./report { Report }
 import ./runner
 import ./session
@@ -35,11 +36,11 @@ import ./feeder
 claim never uses Board.fed except [feeder.write]
 claim never uses Board.input_closed except [feeder.feed]
 claim never uses Holder.release except [feeder.feed]
-claim never uses Board.printed except [runner.read_output]
+claim never uses Board.printed except [relay.read_output]
 claim never uses Board.restarted except [runner.run_stage]
 claim never uses Board.ended except [runner.run]
 claim never uses session.start except [runner.run_stage]
-claim never uses Spool.add except [runner.read_output]
+claim never uses Spool.add except [relay.read_output]
 claim never uses Spool.clear except [runner.run_stage]
 claim never uses Spool.save_as except [runner.run_try]
 
