@@ -1,43 +1,23 @@
 // Shows the status while the build runs. A terminal gets one table that's redrawn in place, with
 // the stages' messages above it. Anything else gets a new table now and then.
-import exec { Exec }
 import io
 import net { Net }
 import system { Env }
 import tasks
 import unicode
-import unix { Stderr, Terminal }
+import unix { Terminal }
 import ./board { Board }
+import ./error_stream
+import ./screen_lock
 
 const redraw_interval = 250ms
-const turn_ended = tasks.Notify.new()
 
-pub shared port Screen = Drawing { replace_height, take_turn, end_turn, errors, keep_errors }
+pub shared port Screen = Drawing { replace_height }
 
 // `height` is how many lines of the terminal, just above the cursor, hold the table.
-pub data Drawing { height: Size = 0, is_in_use: Bool = false, error_stream: net.ConnId? = none }
-
-fn Drawing.errors(self) -> net.ConnId? { @error_stream }
-
-fn Drawing.keep_errors(edit self, errors: net.ConnId) { @error_stream = errors }
+pub data Drawing { height: Size = 0 }
 
 fn Drawing.replace_height(edit self, height: Size) -> Size { replace(edit @height, height) }
-
-fn Drawing.take_turn(edit self) -> Bool { not replace(edit @is_in_use, true) }
-
-fn Drawing.end_turn(edit self) {
-  @is_in_use = false
-  turn_ended.wake_all()
-}
-
-// A write may wait for the terminal, and nothing else may move the cursor meanwhile.
-fn in_turn(f: fn()) {
-  tasks.uncanceled(forever, () => {
-    _ = turn_ended.wait_until(() => Screen.take_turn())
-    f()
-    Screen.end_turn()
-  })
-}
 
 // Returns when every stage has ended, or when nobody reads the output any more. In a log, a stage's
 // end is shown at once, and otherwise there's a table after each `interval`.
@@ -46,7 +26,7 @@ fn in_turn(f: fn()) {
 pub fn keep_showing(interval: Duration, status: fn() -> Text) {
   if Terminal.is_terminal(:output) and not (Env.get("TERM") is some(name) and name == "dumb") {
     loop {
-      in_turn(() => draw(status()))
+      screen_lock.hold(() => draw(status()))
       if not goes_on_after(redraw_interval) { return }
     }
   }
@@ -72,7 +52,7 @@ pub fn show_last(status: Str) {
 }
 
 pub fn show_message(message: Str) {
-  in_turn(() => {
+  screen_lock.hold(() => {
     erase()
     io.print_error(message)
   })
@@ -80,32 +60,12 @@ pub fn show_message(message: Str) {
 
 // Like `show_message`, but only this task waits for the reader.
 pub fn show_without_blocking(message: Str) {
-  errors = error_stream() else return show_message(message)
-  var printed = Captured {}
-  with Stderr = edit printed { io.print_error(message) }
-  in_turn(() => {
+  errors = error_stream.connection() else return show_message(message)
+  line = error_stream.as_printed(message)
+  screen_lock.hold(() => {
     erase()
-    _ = Net.write(errors, printed.bytes)
+    _ = Net.write(errors, line)
   })
-}
-
-// It's opened just once, since each time uses up a descriptor.
-fn error_stream() -> net.ConnId? {
-  if Screen.errors() is none and Exec.standard_stream(:error) is :ok(errors) {
-    Screen.keep_errors(errors)
-  }
-
-  Screen.errors()
-}
-
-// Collects what a print would write, so that it's escaped in the same way.
-type Captured { bytes: List<u8> = [] }
-
-Captured is Stderr {
-  fn write(edit self, bytes: [u8]) -> Stderr.write {
-    @bytes.extend(bytes)
-    :done
-  }
 }
 
 pub fn erase() { replace_table([]) }

@@ -14,6 +14,8 @@ import ./bulletin
 import ./dashboard
 import ./deadline
 import ./display { Screen }
+import ./error_stream { ErrorStream }
+import ./feeder
 import ./forecast { Evidence }
 import ./history { History }
 import ./holder { Holder }
@@ -25,12 +27,12 @@ import ./publisher { Publisher }
 import ./relay
 import ./report { Report }
 import ./runner
+import ./screen_lock { ScreenLock }
 import ./session
 import ./spool { Spool }
 import ./status { Status }
 import ./timings { Timings }
 import ./verdict
-import ./feeder
 
 // The relay's claims are on the functions that are listed here, so nothing may go around them.
 claim never uses Board.fed except [feeder.write]
@@ -159,7 +161,10 @@ fn run_build(
     fail CannotStart { message: e.unquoted() }
   }
 
-  with Board = board.Meters(build), Screen = display.Drawing {} {
+  with Board = board.Meters(build),
+      Screen = display.Drawing {},
+      ScreenLock = screen_lock.Lock {},
+      ErrorStream = error_stream.Cache {} {
     (_, signal) = sockets.until_signal([:int, :term, :hup], process.grace * 3, () => {
       // This comes after all else that can refuse the run, and no signal can cut it short.
       publishing = status_path.map(path => start_publishing(job, path))
