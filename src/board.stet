@@ -18,11 +18,9 @@ pub shared port Board = Meters {
   ended,
   supplies,
   must_stop,
-  standing,
+  verdict,
   is_over,
   snapshot,
-  timed_snapshot,
-  elapsed,
 }
 
 pub type Meters { plan: Plan, meters: List<Meter>, start: MonotonicTime }
@@ -147,18 +145,19 @@ fn Meters.must_stop(self, id: Size) -> Bool {
   verdict.must_stop(@plan.stages, @meters, id)
 }
 
-fn Meters.standing(self) -> Verdict { verdict.verdict(@plan.stages, @meters) }
+fn Meters.verdict(self) -> Verdict { verdict.verdict(@plan.stages, @meters) }
 
 fn Meters.is_over(self) -> Bool { @meters.all(meter => meter.ending is not none) }
 
-fn Meters.snapshot(self) -> List<Meter> {
-  claim identical(result, @meters)
+// The meters at one moment, which is `elapsed` into the build, and `clock` by the wall clock.
+pub data Snapshot { meters: List<Meter>, elapsed: Duration, clock: Moment }
 
-  @meters
+pub fn Snapshot.at_start(plan: Plan, clock: Moment) -> Snapshot {
+  Snapshot { meters: meter.at_start(plan), elapsed: 0s, clock }
 }
 
-fn Meters.timed_snapshot(self) -> (List<Meter>, Duration) {
-  claim identical(result.0, @meters)
+fn Meters.snapshot(self) -> Snapshot {
+  claim identical(result.meters, @meters)
 
-  (@meters, @elapsed())
+  Snapshot { meters: @meters, elapsed: @elapsed(), clock: Clock.now() }
 }

@@ -6,7 +6,8 @@ import file_details
 import io
 import json { Json }
 import tasks
-import ./forecast { Evidence }
+import ./board { Snapshot }
+import ./job { Job }
 import ./status { Status }
 
 pub data Bulletin { run: Run, status: Status }
@@ -60,24 +61,26 @@ fn next_rank(previous: Bulletin?, now: Moment) -> Int {
 
 // Starts a run, and gives it the file durably. A failure leaves the file as it was, unless the disk
 // fails twice.
-pub fn take_over(path: Path, build: Str, deadline: Moment?, evidence: Evidence) -> Run {
+pub fn take_over(path: Path, job: Job) -> Run {
   before = load(path)
-  save_new_run(path, build, deadline, evidence) catch e {
+  save_new_run(path, job) catch e {
     if load(path) == before { fail e }
 
     // The last sync failed, after the file was replaced. It's too late to refuse the run cleanly,
     // but if it went on, a power cut could bring back an earlier run's READY.
-    save_new_run(path, build, deadline, evidence)
+    save_new_run(path, job)
   }
 }
 
-fn save_new_run(path: Path, build: Str, deadline: Moment?, evidence: Evidence) -> Run {
+fn save_new_run(path: Path, job: Job) -> Run {
   var run: Run? = none
   io.update(path, wait: patience, contents => {
     started = Clock.now()
-    ours = Run { build, started, deadline, rank: next_rank(parse(contents else []), started) }
+    rank = next_rank(parse(contents else []), started)
+    ours = Run { build: job.name, started, deadline: job.deadline, rank }
     run = ours
-    json.encode(Bulletin { run: ours, status: Status(evidence, started) }).into_bytes()
+    first = job.status(Snapshot.at_start(job.build, started))
+    json.encode(Bulletin { run: ours, status: first }).into_bytes()
   })
 
   run else panic("the file was updated")

@@ -1,15 +1,14 @@
 import system { FakeDisk }
-import ./meter { Meter }
-import ./plan { Stage }
-import ./timings { Timings }
+import zone { Zone }
+import ./plan
 
 with Fs, Disk, FileInfo, FileControl = FakeDisk.new()
 
-fn start(build: Str) -> Bulletin {
-  stages = [Stage { name: "scan", command: "scan" }]
-  evidence = Evidence { stages, meters: [Meter('\n')], runs: [List<Timings>()], now: 0s }
-  run = take_over("status", build, none, evidence)
-  Bulletin { run, status: Status(evidence, run.started) }
+fn start(name: Str) -> Bulletin {
+  build = plan.parse(`{"stages": [{"name": "scan", "run": "scan"}]}`)
+  job = Job { name, build, runs: [[]], zone: Zone.new_utc(), deadline: none }
+  run = take_over("status", job)
+  Bulletin { run, status: job.status(Snapshot.at_start(build, run.started)) }
 }
 
 test "any bulletin reads back as it was written" (ours: Bulletin) {

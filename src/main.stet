@@ -16,22 +16,19 @@ import ./deadline
 import ./display { Screen }
 import ./error_stream { ErrorStream }
 import ./feeder
-import ./forecast { Evidence }
 import ./history { History }
 import ./holder { Holder }
+import ./job { Job }
 import ./meter { Meter }
 import ./outputs
 import ./plan { Plan }
 import ./process
 import ./publisher { Publisher }
 import ./relay
-import ./report { Report }
 import ./runner
 import ./screen_lock { ScreenLock }
 import ./session
 import ./spool { Spool }
-import ./status { Status }
-import ./timings { Timings }
 import ./verdict
 
 // The relay's claims are on the functions that are listed here, so nothing may go around them.
@@ -103,27 +100,8 @@ fn record_history(path: Path, build: Plan, meters: [Meter]) {
   }
 }
 
-// What stays the same throughout a run. `runs` has each stage's history.
-data Job { name: Text, build: Plan, runs: List<List<Timings>>, zone: Zone, deadline: Moment? }
-
-fn Job.status(self, meters: [Meter], now: Duration) -> Text {
-  claim last Status.new(given, _) returned found
-    and identical(given, Evidence { stages: @build.stages, meters, runs: @runs, now })
-    and last Report.text(shown) returned text
-    and result == text
-    and identical(shown.status, found)
-    and shown.now == found.taken
-    and shown.deadline == @deadline
-
-  evidence = Evidence { stages: @build.stages, meters, runs: @runs, now }
-  clock = Clock.now()
-  Report { status: Status(evidence, clock), now: clock, zone: @zone, deadline: @deadline }.text()
-}
-
 fn start_publishing(job: Job, path: Path) -> Publisher {
-  Publisher(path, job.name, job.deadline, job.build, job.runs) catch e {
-    fail cannot_publish(path, "{e}")
-  }
+  Publisher(path, job) catch e { fail cannot_publish(path, "{e}") }
 }
 
 fn cannot_publish(path: Path, reason: Str) -> CannotStart {
@@ -141,16 +119,16 @@ fn run_build(
   // The exit code and the last status are both for the last meters that were seen.
   claim if succeeds {
     runner.run returned _
-      and last board.Meters.snapshot returned meters
-      and result == (if verdict.has_succeeded(job.build.stages, meters) { 0 } else { 1 })
-      and last Job.status(_, shown) returned status
-      and identical(shown, meters)
+      and last board.Meters.snapshot returned seen
+      and result == (if verdict.has_succeeded(job.build.stages, seen.meters) { 0 } else { 1 })
+      and last Job.status_text(_, shown) returned status
+      and identical(shown, seen)
       and (is_quiet or display.show_last(status) called)
   }
 
   // Every status is for the meters as they stand.
-  claim before Job.status(_, shown) {
-    last board.Meters.snapshot returned meters and identical(shown, meters)
+  claim before Job.status_text(_, shown) {
+    last board.Meters.snapshot returned seen and identical(shown, seen)
   }
 
   // An earlier run's status is gone before any stage starts.
@@ -172,7 +150,7 @@ fn run_build(
       _ = tasks.all(
         () => runner.run(build, spools),
         () => if not is_quiet {
-          display.keep_showing(interval, () => job.status(Board.snapshot(), Board.elapsed()))
+          display.keep_showing(interval, () => job.status_text(Board.snapshot()))
         },
         () => if publishing is some(to_file) { to_file.keep_publishing() },
       )
@@ -180,12 +158,14 @@ fn run_build(
 
     display.erase()
 
-    meters = Board.snapshot()
-    record_history(history_path, build, meters)
+    record_history(history_path, build, Board.snapshot().meters)
     if signal is some(kind) { Signals.exit_with_signal(kind) }
-    last_status = job.status(meters, Board.elapsed())
+
+    // Saving the history can take a while, so the clocks are read again.
+    at_end = Board.snapshot()
+    last_status = job.status_text(at_end)
     if not is_quiet { display.show_last(last_status) }
-    if verdict.verdict(build.stages, meters) is :ready { 0 } else { 1 }
+    if verdict.verdict(build.stages, at_end.meters) is :ready { 0 } else { 1 }
   }
 }
 

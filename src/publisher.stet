@@ -6,29 +6,18 @@ import tasks
 import ./board { Board }
 import ./bulletin { Bulletin, Run }
 import ./display
-import ./forecast { Evidence }
-import ./meter
-import ./plan { Plan }
+import ./job { Job }
 import ./status { Status }
-import ./timings { Timings }
 
 // An answer may be 2 s old, which leaves time for a slow disk.
 const interval = 500ms
 
-// `runs` has each stage's history.
-pub type Publisher { path: Path, run: Run, build: read Plan, runs: [List<Timings>] }
+pub type Publisher { path: Path, run: Run, job: read Job }
 
 // Takes the file over, for a build that's about to start.
-pub fn Publisher.new(
-  path: Path,
-  build_name: Str,
-  deadline: Moment?,
-  build: Plan,
-  runs: [List<Timings>],
-) -> Publisher {
-  evidence = Evidence { stages: build.stages, meters: meter.at_start(build), runs, now: 0s }
-  run = tasks.uncanceled(forever, () => bulletin.take_over(path, build_name, deadline, evidence))
-  Publisher { path, run, build, runs }
+pub fn Publisher.new(path: Path, job: Job) -> Publisher {
+  run = tasks.uncanceled(forever, () => bulletin.take_over(path, job))
+  Publisher { path, run, job }
 }
 
 // Returns when every stage's end has been published, or when a later run has the file. Only a
@@ -40,13 +29,13 @@ pub fn Publisher.keep_publishing(self) {
     if not @take_turn(edit has_complained, is_given_up: false) { return }
   }
 
-  is_given_up = Board.standing() is not :ready
+  is_given_up = Board.verdict() is not :ready
   tasks.uncanceled(forever, () => while @take_turn(edit has_complained, is_given_up) {})
 }
 
 // Publishes once, and waits until it's time to again. Returns false if there's no need to.
 fn Publisher.take_turn(self, edit has_complained: Bool, is_given_up: Bool) -> Bool {
-  (standing, is_over, due) = (Board.standing(), Board.is_over(), Board.elapsed() + interval)
+  (verdict, is_over, due) = (Board.verdict(), Board.is_over(), Clock.monotonic() + interval)
   is_ours = tasks.uncanceled(forever, () => @publish(is_given_up) catch e {
     if not replace(edit has_complained, true) {
       display.show_without_blocking("whenready: the status wasn't saved in {@path.display()}: {e}")
@@ -57,8 +46,8 @@ fn Publisher.take_turn(self, edit has_complained: Bool, is_given_up: Bool) -> Bo
 
   if is_over or not is_ours { return false }
   _ = board.stage_ended.wait_until(
-    due - Board.elapsed(),
-    () => Board.is_over() or Board.standing() != standing,
+    due - Clock.monotonic(),
+    () => Board.is_over() or Board.verdict() != verdict,
   )
   true
 }
@@ -79,18 +68,9 @@ fn Publisher.publish(self, is_given_up: Bool) -> Bool {
 
 fn Publisher.status(self) -> Status {
   claim if succeeds {
-    any Board.timed_snapshot returned seen {
-      result.is_true_to(Evidence {
-        stages: @build.stages,
-        meters: seen.0,
-        runs: @runs,
-        now: seen.1,
-      })
-    }
+    any Board.snapshot returned taken { result.is_true_to(@job.evidence(taken)) }
   }
 
-  (meters, now) = Board.timed_snapshot()
-  clock = Clock.now()
-  evidence = Evidence { stages: @build.stages, meters, runs: @runs, now }
-  cores.compute(() => Status(evidence, clock)) else fail error.other("no thread was free")
+  seen = Board.snapshot()
+  cores.compute(() => @job.status(seen)) else fail error.other("no thread was free")
 }
