@@ -88,6 +88,8 @@ fn save_new_run(path: Path, job: Job) -> Run {
 
 // Returns false, and leaves the file alone, if a later run has it.
 pub fn update(path: Path, ours: Bulletin) -> Bool {
+  // Anything may have been put here since the last write, and `io.update` would read all of it.
+  // This fails at once for a pipe, a device or some other large file.
   _ = load(path)
   io.update(
     path,
