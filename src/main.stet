@@ -9,7 +9,7 @@ import system
 import tasks
 import zone { Zone }
 import ./answer { Question }
-import ./board { Board }
+import ./board { Board, Snapshot }
 import ./bulletin
 import ./dashboard
 import ./deadline
@@ -116,20 +116,17 @@ fn run_build(
   interval: Duration,
   is_quiet: Bool,
 ) -> u8 {
-  // The exit code and the last status are both for the last meters that were seen.
-  claim if succeeds {
-    runner.run returned _
-      and last board.Meters.snapshot returned seen
-      and result == (if verdict.has_succeeded(job.build.stages, seen.meters) { 0 } else { 1 })
-      and last Job.status_text(_, shown) returned status
-      and identical(shown, seen)
-      and (is_quiet or display.show_last(status) called)
+  // The exit code and the last status come from one conclusion, after the stages have run.
+  claim before conclude(which, quietly) {
+    identical(which, job) and quietly == is_quiet and runner.run returned _
   }
 
-  // Every status is for the meters as they stand.
-  claim before Job.status_text(_, shown) {
-    last board.Meters.snapshot returned seen and identical(shown, seen)
+  claim if succeeds {
+    runner.run returned _ and last conclude returned code and result == code
   }
+
+  // Every status is for the meters as they stand, which each of these claims of its own.
+  claim never uses Job.status_text except [current_text, conclude]
 
   // An earlier run's status is gone before any stage starts.
   claim before runner.run(_, _) { status_path is none or start_publishing returned _ }
@@ -149,9 +146,7 @@ fn run_build(
       Board.begin()
       _ = tasks.all(
         () => runner.run(build, spools),
-        () => if not is_quiet {
-          display.keep_showing(interval, () => job.status_text(Board.snapshot()))
-        },
+        () => if not is_quiet { display.keep_showing(interval, () => current_text(job)) },
         () => if publishing is some(to_file) { to_file.keep_publishing() },
       )
     })
@@ -160,13 +155,34 @@ fn run_build(
 
     record_history(history_path, build, Board.snapshot().meters)
     if signal is some(kind) { Signals.exit_with_signal(kind) }
-
-    // Saving the history can take a while, so the clocks are read again.
-    at_end = Board.snapshot()
-    last_status = job.status_text(at_end)
-    if not is_quiet { display.show_last(last_status) }
-    if verdict.verdict(build.stages, at_end.meters) is :ready { 0 } else { 1 }
+    conclude(job, is_quiet)
   }
+}
+
+fn current_text(job: Job) -> Text {
+  claim before Job.status_text(_, shown) { is_latest_snapshot(shown) }
+
+  job.status_text(Board.snapshot())
+}
+
+// Shows the last status, and returns the exit code.
+fn conclude(job: Job, is_quiet: Bool) -> u8 {
+  // Both are for the last meters that were seen.
+  claim before Job.status_text(_, shown) { is_latest_snapshot(shown) }
+  claim last Board.snapshot returned seen
+    and result == (if verdict.has_succeeded(job.build.stages, seen.meters) { 0 } else { 1 })
+    and last Job.status_text(_, shown) returned status
+    and identical(shown, seen)
+    and (is_quiet or display.show_last(status) called)
+
+  at_end = Board.snapshot()
+  last_status = job.status_text(at_end)
+  if not is_quiet { display.show_last(last_status) }
+  if verdict.verdict(job.build.stages, at_end.meters) is :ready { 0 } else { 1 }
+}
+
+spec fn is_latest_snapshot(shown: Snapshot) -> Bool {
+  last Board.snapshot returned seen and identical(shown, seen)
 }
 
 fn run(build_file: cli.File, options: Options) -> u8 {
