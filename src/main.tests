@@ -116,8 +116,8 @@ test "whatever fails, a stage gets only what was printed, and is done only if it
 
 // `supplies` has the records of each of the stage's inputs. Either input's may come first.
 fn expect_relayed(log: Str, name: Str, supplies: [List<Text>]) {
-  if not Exec.calls.any(call => call.last() == name) { return }
-  received = input_of(name).lines().map(line => copy line)
+  input = inputs_of(name).first() else return
+  received = input.lines().map(line => copy line)
   parts = supplies.map(supply => received.filter(record => supply.has(record)))
   expect parts.sum(part => part.size) == received.size
   for at, part in parts { expect part == supplies[at].first_items(part.size) }
@@ -154,6 +154,18 @@ fn stages_for(roles: [Role]) -> List<plan.Stage> {
   stages
 }
 
+// Its command is its name.
+fn stage_named(
+  name: Str,
+  from: List<Size> = [],
+  is_optional: Bool = false,
+  retries: plan.Retries = 0,
+) -> plan.Stage {
+  plan.Stage { name, command: name, inputs: from, is_required: not is_optional, retries }
+}
+
+fn with_stages(stages: [plan.Stage], scene: fn()) { with_build(build_file(stages), scene) }
+
 fn build_file(stages: [plan.Stage]) -> Text {
   entries = stages.map(stage => {
     from = json.encode(stage.inputs.map(input => stages[input].name))
@@ -187,10 +199,6 @@ fn survivors(roles: [Role], stages: [plan.Stage]) -> List<Bool> {
   ends.map(end => end != forever and end <= build_fails)
 }
 
-fn input_of(command: Str) -> Text {
-  Exec.stdin_of(Exec.calls.find_where(call => call.last() == command) else panic("never started"))
-}
-
 test "any build is relayed, counted and stopped as a plain model says" (roles: [Role; 4]) {
   expect_as_modeled(roles.map(role => Role { ..role, flakes: 0, spare: 0 }))
 }
@@ -199,7 +207,7 @@ test "so is any build with retries" (roles: [Role; 4]) { expect_as_modeled(roles
 
 fn expect_as_modeled(roles: [Role]) {
   stages = stages_for(roles)
-  with_build(build_file(stages), () => {
+  with_stages(stages, () => {
     for id, role in roles {
       output = output_of(roles, id).join("")
       code = if role.is_faulty { 7 } else { 0 }
@@ -244,13 +252,13 @@ fn expect_as_modeled(roles: [Role]) {
 
 test "a stage that has succeeded shields those after it from a later failure" {
   stages = [
-    plan.Stage { name: "game", command: "game" },
-    plan.Stage { name: "scan", command: "scan", is_required: false },
-    plan.Stage { name: "head", command: "head", inputs: [1], is_required: false },
-    plan.Stage { name: "show", command: "show", inputs: [2], is_required: false },
+    stage_named("game"),
+    stage_named("scan", is_optional: true),
+    stage_named("head", from: [1], is_optional: true),
+    stage_named("show", from: [2], is_optional: true),
   ]
 
-  with_build(build_file(stages), () => {
+  with_stages(stages, () => {
     script("game", [])
     script("scan", [:stdout("a\n"), :sleep(10s)], code: 1)
     script("head", [:read_until("\n"), :stdout("a\n")])
@@ -316,7 +324,7 @@ test "a terminal shows one table, below the stages' messages" {
 }
 
 test "stages that complain at the same time, as the table is drawn, lose no message" {
-  with_build(build_file(["a", "b"].map(name => plan.Stage { name, command: name })), () => {
+  with_stages(["a", "b"].map(name => stage_named(name)), () => {
     for name in ["a", "b"] {
       script(name, [:sleep(250ms), :stderr("oops\n"), :sleep(250ms)])
     }
@@ -362,19 +370,14 @@ test "two quick builds that finish together are both remembered" {
 }
 
 test "stages that print at the same time are merged and counted exactly" {
-  stages = [
-    plan.Stage { name: "a", command: "a" },
-    plan.Stage { name: "b", command: "b" },
-    plan.Stage { name: "all", command: "all", inputs: [0, 1] },
-  ]
-
-  with_build(build_file(stages), () => {
+  stages = [stage_named("a"), stage_named("b"), stage_named("all", from: [0, 1])]
+  with_stages(stages, () => {
     script("a", [:stdout("a"), :sleep(1ms), :stdout("1\na"), :sleep(1ms), :stdout("2")])
     script("b", [:stdout("b"), :sleep(1ms), :stdout("1\nb"), :sleep(1ms), :stdout("2\n")])
     script("all", [:read_to_end])
     result = simulate(only: [], () => run_command("build.json"))
     expect result.exit_code == 0 and result.stdout.contains("all     4    0        -  done")
-    expect input_of("all") is "a1\nb1\nb2\na2" | "b1\na1\nb2\na2" | "b1\nb2\na1\na2"
+    expect inputs_of("all")[0] is "a1\nb1\nb2\na2" | "b1\na1\nb2\na2" | "b1\nb2\na1\na2"
   })
 }
 
@@ -439,12 +442,8 @@ test "a first run that fails has no answer for a deadline, unless that has passe
 
 // Checks all that's printed by a build that fails, in which scan feeds ship.
 fn expect_failure(scan: List<exec.ScriptStep>, scan_code: Int, last_rows: Str) {
-  stages = [
-    plan.Stage { name: "scan", command: "scan" },
-    plan.Stage { name: "ship", command: "ship", inputs: [0] },
-  ]
-
-  with_build(build_file(stages), () => {
+  stages = [stage_named("scan"), stage_named("ship", from: [0])]
+  with_stages(stages, () => {
     script("scan", scan, scan_code)
     script("ship", [:read_to_end], code: 5)
     result = run_command("build.json")
@@ -617,12 +616,8 @@ test "a killed run is lost after 10 seconds, and keeps its counts" {
 
 // The build is ready after 1.1 s, and its optional stage goes on for an hour.
 fn with_slow_extra(scene: fn()) {
-  stages = [
-    plan.Stage { name: "game", command: "game" },
-    plan.Stage { name: "docs", command: "docs", is_required: false },
-  ]
-
-  with_build(build_file(stages), () => {
+  stages = [stage_named("game"), stage_named("docs", is_optional: true)]
+  with_stages(stages, () => {
     script("game", [:sleep(1.1s)])
     script("docs", [:sleep(1h)])
     scene()
@@ -679,7 +674,7 @@ test "a run that a signal stops has failed, unless it was ready" {
 fn with_two_builds(early_time: Duration, late_time: Duration, scene: fn()) {
   with_build("", () => {
     for (name, time, code) in [("early", early_time, 0), ("late", late_time, 1)] {
-      write_file("{name}.json", build_file([plan.Stage { name, command: name }]))
+      write_file("{name}.json", build_file([stage_named(name)]))
       script(name, [:sleep(time)], code)
     }
 
@@ -725,7 +720,7 @@ test "whatever fails, an earlier run's READY doesn't outlast the start of a stag
     _ = simulate(() => run_command("late.json --status today.status"))
     result = asked()
     expect result.exit_code != 2 and result != no_build
-    if Exec.calls.any(call => call.last() == "late") {
+    if not inputs_of("late").is_empty() {
       expect result.stdout.starts_with("late.json, ") and result.exit_code != 0
     }
   })
@@ -747,12 +742,12 @@ test "a failing disk under the status doesn't change how the build goes" {
 
 test "a build with a failed optional stage is ready, and the next build's failure replaces that" {
   stages = [
-    plan.Stage { name: "scan", command: "scan" },
-    plan.Stage { name: "pack", command: "pack", inputs: [0] },
-    plan.Stage { name: "thumbs", command: "thumbs", inputs: [0], is_required: false },
+    stage_named("scan"),
+    stage_named("pack", from: [0]),
+    stage_named("thumbs", from: [0], is_optional: true),
   ]
 
-  with_build(build_file(stages), () => {
+  with_stages(stages, () => {
     script("scan", [:sleep(1s), :stdout("1\n2\n3\n4\n")])
     script("pack", [:read_to_end])
     script("thumbs", [], code: 7)
@@ -782,25 +777,15 @@ test "a build with a failed optional stage is ready, and the next build's failur
   })
 }
 
-// scan feeds pack.
-fn with_pair(scan_retries: plan.Retries, pack_retries: plan.Retries = 0, scene: fn()) {
-  stages = [
-    plan.Stage { name: "scan", command: "scan", retries: scan_retries },
-    plan.Stage { name: "pack", command: "pack", inputs: [0], retries: pack_retries },
-  ]
-
-  with_build(build_file(stages), scene)
-}
-
 test "a stage with retries has its output counted at once, and passed on when it succeeds" {
-  with_pair(scan_retries: 1, () => {
+  with_stages([stage_named("scan", retries: 1), stage_named("pack", from: [0])], () => {
     script("scan", [:stdout("a\nb\n"), :sleep(10s)])
     script("pack", [:read_to_end])
     process = start_command(publish)
     scenarios.wait(9s)
     expect asked().stdout.contains("scan    -    2 ") and asked().stdout.contains("pack    0    0 ")
-    expect input_of("pack") == ""
-    expect process.wait_for_exit(2s) == 0 and input_of("pack") == "a\nb\n"
+    expect inputs_of("pack") == [""]
+    expect process.wait_for_exit(2s) == 0 and inputs_of("pack") == ["a\nb\n"]
   })
 }
 
@@ -819,16 +804,16 @@ fn inputs_of(command: Str) -> List<Text> {
   inputs
 }
 
-fn tries_of(command: Str) -> Int { Exec.calls.count(call => call.last() == command) }
-
 test "a stage is retried until it succeeds, and its reader gets only that try's output" {
-  with_pair(scan_retries: each(2, 9), () => {
+  with_stages([stage_named("scan", retries: each(2, 9)), stage_named("pack", from: [0])], () => {
     script_once("scan", [:stdout("1\nhal"), :sleep(1s)], code: 75)
     script_once("scan", [:stdout("the license server is busy\n"), :sleep(1s)], code: 75)
     script("scan", [:stdout("1\n2\n3\n")])
     script("pack", [:read_to_end])
     result = run_command("build.json")
-    expect result.exit_code == 0 and tries_of("scan") == 3 and inputs_of("pack") == ["1\n2\n3\n"]
+    expect result.exit_code == 0
+      and inputs_of("scan").size == 3
+      and inputs_of("pack") == ["1\n2\n3\n"]
     expect result.stdout.ends_with("""
       scan    -    3        -  done
       pack    3    0        -  done
@@ -866,7 +851,7 @@ test "a stage that never succeeds fails as its last try did" {
 }
 
 test "the last try is relayed as it prints, and its failure stops its reader" {
-  with_pair(scan_retries: 1, () => {
+  with_stages([stage_named("scan", retries: 1), stage_named("pack", from: [0])], () => {
     script_once("scan", [:stdout("x\ny\n"), :sleep(1s)], code: 75)
     script("scan", [:stdout("a\n"), :sleep(1s)], code: 3)
     script("pack", [:read_to_end])
@@ -883,7 +868,7 @@ test "the last try is relayed as it prints, and its failure stops its reader" {
 
 test "each try gets its input from the start, and askers see the stage running" {
   sim.set_max_delay(0ms)
-  with_pair(scan_retries: 0, pack_retries: 2, () => {
+  with_stages([stage_named("scan"), stage_named("pack", from: [0], retries: 2)], () => {
     script("scan", [:stdout("a\nb\n"), :sleep(10s), :stdout("c\n")])
     script_once("pack", [:read_until("a\n"), :sleep(1s)], code: 1)
     script_once("pack", [:read_to_end, :sleep(1s)], code: 1)
@@ -900,32 +885,28 @@ test "each try gets its input from the start, and askers see the stage running" 
 }
 
 test "an optional stage is retried even once the build is ready" {
-  stages = [
-    plan.Stage { name: "pack", command: "pack" },
-    plan.Stage { name: "thumbs", command: "thumbs", is_required: false, retries: 1 },
-  ]
-
-  with_build(build_file(stages), () => {
+  stages = [stage_named("pack"), stage_named("thumbs", is_optional: true, retries: 1)]
+  with_stages(stages, () => {
     script("pack", [])
     script("thumbs", [:sleep(1s)], code: 7)
     expect run_command("build.json --quiet") == CommandResult {
       stderr: "whenready: thumbs failed with exit code 7, so it's starting try 2 of 2.\n",
     }
 
-    expect tries_of("thumbs") == 2
+    expect inputs_of("thumbs").size == 2
   })
 }
 
 test "a stage that's stopped by a failure or a signal isn't retried" {
   is_signaled = each(false, true)
-  with_pair(scan_retries: 0, pack_retries: 3, () => {
+  with_stages([stage_named("scan"), stage_named("pack", from: [0], retries: 3)], () => {
     script("scan", [:sleep(2s)], code: 2)
     script("pack", [:sleep(8s)], code: 1)
     process = start_command("build.json --quiet")
     scenarios.wait(1s)
     if is_signaled { process.signal(:term) }
     expect process.wait_for_exit(20s) == if is_signaled { 143 } else { 1 }
-    expect tries_of("pack") == 1 and process.stderr() == ""
+    expect inputs_of("pack").size == 1 and process.stderr() == ""
   })
 }
 
@@ -970,7 +951,7 @@ test "whatever fails, a failed try's output reaches no reader and no file" {
     result = simulate(() => run_command("build.json --quiet"))
     expect inputs_of("pack").all(input => "a\nb\n".starts_with(input))
     expect read_file("list") is none | some("a\nb\n")
-    expect tries_of("scan") <= 2 and tries_of("pack") <= 2
+    expect inputs_of("scan").size <= 2 and inputs_of("pack").size <= 2
     if result.exit_code == 0 {
       expect read_file("list") == "a\nb\n" and inputs_of("pack").last() == "a\nb\n"
     }
@@ -978,24 +959,16 @@ test "whatever fails, a failed try's output reaches no reader and no file" {
 }
 
 test "a retry that races the build's failure has its line only if it starts" {
-  with_pair(scan_retries: 0, pack_retries: 1, () => {
+  with_stages([stage_named("scan"), stage_named("pack", from: [0], retries: 1)], () => {
     script("scan", [:sleep(1s)], code: 2)
     script_once("pack", [:sleep(1s)], code: 75)
     script("pack", [:sleep(1h)])
     result = simulate(only: [], () => run_command("build.json"))
-    expect result.exit_code == 1 and tries_of("pack") == 1 + result.stderr.lines().size
+    expect result.exit_code == 1 and inputs_of("pack").size == 1 + result.stderr.lines().size
     expect result.stdout.ends_with("stopped\nThe build FAILED.\n")
-      or tries_of("pack") == 1 and result.stdout.ends_with("exit code 75\nThe build FAILED.\n")
+      or inputs_of("pack").size == 1
+        and result.stdout.ends_with("exit code 75\nThe build FAILED.\n")
   })
-}
-
-// Each stage reads from the one before it.
-fn with_chain(names: [Text], scene: fn()) {
-  stages = List.filled_by(names.size, id => {
-    plan.Stage { name: names[id], command: names[id], inputs: if id > 0 { [id - 1] } else { [] } }
-  })
-
-  with_build(build_file(stages), scene)
 }
 
 // Takes each of `count` records, works on it, and then prints `output`.
@@ -1005,7 +978,8 @@ fn for_each_record(count: Size, work: Duration, output: Str) -> List<exec.Script
 }
 
 test "work that's done while a supplier lingers is expected, whether or not its stage then exits" {
-  with_chain(["scan", "cook", "upload"], () => {
+  stages = [stage_named("scan"), stage_named("cook", from: [0]), stage_named("upload", from: [1])]
+  with_stages(stages, () => {
     script("scan", [:stdout("level1\n"), :sleep(10s)])
     script("cook", for_each_record(1, 9s, "file\n".repeat(15)) + each([], [:read_to_end]))
     script("upload", for_each_record(15, 1s, "") + [:read_to_end])
@@ -1017,7 +991,7 @@ test "work that's done while a supplier lingers is expected, whether or not its 
 }
 
 test "whatever the order, stages that are being stopped lose no message and add no record" {
-  with_build(build_file(["a", "b", "sign"].map(name => plan.Stage { name, command: name })), () => {
+  with_stages(["a", "b", "sign"].map(name => stage_named(name)), () => {
     steps: List<exec.ScriptStep> = [
       :stderr("stop"),
       :sleep(3s),
@@ -1044,7 +1018,7 @@ test "whatever the order, stages that are being stopped lose no message and add 
 // A script takes its input as it comes, and queues it, as `cat | slowtool` does.
 test "a reader that used to keep up isn't promised in time when its supplier gets retries" {
   output = each("", "a\n")
-  with_pair(scan_retries: 0, () => {
+  with_stages([stage_named("scan"), stage_named("pack", from: [0])], () => {
     one: List<exec.ScriptStep> = [:sleep(500ms), :stdout("a\n")]
     script("scan", List.filled(30, one).flat_map(steps => steps))
     script("pack", for_each_record(30, 450ms, output) + [:read_to_end])
@@ -1052,8 +1026,8 @@ test "a reader that used to keep up isn't promised in time when its supplier get
     expect not run_command("build.json --by 09:00:37 --every 1s").stdout.contains("at risk")
 
     write_file("build.json", build_file([
-      plan.Stage { name: "scan", command: "scan", retries: 2 },
-      plan.Stage { name: "pack", command: "pack", inputs: [0] },
+      stage_named("scan", retries: 2),
+      stage_named("pack", from: [0]),
     ]))
     log = run_command("build.json --by 09:00:53 --every 1s").stdout
     expect log.contains("after 28s") and not log.contains("in time")
@@ -1064,7 +1038,7 @@ test "a reader that used to keep up isn't promised in time when its supplier get
 }
 
 test "a history that was saved before lulls were timed is still used, and added to" {
-  with_pair(scan_retries: 0, () => {
+  with_stages([stage_named("scan"), stage_named("pack", from: [0])], () => {
     write_file(
       "whenready-history.json",
       `
@@ -1111,12 +1085,12 @@ fn history_with_lulls(idle: Int) -> Text {
 test "a saved history gives each stage its window, and a held-back reader's lulls count as work" {
   (retries, idle, late) = each((0, 0, "3m00s"), (1, 16, "3m18s"))
   stages = [
-    plan.Stage { name: "scan", command: "scan", retries },
-    plan.Stage { name: "cook", command: "cook", inputs: [0] },
-    plan.Stage { name: "sign", command: "sign" },
+    stage_named("scan", retries: retries),
+    stage_named("cook", from: [0]),
+    stage_named("sign"),
   ]
 
-  with_build(build_file(stages), () => {
+  with_stages(stages, () => {
     write_file("past", history_with_lulls(idle))
     script("scan", [:sleep(1m)])
     script("cook", [:read_to_end])
@@ -1176,7 +1150,7 @@ test "records that end at a NUL are counted, whatever newlines they hold" {
     script("scan", [:sleep(1s), :stdout(assets)])
     script("ship", [:read_to_end, :stdout(assets)], code: 5)
     result = run_command("build.json")
-    expect result.exit_code == 1 and input_of("ship") == assets
+    expect result.exit_code == 1 and inputs_of("ship") == [assets]
     expect result.stdout.ends_with("""
       scan    -    3        -  done
       ship    3    2        -  failed with exit code 5
@@ -1187,13 +1161,8 @@ test "records that end at a NUL are counted, whatever newlines they hold" {
 }
 
 test "a stage fails if two of its inputs end in the middle of a record" {
-  stages = [
-    plan.Stage { name: "art", command: "art" },
-    plan.Stage { name: "audio", command: "audio" },
-    plan.Stage { name: "pack", command: "pack", inputs: [0, 1] },
-  ]
-
-  with_build(build_file(stages), () => {
+  stages = [stage_named("art"), stage_named("audio"), stage_named("pack", from: [0, 1])]
+  with_stages(stages, () => {
     script("art", [:sleep(1s), :stdout("a")])
     script("audio", [:sleep(1s), :stdout("b")])
     script("pack", [:read_to_end])
