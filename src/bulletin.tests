@@ -22,7 +22,7 @@ test "a missing or empty file has no run, and can be taken over" {
   expect load("status") == ours
 }
 
-test "anything else is left alone" {
+test "a file that isn't a whole status is refused, and left alone" {
   ours = start("a")
   whole = json.encode(ours)
   contents = each("\n", `{}`, "Playtest at 14:00, in the large room", whole[..whole.size - 1])

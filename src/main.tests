@@ -199,11 +199,17 @@ fn survivors(roles: [Role], stages: [plan.Stage]) -> List<Bool> {
   ends.map(end => end != forever and end <= build_fails)
 }
 
-test "any build is relayed, counted and stopped as a plain model says" (roles: [Role; 4]) {
+test "any build with no retries is relayed, counted and stopped as a plain model says" (
+  roles: [Role; 4],
+) {
   expect_as_modeled(roles.map(role => Role { ..role, flakes: 0, spare: 0 }))
 }
 
-test "so is any build with retries" (roles: [Role; 4]) { expect_as_modeled(roles) }
+test "any build with retries is relayed, counted, retried and stopped as a plain model says" (
+  roles: [Role; 4],
+) {
+  expect_as_modeled(roles)
+}
 
 fn expect_as_modeled(roles: [Role]) {
   stages = stages_for(roles)
@@ -345,7 +351,7 @@ fn saved_runs(path: Str = "whenready-history.json") -> List<(Text, Int)> {
   json.decode<history.History>(saved).entries.map(entry => (entry.name, entry.runs.size))
 }
 
-test "only the stages that succeeded are remembered" {
+test "history keeps only the stages that succeeded" {
   with_diamond(audio_code: 3, () => {
     expect run_command("build.json --history past").exit_code == 1
     expect saved_runs("past") == [("scan", 1)] and saved_runs() == []
@@ -381,7 +387,7 @@ test "stages that print at the same time are merged and counted exactly" {
   })
 }
 
-test "whatever fails, earlier runs aren't lost" {
+test "whatever fails, the history keeps its earlier runs" {
   with_diamond(scene: () => {
     _ = run_command("build.json")
     _ = simulate(() => run_command("build.json"))
@@ -480,7 +486,7 @@ fn published() -> bulletin.Bulletin {
   json.decode<bulletin.Bulletin>(read_file("today.status") else panic("there's no status"))
 }
 
-test "a run keeps its status up to date, and is otherwise the same" {
+test "a run keeps its status file up to date, and ends as it would without one" {
   with_diamond(scene: () => {
     process = start_command("build.json --status today.status")
     scenarios.wait(100ms)
@@ -496,7 +502,7 @@ test "a run keeps its status up to date, and is otherwise the same" {
   })
 }
 
-test "a file that holds something else is refused, and no stage starts" {
+test "a status file that holds something else is refused, and no stage starts" {
   with_diamond(scene: () => {
     write_file("notes.txt", "Playtest at 14:00\n")
     expect run_command("build.json --status notes.txt") == CommandResult {
@@ -508,7 +514,7 @@ test "a file that holds something else is refused, and no stage starts" {
   })
 }
 
-test "trouble with the file is reported once, and the status is back when it's over" {
+test "trouble with the status file is reported once, and the status is back when it's over" {
   with_diamond(scene: () => {
     process = start_command("build.json --status today.status")
     for _ in 0..2 {
@@ -530,7 +536,7 @@ const no_build = CommandResult { exit_code: 4, stdout: "No build has been starte
 
 fn asked(options: Str = "") -> CommandResult { run_command("--ask today.status {options}".trim()) }
 
-test "a missing or empty file has no build" {
+test "an ask finds no build in a missing or empty status file" {
   with_diamond(scene: () => {
     expect asked("--by 2099-01-01T09:00") == no_build and read_file("today.status") is none
     write_file("today.status", "")
@@ -682,7 +688,7 @@ fn with_two_builds(early_time: Duration, late_time: Duration, scene: fn()) {
   })
 }
 
-test "the file belongs to the run that started last, whichever ends last" {
+test "the status file belongs to the run that started last, whichever ends last" {
   with_two_builds(each(1.2s, 3s, 9s), late_time: each(0s, 4s), () => {
     first = start_command("early.json --status today.status")
     scenarios.wait(1.1s)
@@ -850,7 +856,7 @@ test "a stage that never succeeds fails as its last try did" {
   })
 }
 
-test "the last try is relayed as it prints, and its failure stops its reader" {
+test "a stage's last try is relayed as it prints, and its failure stops its reader" {
   with_stages([stage_named("scan", retries: 1), stage_named("pack", from: [0])], () => {
     script_once("scan", [:stdout("x\ny\n"), :sleep(1s)], code: 75)
     script("scan", [:stdout("a\n"), :sleep(1s)], code: 3)

@@ -212,7 +212,7 @@ test "progress dots don't keep a stage from being overdue" {
   expect model_of([usual], today, 0, 500ms * dots, :late) fails Doubt.overdue
 }
 
-test "nor does a trickle of whole records" {
+test "a trickle of whole records doesn't keep a stage from being overdue" {
   usual = run_of(after_printing([(0s, "a\n".repeat(2000))]), end: 2s)
   records = each(8, 90)
   today = after_printing(trickle("a\n", records))
@@ -253,7 +253,9 @@ test "an overdue stage that prints a trickle is unknown, or is expected to go on
   expect_no_sooner(usual, today, 0, start + 500ms * day.slow(), left)
 }
 
-test "so is one that reads a trickle" (day: Slowdown) {
+test "an overdue stage that reads a trickle is unknown, or is expected to go on at that pace" (
+  day: Slowdown,
+) {
   var usual = after_reading(1999, day.pace(), 1)
   usual.batch_read(1s * day.seconds)
   usual.input_closed(1s * day.seconds)
