@@ -3,11 +3,11 @@
 import json
 import os
 import signal
-import subprocess
 import time
 from concurrent.futures import ThreadPoolExecutor
+from contextlib import ExitStack
 
-from builds import PROGRAM, ask, run, run_cases, stage, start, wait_for, write_build
+from builds import ask, launch, run, run_cases, stage, start, wait_for, write_build
 
 
 def test_an_ask_works_from_any_folder_and_by_way_of_links():
@@ -53,14 +53,14 @@ def test_askers_never_see_an_earlier_run_while_runs_overlap():
                 number = int(told["build"])
                 assert number >= at_least and told["stages"][0]["name"] == f"s{number}", told
 
-    with ThreadPoolExecutor(3) as pool:
+    with ExitStack() as stack, ThreadPoolExecutor(3) as pool:
         askers = [pool.submit(keep_asking) for _ in range(3)]
         runners = []
         try:
             for n in range(12):
                 write_build([stage(f"s{n}", f"touch began{n}; sleep {n % 4 * 0.3}; exit {n % 2}")])
                 os.rename("build.json", str(n))
-                runners.append(subprocess.Popen([PROGRAM, str(n), "--status", "status", "--quiet"]))
+                runners.append(stack.enter_context(launch(str(n), "--status", "status", "--quiet")))
                 wait_for(lambda: os.path.exists(f"began{n}"))
                 started.append(n)
                 time.sleep(0.1)
@@ -68,7 +68,7 @@ def test_askers_never_see_an_earlier_run_while_runs_overlap():
             started.extend([0] * (12 - len(started)))
         for asker in askers:
             asker.result()
-    assert [runner.wait(timeout=30) for runner in runners] == [0, 1] * 6
+        assert [runner.wait(timeout=30) for runner in runners] == [0, 1] * 6
     assert ask().returncode == 1 and ask().stdout.startswith("11, "), ask()
 
 

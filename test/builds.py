@@ -21,20 +21,16 @@ def write_build(stages, **more):
     Path("build.json").write_text(json.dumps({"stages": stages, **more}))
 
 
-def run(stages, *options, code=0, **more):
-    write_build(stages, **more)
-    result = subprocess.run(
-        [PROGRAM, "build.json", *options], capture_output=True, text=True, timeout=100
-    )
-    assert result.returncode == code, result
-    return result
+def call(*arguments, timeout=30, **options):
+    """Runs the program to its end, and keeps what it prints."""
+    command = [PROGRAM, *arguments]
+    return subprocess.run(command, capture_output=True, text=True, timeout=timeout, **options)
 
 
 @contextlib.contextmanager
-def start(stages, status="status", **options):
-    """Starts a quiet run that publishes its status, and kills it if it outlasts the block."""
-    write_build(stages)
-    runner = subprocess.Popen([PROGRAM, "build.json", "--status", status, "--quiet"], **options)
+def launch(*arguments, **options):
+    """Starts the program, and kills it if it outlasts the block."""
+    runner = subprocess.Popen([PROGRAM, *arguments], **options)
     try:
         yield runner
     finally:
@@ -42,9 +38,21 @@ def start(stages, status="status", **options):
         runner.wait()
 
 
+def run(stages, *options, code=0, **more):
+    write_build(stages, **more)
+    result = call("build.json", *options, timeout=100)
+    assert result.returncode == code, result
+    return result
+
+
+def start(stages, status="status", **options):
+    """Launches a quiet run that publishes its status."""
+    write_build(stages)
+    return launch("build.json", "--status", status, "--quiet", **options)
+
+
 def ask(*options, status="status", **more):
-    command = [PROGRAM, "--ask", status, *options]
-    return subprocess.run(command, capture_output=True, text=True, timeout=30, **more)
+    return call("--ask", status, *options, **more)
 
 
 def wait_for(is_true, seconds=30):

@@ -2,11 +2,10 @@
 """Forecasts builds of real commands. A stage is held until the status has been seen."""
 import os
 import re
-import subprocess
 import time
 from pathlib import Path
 
-from builds import PROGRAM, run, run_cases, stage, write_build
+from builds import launch, run, run_cases, stage, write_build
 
 # cook stops after its 40th record for as long as the file hold exists.
 BUILD = [
@@ -26,17 +25,16 @@ def status_while_held(*patterns):
     """Runs BUILD, and holds cook until one status has matched each pattern, in that order."""
     Path("hold").touch()
     write_build(BUILD)
-    with open("log", "w") as log:
-        process = subprocess.Popen([PROGRAM, "build.json", "--every", "100ms"], stdout=log)
-    try:
-        deadline = time.monotonic() + 60
-        while not re.search("(?s:.*)".join(patterns), Path("log").read_text()):
-            assert time.monotonic() < deadline, Path("log").read_text()[-2000:]
-            time.sleep(0.2)
-        assert "READY" not in Path("log").read_text()
-    finally:
-        os.remove("hold")
-        assert process.wait(timeout=30) == 0
+    with open("log", "w") as log, launch("build.json", "--every", "100ms", stdout=log) as runner:
+        try:
+            deadline = time.monotonic() + 60
+            while not re.search("(?s:.*)".join(patterns), Path("log").read_text()):
+                assert time.monotonic() < deadline, Path("log").read_text()[-2000:]
+                time.sleep(0.2)
+            assert "READY" not in Path("log").read_text()
+        finally:
+            os.remove("hold")
+            assert runner.wait(timeout=30) == 0
 
 
 def test_a_first_run_is_unknown_because_of_its_hoarder():

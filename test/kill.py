@@ -7,9 +7,9 @@ import time
 from contextlib import nullcontext
 from glob import glob
 from pathlib import Path
-from subprocess import DEVNULL, Popen
+from subprocess import DEVNULL
 
-from builds import PROGRAM, on_terminal, run_cases, stage, write_build
+from builds import launch, on_terminal, run_cases, stage, write_build
 
 
 def living_processes():
@@ -40,14 +40,11 @@ def wait_until(condition, seconds):
 def kill_build(kill, is_under_way, **options):
     """Returns once none of the build's processes is left, which mustn't take over ten seconds."""
     options = {"start_new_session": True, "stdout": DEVNULL, "stderr": DEVNULL, **options}
-    runner = Popen([PROGRAM, "build.json"], **options)
-    try:
+    with launch("build.json", **options) as runner:
         wait_until(is_under_way, 30)
         processes = descendants(runner.pid, living_processes())
         kill(runner.pid)
         runner.wait(timeout=10)
-    finally:
-        runner.kill()
     wait_until(lambda: processes.isdisjoint(living_processes()), 10)
 
 

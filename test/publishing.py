@@ -8,7 +8,7 @@ import shutil
 import socket
 import subprocess
 
-from builds import PROGRAM, ask, read, run, run_cases, stage, start, wait_for
+from builds import ask, call, read, run, run_cases, stage, start, wait_for
 
 MARKER = [stage("a", "touch started")]
 
@@ -65,8 +65,7 @@ def test_any_refused_run_leaves_the_status_as_it_was():
     for options in [["--by", "noon"], ["--every", "0s"], ["--history", "status"]]:
         run(MARKER, "--status", "status", *options, code=2)
     no_room = {**os.environ, "TMPDIR": os.path.abspath("missing")}
-    command = [PROGRAM, "build.json", "--status", "status"]
-    assert subprocess.run(command, env=no_room, capture_output=True).returncode == 2
+    assert call("build.json", "--status", "status", env=no_room).returncode == 2
     assert read("status") == before
 
 

@@ -7,7 +7,19 @@ import subprocess
 import time
 from pathlib import Path
 
-from builds import PROGRAM, last_row, read, run, run_cases, stage, write_build
+from builds import last_row, launch, read, run, run_cases, stage, write_build
+
+
+def terminate_once_written(path, stages):
+    """Stops a build by SIGTERM, as soon as a stage has put something in that file."""
+    write_build(stages)
+    with launch("build.json", stdout=subprocess.PIPE, text=True) as runner:
+        while not (os.path.exists(path) and read(path)):
+            assert runner.poll() is None
+            time.sleep(0.05)
+        runner.terminate()
+        assert "READY" not in runner.communicate(timeout=30)[0]
+    assert runner.returncode == -signal.SIGTERM
 
 
 def test_any_bytes_pass_through_unchanged():
@@ -101,13 +113,7 @@ def test_input_that_cannot_be_merged_never_ends():
 
 def test_input_that_a_signal_cut_short_never_ends_and_has_no_half_record():
     scan = stage("scan", r"printf 'whole\nhalf'; sleep 60")
-    write_build([scan, stage("publish", PUBLISH, "scan")])
-    process = subprocess.Popen([PROGRAM, "build.json"], stdout=subprocess.PIPE, text=True)
-    while not (os.path.exists("got") and read("got")):
-        assert process.poll() is None
-        time.sleep(0.05)
-    process.terminate()
-    assert "READY" not in process.communicate(timeout=30)[0]
+    terminate_once_written("got", [scan, stage("publish", PUBLISH, "scan")])
     assert read("got") == b"whole\n" and not os.path.exists("published")
 
 
@@ -156,14 +162,8 @@ def test_an_optional_stage_may_fail():
 
 
 def test_a_signal_stops_every_process():
-    write_build([stage("slow", "setsid sleep 60 & echo $! > new; mv new pid; wait")])
-    process = subprocess.Popen([PROGRAM, "build.json"], stdout=subprocess.PIPE, text=True)
-    while not os.path.exists("pid"):
-        assert process.poll() is None
-        time.sleep(0.05)
-    process.terminate()
-    assert "READY" not in process.communicate(timeout=30)[0]
-    assert process.returncode == -signal.SIGTERM
+    slow = stage("slow", "setsid sleep 60 & echo $! > new; mv new pid; wait")
+    terminate_once_written("pid", [slow])
     assert not os.path.exists(f"/proc/{int(read('pid'))}")
 
 

@@ -8,7 +8,7 @@ from contextlib import nullcontext
 from pathlib import Path
 
 from builds import (
-    PROGRAM, last_row, on_terminal, read, run, run_cases, stage, start, wait_for, write_build
+    call, last_row, on_terminal, read, run, run_cases, stage, start, wait_for, write_build
 )
 
 COUNT = "echo x >> tries"
@@ -32,9 +32,7 @@ def test_a_stage_that_was_killed_is_retried_with_or_without_a_terminal():
     write_build([stage("sign", "test -e tried || { touch tried; kill -9 $$; }", retries=1)])
     for place in [nullcontext({}), on_terminal()]:
         with place as options:
-            result = subprocess.run(
-                [PROGRAM, "build.json"], capture_output=True, text=True, timeout=30, **options
-            )
+            result = call("build.json", **options)
         notice = "whenready: sign was killed by signal 9, so it's starting try 2 of 2.\n"
         assert result.returncode == 0 and result.stderr == notice
         os.remove("tried")

@@ -2,13 +2,12 @@
 """Stops stages that print as they clean up."""
 import os
 import signal
-import subprocess
 import time
 from contextlib import nullcontext
 from pathlib import Path
 from subprocess import DEVNULL, PIPE
 
-from builds import PROGRAM, ask, last_row, on_terminal, read, run, run_cases, stage, start
+from builds import ask, last_row, launch, on_terminal, read, run, run_cases, stage, start
 from builds import wait_for, write_build
 
 
@@ -129,8 +128,8 @@ def test_messages_take_turns_when_their_reader_is_slow():
 def test_a_log_gets_the_messages_in_order_and_escaped_like_any_others():
     cook = on_term(r'printf "b\033[2J\n" >&2')
     write_build([{**cook, "run": r"printf 'a\033[2J\n' >&2; " + cook["run"]}, SIGN])
-    with open("log", "w") as log:
-        assert subprocess.run([PROGRAM, "build.json"], stdout=log, stderr=log).returncode == 1
+    with open("log", "w") as log, launch("build.json", stdout=log, stderr=log) as runner:
+        assert runner.wait(timeout=30) == 1
     lines = read("log").decode().splitlines()
     assert [line for line in lines if "cook: " in line] == [r"cook: a\x1b[2J", r"cook: b\x1b[2J"]
     assert lines[0].startswith("Stage") and lines[-1] == "The build FAILED."

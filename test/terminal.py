@@ -1,18 +1,15 @@
 #!/usr/bin/env python3
 """Runs builds from a terminal, which their stages can't use."""
-import subprocess
 from glob import glob
 
-from builds import PROGRAM, last_row, on_terminal, read, run_cases, stage, write_build
+from builds import call, last_row, on_terminal, read, run_cases, stage, write_build
 
 
 def run_from_terminal(stages):
     """The status goes to a pipe, so that it can be read."""
     write_build(stages)
     with on_terminal() as options:
-        return subprocess.run(
-            [PROGRAM, "build.json"], capture_output=True, text=True, timeout=30, **options
-        )
+        return call("build.json", **options)
 
 
 def states_of(commands):

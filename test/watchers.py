@@ -7,13 +7,12 @@ import os
 import pty
 import socket
 import struct
-import subprocess
 import termios
 import time
 from concurrent.futures import ThreadPoolExecutor
-from subprocess import DEVNULL
+from subprocess import DEVNULL, PIPE
 
-from builds import PROGRAM, run_cases, stage, write_build
+from builds import launch, run_cases, stage, write_build
 
 TERMINAL = {**os.environ, "TERM": "xterm"}
 
@@ -21,22 +20,20 @@ TERMINAL = {**os.environ, "TERM": "xterm"}
 def test_a_ready_build_exits_with_0_after_its_terminal_has_gone():
     write_build([stage("cook", "until test -e gone; do sleep 0.05; done; sleep 1")])
     screen, terminal = pty.openpty()  # It isn't the controlling terminal, so it sends no signal.
-    runner = subprocess.Popen(
-        [PROGRAM, "build.json"], stdout=terminal, stderr=terminal, env=TERMINAL
-    )
-    os.close(terminal)
-    os.read(screen, 1)
-    os.close(screen)
-    open("gone", "w").close()
-    assert runner.wait(timeout=30) == 0, runner.returncode
+    with launch("build.json", stdout=terminal, stderr=terminal, env=TERMINAL) as runner:
+        os.close(terminal)
+        os.read(screen, 1)
+        os.close(screen)
+        open("gone", "w").close()
+        assert runner.wait(timeout=30) == 0, runner.returncode
 
 
 def test_the_build_waits_for_whoever_reads_its_messages():
     write_build([stage("cook", "seq 200000 >&2; touch cooked")])
-    runner = subprocess.Popen([PROGRAM, "build.json"], stdout=DEVNULL, stderr=subprocess.PIPE)
-    time.sleep(1)
-    assert not os.path.exists("cooked")
-    assert runner.communicate(timeout=60)[1].count(b"\n") == 200000 and runner.returncode == 0
+    with launch("build.json", stdout=DEVNULL, stderr=PIPE) as runner:
+        time.sleep(1)
+        assert not os.path.exists("cooked")
+        assert runner.communicate(timeout=60)[1].count(b"\n") == 200000 and runner.returncode == 0
 
 
 def pipe():
@@ -70,13 +67,13 @@ def exit_code(build, channel, streams, pause, is_read):
     theirs, ours = channel()
     options = {"stdout": DEVNULL, "stderr": DEVNULL}
     options.update(dict.fromkeys(streams, ours))
-    runner = subprocess.Popen([PROGRAM, build, "--every", "100ms"], env=TERMINAL, **options)
-    os.close(ours)
-    time.sleep(pause)
-    if is_read:
-        read_to_end(theirs)
-    os.close(theirs)
-    return runner.wait(timeout=60)
+    with launch(build, "--every", "100ms", env=TERMINAL, **options) as runner:
+        os.close(ours)
+        time.sleep(pause)
+        if is_read:
+            read_to_end(theirs)
+        os.close(theirs)
+        return runner.wait(timeout=60)
 
 
 def test_the_exit_code_is_the_builds_whoever_is_watching():
