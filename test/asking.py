@@ -87,8 +87,7 @@ def test_a_signal_fails_the_build_while_its_stages_are_still_stopping():
 def test_a_signal_as_soon_as_there_is_a_status_fails_the_build():
     for _ in range(20):
         with start([stage("cook", "sleep 60")]) as runner:
-            while not os.path.exists("status"):
-                assert runner.poll() is None
+            wait_for(lambda: os.path.exists("status"), pause=0, runner=runner)
             runner.terminate()
             assert runner.wait(timeout=30) == -signal.SIGTERM
         assert ask().returncode == 1, ask()

@@ -17,6 +17,11 @@ def stage(name, command, *inputs, **more):
     return {"name": name, "run": command, "from": list(inputs), **more}
 
 
+def until(condition, pause=0.05):
+    """A shell line, for a stage's command, that waits until another succeeds."""
+    return f"until {condition}; do sleep {pause}; done"
+
+
 def write_build(stages, **more):
     Path("build.json").write_text(json.dumps({"stages": stages, **more}))
 
@@ -55,11 +60,14 @@ def ask(*options, status="status", **more):
     return call("--ask", status, *options, **more)
 
 
-def wait_for(is_true, seconds=30):
+def wait_for(is_true, seconds=30, pause=0.02, runner=None, explain=lambda: "it never happened"):
+    """Fails if that takes too long, or if `runner` is given and exits first."""
     end = time.monotonic() + seconds
     while not is_true():
-        assert time.monotonic() < end, "it never happened"
-        time.sleep(0.02)
+        assert time.monotonic() < end, explain()
+        assert runner is None or runner.poll() is None, runner
+        if pause:
+            time.sleep(pause)
 
 
 @contextlib.contextmanager

@@ -5,17 +5,13 @@ import re
 import time
 from pathlib import Path
 
-from builds import launch, run, run_cases, stage, write_build
+from builds import launch, run, run_cases, stage, until, wait_for, write_build
 
 # cook stops after its 40th record for as long as the file hold exists.
+HOLD = until("test $n != 40 -o ! -e hold")
 BUILD = [
     stage("scan", "seq 60"),
-    stage(
-        "cook",
-        "while read n; do sleep 0.05; echo $n; echo $n;"
-        " while test $n = 40 -a -e hold; do sleep 0.05; done; done",
-        "scan",
-    ),
+    stage("cook", f"while read n; do sleep 0.05; echo $n; echo $n; {HOLD}; done", "scan"),
     stage("audio", "grep 0$", "scan"),
     stage("pack", "sort", "cook", "audio"),
 ]
@@ -25,16 +21,14 @@ def status_while_held(*patterns):
     """Runs BUILD, and holds cook until one status has matched each pattern, in that order."""
     Path("hold").touch()
     write_build(BUILD)
+    expected, shown = "(?s:.*)".join(patterns), Path("log").read_text
     with open("log", "w") as log, launch("build.json", "--every", "100ms", stdout=log) as runner:
-        try:
-            deadline = time.monotonic() + 60
-            while not re.search("(?s:.*)".join(patterns), Path("log").read_text()):
-                assert time.monotonic() < deadline, Path("log").read_text()[-2000:]
-                time.sleep(0.2)
-            assert "READY" not in Path("log").read_text()
-        finally:
-            os.remove("hold")
-            assert runner.wait(timeout=30) == 0
+        wait_for(
+            lambda: re.search(expected, shown()), 60, pause=0.2, explain=lambda: shown()[-2000:]
+        )
+        assert "READY" not in shown()
+        os.remove("hold")
+        assert runner.wait(timeout=30) == 0
 
 
 def test_a_first_run_is_unknown_because_of_its_hoarder():

@@ -9,7 +9,7 @@ from glob import glob
 from pathlib import Path
 from subprocess import DEVNULL
 
-from builds import launch, on_terminal, run_cases, stage, write_build
+from builds import launch, on_terminal, run_cases, stage, wait_for, write_build
 
 
 def living_processes():
@@ -30,22 +30,15 @@ def descendants(pid, parents):
     return children.union(*(descendants(child, parents) for child, _ in children))
 
 
-def wait_until(condition, seconds):
-    deadline = time.monotonic() + seconds
-    while not condition():
-        assert time.monotonic() < deadline
-        time.sleep(0.02)
-
-
 def kill_build(kill, is_under_way, **options):
     """Returns once none of the build's processes is left, which mustn't take over ten seconds."""
     options = {"start_new_session": True, "stdout": DEVNULL, "stderr": DEVNULL, **options}
     with launch("build.json", **options) as runner:
-        wait_until(is_under_way, 30)
+        wait_for(is_under_way)
         processes = descendants(runner.pid, living_processes())
         kill(runner.pid)
         runner.wait(timeout=10)
-    wait_until(lambda: processes.isdisjoint(living_processes()), 10)
+    wait_for(lambda: processes.isdisjoint(living_processes()), 10)
 
 
 def test_killing_the_runner_does_not_publish_half_a_build():

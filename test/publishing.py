@@ -8,7 +8,7 @@ import shutil
 import socket
 import subprocess
 
-from builds import ask, call, read, run, run_cases, stage, start, wait_for
+from builds import ask, call, read, run, run_cases, stage, start, until, wait_for
 
 MARKER = [stage("a", "touch started")]
 
@@ -77,7 +77,7 @@ def test_the_status_is_there_before_any_stage_starts():
 def in_trouble(errors, last_words="true"):
     """Runs a build whose status loses its folder. It relays a record once that's been noticed."""
     os.mkdir("board")
-    scan = stage("scan", "until test -e gone; do sleep 0.05; done; sleep 1.5; echo a")
+    scan = stage("scan", until("test -e gone") + "; sleep 1.5; echo a")
     pack = stage("pack", f"cat; {last_words}", "scan", output="game")
     with start([scan, pack], "board/s", stderr=errors) as runner:
         wait_for(lambda: os.path.exists("board/s"))

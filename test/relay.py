@@ -4,19 +4,18 @@ import os
 import random
 import signal
 import subprocess
-import time
 from pathlib import Path
 
-from builds import last_row, launch, read, run, run_cases, stage, write_build
+from builds import last_row, launch, read, run, run_cases, stage, until, wait_for, write_build
+
+ONCE_ARMED = until("test -e armed")
 
 
 def terminate_once_written(path, stages):
     """Stops a build by SIGTERM, as soon as a stage has put something in that file."""
     write_build(stages)
     with launch("build.json", stdout=subprocess.PIPE, text=True) as runner:
-        while not (os.path.exists(path) and read(path)):
-            assert runner.poll() is None
-            time.sleep(0.05)
+        wait_for(lambda: os.path.exists(path) and read(path), runner=runner)
         runner.terminate()
         assert "READY" not in runner.communicate(timeout=30)[0]
     assert runner.returncode == -signal.SIGTERM
@@ -75,7 +74,7 @@ def test_a_stage_that_stops_reading_holds_nobody_up():
         stage("scan", "seq 500000"),
         stage("first", "head -n 1", "scan", output="first"),
         stage("count", "wc -l", "scan", output="count"),
-        stage("idle", "until test -e count; do sleep 0.05; done", "scan"),
+        stage("idle", until("test -e count"), "scan"),
     ])
     assert read("first") == b"1\n" and read("count") == b"500000\n"
     assert last_row(result, "scan") == ["-", "500,000", "done"]
@@ -91,7 +90,7 @@ def test_input_that_was_cut_short_never_ends():
     # The reader ignores SIGTERM, so it would have time to publish if its input were closed.
     result = run(
         [
-            stage("scan", "seq 3; until test -e armed; do sleep 0.05; done; exec >&-; exit 4"),
+            stage("scan", f"seq 3; {ONCE_ARMED}; exec >&-; exit 4"),
             stage("publish", "trap '' TERM; touch armed; cat; touch published", "scan"),
         ],
         code=1,
@@ -102,7 +101,6 @@ def test_input_that_was_cut_short_never_ends():
 
 # It outlives SIGTERM, keeps what it gets, and publishes if its input ends.
 PUBLISH = "trap '' TERM; touch armed; cat > got; touch published"
-ONCE_ARMED = "until test -e armed; do sleep 0.05; done"
 
 
 def test_input_that_cannot_be_merged_never_ends():

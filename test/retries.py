@@ -8,12 +8,12 @@ from contextlib import nullcontext
 from pathlib import Path
 
 from builds import (
-    call, last_row, on_terminal, read, run, run_cases, stage, start, wait_for, write_build
+    call, last_row, on_terminal, read, run, run_cases, stage, start, until, wait_for, write_build
 )
 
 COUNT = "echo x >> tries"
 TRY = "$(wc -l < tries)"
-ONCE_TRIED = "until test -e tries; do sleep 0.05; done"
+ONCE_TRIED = until("test -e tries")
 
 
 def tries():
@@ -70,7 +70,7 @@ def test_a_retry_does_not_overlap_what_the_failed_try_left_running():
 
 def test_no_retry_starts_when_a_signal_and_a_failure_come_together():
     # The runner is paused meanwhile, so it learns of both at once.
-    cook = stage("cook", f"{COUNT}; until test -e go; do sleep 0.01; done; exit 1", retries=9)
+    cook = stage("cook", f"{COUNT}; {until('test -e go', pause=0.01)}; exit 1", retries=9)
     for _ in range(10):
         with start([cook], stderr=subprocess.PIPE) as runner:
             wait_for(lambda: tries() == 1)

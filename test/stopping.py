@@ -7,18 +7,23 @@ from contextlib import nullcontext
 from pathlib import Path
 from subprocess import DEVNULL, PIPE
 
-from builds import ask, last_row, launch, on_terminal, read, run, run_cases, stage, start
-from builds import wait_for, write_build
+from builds import (
+    ask, last_row, launch, on_terminal, read, run, run_cases, stage, start, until, wait_for,
+    write_build,
+)
+
+
+def awaiting_term(cleanup, name):
+    """A shell line that makes NAME.armed once it's ready to be stopped."""
+    return f"trap '{cleanup}' TERM; sleep 60 & touch {name}.armed; wait"
 
 
 def on_term(cleanup, name="cook", *inputs, **more):
-    """A stage that makes NAME.armed once it's ready to be stopped."""
-    command = f"trap '{cleanup}' TERM; sleep 60 & touch {name}.armed; wait"
-    return stage(name, command, *inputs, **more)
+    return stage(name, awaiting_term(cleanup, name), *inputs, **more)
 
 
 def fail_once(condition, name="sign", **more):
-    return stage(name, f"until {condition}; do sleep 0.05; done; exit 3", **more)
+    return stage(name, f"{until(condition)}; exit 3", **more)
 
 
 SIGN = fail_once("test -e cook.armed")
@@ -56,19 +61,18 @@ ALL_ARMED = "test " + " -a ".join(f"-e {name}.armed" for name in NAMES)
 
 
 def cleaners(*inputs, **more):
-    stages = []
-    for name, (cleanup, _) in CLEANUPS.items():
-        whole = f"echo ping >&2; {cleanup}; touch {name}.clean"
-        stages.append(on_term(whole, name, *inputs, **more))
+    def cleaning(name, cleanup):
+        return awaiting_term(f"echo ping >&2; {cleanup}; touch {name}.clean", name)
+
+    lines = {name: cleaning(name, cleanup) for name, (cleanup, _) in CLEANUPS.items()}
 
     # This one's shell exits at once, and leaves the cleanup to a process of its own.
-    stages.append({**stages[0], "name": "orphan"})
-    stages[-1]["run"] = f"({stages[0]['run'].replace('out.', 'orphan.')}); exit"
-    return [{**each, "run": "printf stop >&2; " + each["run"]} for each in stages]
+    lines["orphan"] = f"({cleaning('orphan', 'seq 100000')}); exit"
+    return [stage(name, f"printf stop >&2; {lines[name]}", *inputs, **more) for name in NAMES]
 
 
 def test_however_a_stage_is_stopped_its_cleanup_finishes_and_only_its_messages_are_kept():
-    halves = [stage(name, f"until {ALL_ARMED}; do sleep 0.05; done; printf a") for name in "ab"]
+    halves = [stage(name, f"{until(ALL_ARMED)}; printf a") for name in "ab"]
     scan = fail_once(ALL_ARMED, "scan", optional=True)
     ways = [
         ([*cleaners(), fail_once(ALL_ARMED)], None, 1),
@@ -126,8 +130,8 @@ def test_messages_take_turns_when_their_reader_is_slow():
 
 
 def test_a_log_gets_the_messages_in_order_and_escaped_like_any_others():
-    cook = on_term(r'printf "b\033[2J\n" >&2')
-    write_build([{**cook, "run": r"printf 'a\033[2J\n' >&2; " + cook["run"]}, SIGN])
+    cook = r"printf 'a\033[2J\n' >&2; " + awaiting_term(r'printf "b\033[2J\n" >&2', "cook")
+    write_build([stage("cook", cook), SIGN])
     with open("log", "w") as log, launch("build.json", stdout=log, stderr=log) as runner:
         assert runner.wait(timeout=30) == 1
     lines = read("log").decode().splitlines()

@@ -12,13 +12,13 @@ import time
 from concurrent.futures import ThreadPoolExecutor
 from subprocess import DEVNULL, PIPE
 
-from builds import launch, run_cases, stage, write_build
+from builds import launch, run_cases, stage, until, write_build
 
 TERMINAL = {**os.environ, "TERM": "xterm"}
 
 
 def test_a_ready_build_exits_with_0_after_its_terminal_has_gone():
-    write_build([stage("cook", "until test -e gone; do sleep 0.05; done; sleep 1")])
+    write_build([stage("cook", until("test -e gone") + "; sleep 1")])
     screen, terminal = pty.openpty()  # It isn't the controlling terminal, so it sends no signal.
     with launch("build.json", stdout=terminal, stderr=terminal, env=TERMINAL) as runner:
         os.close(terminal)
