@@ -35,20 +35,18 @@
 - A stage fails if it leaves processes running 5 s after its command exits, since their work may be
   unfinished. So a compiler's cache server has to be started before the build.
 - Output that's held back for a possible retry counts in Out, and in its readers' To come.
-- A retry waits until the failed try's processes are gone, which takes up to 5 s if it left some.
 - A stage whose retry is called off keeps the ending and the counts of the try that it had, and
   there's no retry line.
 - `retries` has to be written as a plain integer, so `2.0`, `"2"` and `null` are refused.
 - A stage's standard error is passed on by lines, after its name, until the stage has ended.
 - The build is shown as ready while optional stages still run, and the program waits for them.
 - An output's folders are made as needed, and a link can't lead it out of the current folder.
-  Its own name can't be a link. Either mistake fails the stage when it comes to be saved.
+  Its own name can't be a link.
 - A build doesn't start if an output is the same file as another, the build file or the history.
   That's judged by the links that lead somewhere when it starts.
-- History keeps a stage's last 10 successful runs, even from builds that failed. Changing a stage's
-  name or command starts it afresh. A damaged history file is reported, ignored and left alone.
-- A run with no input is history only until the stage gets a record today. From then on, a stage
-  whose earlier runs all had no input is named in "No history for", and the build isn't in time.
+- History keeps a stage's last 10 successful runs, even from builds that failed. A damaged history
+  file is reported, ignored and left alone.
+- Once a stage whose earlier runs all had no input gets a record, it's named in "No history for".
 - The spec's "no history or measurable progress" means neither one. Either is enough for times.
 - A stage with no history has measurable progress once it has printed during three of the batches
   that it has read. So on its first run, a source, a hoarder or a stage that never prints is unknown
@@ -68,7 +66,7 @@
   rate. Progress dots don't count. Once a stage has outlasted its usual time for printing or for
   reading, the late time supposes that the rest will be no faster than the last tenth or so of that
   time, or the last second or two.
-- `--by 14:00` means today, even if 14:00 has passed. A date alone means the start of that day.
+- `--by 14:00` never means tomorrow, even if 14:00 has passed. A date alone means that day's start.
 - A run starts when it takes over its status file, after all that could refuse it. That decides
   which run started last, whatever the clocks say. The earlier one quietly stops publishing.
 - No stage starts until that would survive a power cut. If the disk fails to sync it twice, the run
